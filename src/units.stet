@@ -8,9 +8,9 @@ pub const hour = 60 * minute
 pub const day = 24 * hour
 
 // These bounds are far beyond any office. They keep sums and products of inputs within 64 bits.
-pub const max_days = 36_500
+pub const max_days = 10_000
 pub type Length = Int where 1 <= it <= max_days * day
-pub type ByteCount = Int where 1 <= it <= 1_000_000_000_000_000
+pub type ByteCount = Int where 1_000 <= it <= 1_000_000_000_000_000
 
 const time_units: [(u8, Int); 4] = [('d', day), ('h', hour), ('m', minute), ('s', 1)]
 

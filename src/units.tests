@@ -9,7 +9,7 @@ test parse_length {
   "30m2h"                => none
   "-5m"                  => none
   "1.5h"                 => none
-  "36501d"               => none
+  "10001d"               => none
   "9223372036854775807d" => none
 }
 
