@@ -1,0 +1,105 @@
+// What the nodes say to each other. Any message may be lost, repeated, late or out of order, so
+// each one is safe to hear twice, and what matters is said again until it has had its effect.
+import ./history { Stretch }
+import ./link { PieceCount }
+import ./policy { DesktopId, SavePlan }
+import ./shelf { Attempt, Checkpoint, JobId, Shelf }
+import ./units { Seconds }
+
+// How often a desktop reports to the matchmaker, and how often the matchmaker places jobs.
+pub const heartbeat = 10
+
+pub type Address = matchmaker | desktop(DesktopId)
+
+pub data Letter { from: Address, to: Address, message: Message }
+
+pub type Message =
+  | status(Status)
+  | orders(Orders)
+  | superseded(Checkpoint)  // This one is completely stored, so older ones may go.
+  | store(Piece)
+  | stored(Piece)
+  | fetch(Piece)
+  | fetched(Piece)
+
+pub data Piece { checkpoint: Checkpoint, index: Size, count: PieceCount }
+
+// All that the matchmaker needs to know of a desktop, so that a lost report leaves no gap.
+pub data Status {
+  desktop: DesktopId,
+  sent_at: Seconds,
+  idle_since: Seconds?,  // This is none while the owner is present.
+  last_stretch: Stretch? = none,
+  last_attempt: Attempt = 0,  // The latest that it was offered. A guest always belongs to this one.
+  guest: Activity? = none,
+  complete: List<Checkpoint> = [],
+  partial: List<Checkpoint> = [],
+}
+
+pub type Activity = moving | working | saving
+
+// The terms on which a job was placed. They don't change during an attempt.
+pub data Offer {
+  attempt: Attempt,
+  job: JobId,
+  work: Seconds,
+  pieces: PieceCount,
+  load_time: Seconds,
+  idle_since: Seconds,  // This names the idle stretch that the matchmaker had in mind.
+  expected_until: Seconds,
+}
+
+pub data Stored { checkpoint: Checkpoint, holder: Address }
+
+// The first orders of an attempt offer the job, and later ones renew its lease.
+pub data Orders {
+  offer: Offer,
+  newest: Stored,
+  keeper: Address,  // Where to save.
+  plan: SavePlan,
+  lease_until: Seconds,  // From this second on, the job may be placed somewhere else.
+}
+
+pub table Departure | text: Str {
+  evicted           | "the owner came back"
+  lease_expired     | "its lease ran out"
+  overtaken         | "a newer checkpoint turned up"
+  finished          | "it's finished"
+}
+
+// What a node tells an onlooker. No other node hears of these.
+pub type Event =
+  | arrived(DesktopId, Orders)
+  | left(Attempt, Departure)
+  | adopted(Stored)  // The job now resumes from this checkpoint.
+
+pub data Output { letters: List<Letter> = [], events: List<Event> = [] }
+
+pub fn Output.send(edit self, from: Address, to: Address, take message: Message) {
+  @letters.push(Letter { from, to, message })
+}
+
+// Every node answers for its shelf in this way. Returns the checkpoint that the letter completed.
+pub fn serve_shelf(edit shelf: Shelf, letter: Letter, edit output: Output) -> Checkpoint? {
+  // A checkpoint goes only on word that one with more progress is completely stored.
+  claim every had in old shelf.complete {
+    shelf.complete.has(had)
+      or (letter.message is :superseded(newest)
+        and newest.job == had.job
+        and newest.progress > had.progress)
+  }
+
+  match letter.message {
+    :store(piece) => {
+      output.send(letter.to, letter.from, :stored(piece))
+      if shelf.store(piece.checkpoint, piece.index, piece.count) { return piece.checkpoint }
+    }
+    :fetch(piece) => if shelf.complete.has(piece.checkpoint) {
+      output.send(letter.to, letter.from, :fetched(piece))
+    }
+    :superseded(newest) => shelf.discard_older_than(newest)
+    :status(_) | :orders(_) | :stored(_) | :fetched(_) => {}
+  }
+
+  none
+}
