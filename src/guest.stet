@@ -1,0 +1,126 @@
+// One attempt at a job on a borrowed desktop. It loads, and then works and saves by turns.
+import ./pieces { Pieces }
+import ./protocol { Activity, Address, Departure, Letter, Orders, Output, Piece }
+import ./shelf { Checkpoint }
+import ./units { Seconds }
+
+type Transfer { checkpoint: Checkpoint, peer: Address, pieces: Pieces }
+type Phase = loading(Transfer) | working | saving(Transfer)
+
+pub type Guest {
+  pub readonly orders: Orders,
+  pub readonly progress: Seconds,
+  saved_progress: Seconds,
+  phase: Phase,
+  working_since: Seconds = 0,
+}
+
+pub fn Guest.new(orders: Orders) -> Guest {
+  checkpoint = orders.newest.checkpoint
+  pieces = Pieces.new(orders.offer.pieces)
+  Guest {
+    orders,
+    progress: checkpoint.progress,
+    saved_progress: checkpoint.progress,
+    phase: :loading(Transfer { checkpoint, peer: orders.newest.holder, pieces }),
+  }
+}
+
+pub fn Guest.activity(self) -> Activity {
+  match @phase {
+    :loading(_) => :moving
+    :working => :working
+    :saving(_) => :saving
+  }
+}
+
+pub fn Guest.hear(edit self, now: Seconds, letter: Letter) {
+  claim @progress == old @progress
+
+  match letter.message {
+    :orders(orders) => @follow(now, orders)
+    :fetched(piece) => if edit @phase is :loading(transfer) {
+      if transfer.confirm(letter.from, piece) { @get_to_work(now) }
+    }
+    :stored(piece) => if edit @phase is :saving(transfer) {
+      if transfer.confirm(letter.from, piece) { @get_to_work(now) }
+    }
+    :status(_) | :superseded(_) | :store(_) | :fetch(_) => {}
+  }
+}
+
+fn Guest.follow(edit self, now: Seconds, orders: Orders) {
+  // Later orders have a later lease, which sorts out those that the network reordered.
+  if orders.offer.attempt != @orders.offer.attempt or orders.lease_until <= @orders.lease_until {
+    return
+  }
+
+  @orders = orders
+  :saving(transfer) = @phase else return
+  if orders.newest.checkpoint.progress == @progress {
+    @get_to_work(now)  // The save got through, and only its confirmations didn't.
+  } else if transfer.peer != @destination() {
+    @begin_save()
+  }
+}
+
+pub fn Guest.reason_to_leave(self, now: Seconds) -> Departure? {
+  claim if now >= @orders.lease_until { result is not none }
+
+  if @saved_progress == @orders.offer.work { return :finished }
+  if now >= @orders.lease_until { return :lease_expired }
+
+  // An earlier attempt's save was reported late. What this one began from may be discarded.
+  if @orders.newest.checkpoint.progress > @progress { return :overtaken }
+  none
+}
+
+// Spends one second on `host`, and returns what it went on.
+pub fn Guest.spend_second(edit self, now: Seconds, host: Address, edit output: Output) -> Activity {
+  claim @progress == old @progress + if result is :working { 1 } else { 0 }
+  claim @orders == old @orders
+
+  if @phase is :working and @is_save_due(now) { @begin_save() }
+
+  match edit @phase {
+    :loading(transfer) => output.send(host, transfer.peer, :fetch(transfer.next_piece()))
+    :working => @progress += 1
+    :saving(transfer) => output.send(host, transfer.peer, :store(transfer.next_piece()))
+  }
+
+  @activity()
+}
+
+fn Guest.is_save_due(self, now: Seconds) -> Bool {
+  plan = @orders.plan
+  @progress == @orders.offer.work
+    or @progress - @saved_progress >= plan.interval
+    or (plan.last_call is some(last_call) and @working_since < last_call <= now)
+}
+
+// The finished state is the user's result, so it goes back to the matchmaker.
+fn Guest.destination(self) -> Address {
+  if @progress == @orders.offer.work { :matchmaker } else { @orders.keeper }
+}
+
+fn Guest.begin_save(edit self) {
+  offer = @orders.offer
+  checkpoint = Checkpoint { job: offer.job, progress: @progress, attempt: offer.attempt }
+  @phase = :saving(Transfer { checkpoint, peer: @destination(), pieces: Pieces.new(offer.pieces) })
+}
+
+fn Guest.get_to_work(edit self, now: Seconds) {
+  @saved_progress = @progress
+  @phase = :working
+  @working_since = now
+}
+
+// Returns true if the transfer is now complete. An answer to another transfer doesn't count.
+fn Transfer.confirm(edit self, from: Address, piece: Piece) -> Bool {
+  if from == @peer and piece.checkpoint == @checkpoint { @pieces.mark(piece.index) }
+  @pieces.is_complete()
+}
+
+fn Transfer.next_piece(edit self) -> Piece {
+  Piece { checkpoint: @checkpoint, index: @pieces.next_to_try(), count: @pieces.arrived.size }
+}

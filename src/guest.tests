@@ -1,0 +1,101 @@
+import ./policy { SavePlan }
+import ./protocol { Message, Stored }
+import ./samples { first_orders }
+
+// A guest on desktop 0, with a clock and all that it has sent.
+type Rig { guest: Guest, now: Seconds = 0, sent: List<Letter> = [] }
+
+// Returns the first letter of each second's activity. Peers answer at once, if they answer at all.
+fn Rig.run(edit self, seconds: Int, is_answered: Bool = true) -> Text {
+  var activities = ""
+  for _ in 0..seconds {
+    if @guest.reason_to_leave(@now) is not none { break }
+
+    var output = Output {}
+    activities.add(@guest.spend_second(@now, :desktop(0), edit output).name[..1])
+    @now += 1
+    @sent.extend(output.letters)
+    if not is_answered { continue }
+
+    for letter in output.letters {
+      if letter.message is :fetch(piece) { @tell(letter.to, :fetched(piece)) }
+      if letter.message is :store(piece) { @tell(letter.to, :stored(piece)) }
+    }
+  }
+
+  activities
+}
+
+fn Rig.tell(edit self, from: Address, message: Message) {
+  @guest.hear(@now, Letter { from, to: :desktop(0), message })
+}
+
+fn rig_for(orders: Orders) -> Rig { Rig { guest: Guest.new(orders) } }
+
+fn saved_at(progress: Seconds) -> Stored {
+  Stored { checkpoint: Checkpoint { job: 0, progress, attempt: 1 }, holder: :desktop(1) }
+}
+
+test "a guest loads, saves to its keeper as it works, and sends the result to the matchmaker" {
+  var rig = rig_for(first_orders)
+  expect rig.run(99) == "mmwwwwsswwwwsswwss"
+  expect rig.guest.reason_to_leave(rig.now) == :finished
+
+  var peers = rig.sent.map(letter => letter.to)
+  peers.dedup()
+  expect peers == [:matchmaker, :desktop(1), :matchmaker]
+}
+
+test "a guest resumes from its checkpoint" {
+  var rig = rig_for(Orders { ..first_orders, newest: saved_at(7) })
+  expect rig.run(99) == "mmwwwss"
+  expect rig.sent[0].to == :desktop(1)
+}
+
+test "the last call brings one extra save" {
+  var rig = rig_for(Orders { ..first_orders, plan: SavePlan { interval: 99, last_call: 5 } })
+  expect rig.run(99) == "mmwwwsswwwwwwwss"
+}
+
+test "nothing is computed until the whole state has arrived" {
+  var rig = rig_for(first_orders)
+  expect rig.run(5, is_answered: false) == "mmmmm"
+  expect rig.run(3) == "mmw"
+}
+
+test "a save starts again at a new keeper, and the old one's answers don't count" {
+  var rig = rig_for(first_orders)
+  expect rig.run(7) == "mmwwwws"
+
+  rig.tell(:matchmaker, :orders(Orders { ..first_orders, keeper: :desktop(2), lease_until: 101 }))
+  for index in 0..2 {
+    rig.tell(:desktop(1), :stored(Piece { checkpoint: saved_at(4).checkpoint, index, count: 2 }))
+  }
+
+  expect rig.run(3) == "ssw"
+  expect rig.sent.last()?.to == :desktop(2)
+}
+
+test "word from the matchmaker ends a save whose confirmations were lost" {
+  var rig = rig_for(first_orders)
+  expect rig.run(6) + rig.run(3, is_answered: false) == "mmwwwwsss"
+
+  rig.tell(:matchmaker, :orders(Orders { ..first_orders, newest: saved_at(4), lease_until: 101 }))
+  expect rig.run(1) == "w"
+}
+
+test "only later orders for the same attempt renew the lease" {
+  var rig = rig_for(first_orders), other = Orders { ..first_orders, lease_until: 500 }
+  other.offer.attempt = 2
+  rig.tell(:matchmaker, :orders(Orders { ..first_orders, lease_until: 120 }))
+  rig.tell(:matchmaker, :orders(Orders { ..first_orders, lease_until: 110 }))
+  rig.tell(:matchmaker, :orders(other))
+  expect rig.guest.reason_to_leave(119) is none
+  expect rig.guest.reason_to_leave(120) == :lease_expired
+}
+
+test "a guest gives way to a checkpoint that's ahead of it" {
+  var rig = rig_for(first_orders)
+  rig.tell(:matchmaker, :orders(Orders { ..first_orders, newest: saved_at(4), lease_until: 101 }))
+  expect rig.guest.reason_to_leave(0) == :overtaken
+}

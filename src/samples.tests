@@ -1,0 +1,24 @@
+// Values that several modules' tests start from.
+import ./policy { SavePlan }
+import ./protocol { Offer, Orders, Stored }
+import ./shelf { Checkpoint }
+
+// Offers a job of 10 seconds in 2 pieces, to be saved on desktop 1 after each 4 seconds of work.
+pub const first_orders = Orders {
+  offer: Offer {
+    attempt: 1,
+    job: 0,
+    work: 10,
+    pieces: 2,
+    load_time: 4,
+    idle_since: 0,
+    expected_until: 50,
+  },
+  newest: Stored {
+    checkpoint: Checkpoint { job: 0, progress: 0, attempt: 0 },
+    holder: :matchmaker,
+  },
+  keeper: :desktop(1),
+  plan: SavePlan { interval: 4, last_call: none },
+  lease_until: 100,
+}
