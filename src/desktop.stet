@@ -1,0 +1,112 @@
+// The rules that each office computer follows.
+import ./guest { Guest }
+import ./history { Stretch }
+import ./policy { DesktopId }
+import ./protocol { Activity, Departure, Letter, Orders, Output, Status, heartbeat, serve_shelf }
+import ./shelf { Attempt, Shelf }
+import ./units { Seconds }
+
+pub type Desktop {
+  id: DesktopId,
+  pub readonly shelf: Shelf,
+  pub readonly guest: Guest? = none,
+  pub readonly idle_since: Seconds? = none,
+  last_stretch: Stretch? = none,
+  last_attempt: Attempt = 0,
+  next_report: Seconds = 0,
+}
+  claim if @guest is not none { @idle_since is not none }
+
+pub fn Desktop.new(id: DesktopId) -> Desktop { Desktop { id, shelf: Shelf.new([]) } }
+
+// Lives through one second. Returns what a guest spent it on, or none if there was no guest.
+pub fn Desktop.tick(
+  edit self,
+  now: Seconds,
+  is_owner_present: Bool,
+  inbox: [Letter],
+  edit output: Output,
+) -> Activity? {
+  claim if is_owner_present { result is none and @guest is none }
+  claim if is_owner_present { Guest.spend_second never called }
+
+  // The matchmaker counts on this when it gives a silent desktop's job to another.
+  claim if result is not none { @guest is some(guest) and now < guest.orders.lease_until }
+
+  @watch_owner(now, is_owner_present, edit output)
+  for letter in inbox {
+    invariant (@idle_since is none) == is_owner_present
+
+    @hear(now, letter, edit output)
+  }
+
+  if @guest?.reason_to_leave(now) is some(reason) { @dismiss(now, reason, edit output) }
+  if now >= @next_report { @report(now, edit output) }
+
+  edit guest = @guest else return none
+  guest.spend_second(now, :desktop(@id), edit output)
+}
+
+fn Desktop.watch_owner(edit self, now: Seconds, is_present: Bool, edit output: Output) {
+  if is_present and @idle_since is some(start) {
+    @dismiss(now, :evicted, edit output)
+    @last_stretch = Stretch { start, length: now - start }
+    @idle_since = none
+    @next_report = now
+  } else if not is_present and @idle_since is none {
+    @idle_since = now
+    @next_report = now
+  }
+}
+
+fn Desktop.hear(edit self, now: Seconds, letter: Letter, edit output: Output) {
+  // A job is taken only in the idle stretch that it was meant for, and with time left to load.
+  claim if old @guest is none and @guest is some(guest) {
+    offer = guest.orders.offer
+    @idle_since == offer.idle_since and offer.expected_until - now >= offer.load_time
+  }
+
+  if serve_shelf(edit @shelf, letter, edit output) is not none { @next_report = now }
+
+  if edit @guest is some(guest) {
+    guest.hear(now, letter)
+  } else if letter.message is :orders(orders) and orders.offer.attempt > @last_attempt {
+    // The report tells the matchmaker the answer. A refused attempt is never taken up later.
+    @last_attempt = orders.offer.attempt
+    @next_report = now
+    if @is_still_good(now, orders) {
+      @guest = Guest.new(orders)
+      output.events.push(:arrived(@id, orders))
+    }
+  }
+}
+
+// The matchmaker may have acted on old news, and its offer may have been held up.
+fn Desktop.is_still_good(self, now: Seconds, orders: Orders) -> Bool {
+  @idle_since == orders.offer.idle_since
+    and now + orders.offer.load_time <= orders.offer.expected_until
+    and now < orders.lease_until
+}
+
+// Whatever the guest hadn't saved goes with it.
+fn Desktop.dismiss(edit self, now: Seconds, reason: Departure, edit output: Output) {
+  guest = @guest.take() else return
+  output.events.push(:left(guest.orders.offer.attempt, reason))
+  @next_report = now
+}
+
+fn Desktop.report(edit self, now: Seconds, edit output: Output) {
+  status = Status {
+    desktop: @id,
+    sent_at: now,
+    idle_since: @idle_since,
+    last_stretch: @last_stretch,
+    last_attempt: @last_attempt,
+    guest: @guest?.activity(),
+    complete: @shelf.complete,
+    partial: @shelf.partial.keys(),
+  }
+
+  output.send(:desktop(@id), :matchmaker, :status(status))
+  @next_report = now + heartbeat
+}
