@@ -1,0 +1,233 @@
+// The rules of the one node that's always on. It knows a desktop only from that desktop's reports.
+import ./history { History }
+import ./link { Link }
+import ./office { Job }
+import ./policy { Candidate, DesktopId, SavePolicy, choose_desktop }
+import ./protocol { Address, Letter, Offer, Orders, Output, Status, Stored, heartbeat, serve_shelf }
+import ./shelf { Attempt, Checkpoint, JobId, Shelf }
+import ./units { Seconds }
+
+// A desktop is given up for silent after the time that this many heartbeats should take to get
+// there and back.
+const heartbeats_of_patience = 12
+
+pub type JobRecord { job: Job, pub readonly newest: Stored, is_placed: Bool = false }
+
+pub type DesktopRecord {
+  pub readonly history: History,
+  reported_at: Seconds? = none,
+  idle_since: Seconds? = none,
+  placement: Placement? = none,
+}
+
+type Placement { offer: Offer, lease_until: Seconds }
+
+pub type Matchmaker {
+  link: Link,
+  policy: SavePolicy,
+  pub readonly shelf: Shelf,
+  pub readonly jobs: List<JobRecord>,
+  pub readonly desktops: List<DesktopRecord>,
+  last_attempt: Attempt = 0,
+}
+
+pub fn Matchmaker.new(link: Link, policy: SavePolicy, jobs: [Job], desktops: Size) -> Matchmaker {
+  originals = List.filled_by(jobs.size, id => Checkpoint.original(id))
+  Matchmaker {
+    link,
+    policy,
+    shelf: Shelf.new(originals),
+    jobs: originals.map(checkpoint => JobRecord {
+      job: jobs[checkpoint.job],
+      newest: Stored { checkpoint, holder: :matchmaker },
+    }),
+    desktops: List.filled(desktops, DesktopRecord { history: History.new() }),
+  }
+}
+
+pub fn JobRecord.is_finished(self) -> Bool { @newest.checkpoint.progress == @job.work }
+
+pub fn Matchmaker.tick(edit self, now: Seconds, inbox: [Letter], edit output: Output) {
+  for letter in inbox {
+    if serve_shelf(edit @shelf, letter, edit output) is some(checkpoint) {
+      @adopt(Stored { checkpoint, holder: :matchmaker }, edit output)
+    }
+
+    if letter.message is :status(status) { @hear_status(now, status, edit output) }
+  }
+
+  if now % heartbeat == 0 {
+    @expire_leases(now)
+    @place_waiting_jobs(now, edit output)
+  }
+}
+
+fn Matchmaker.hear_status(edit self, now: Seconds, status: Status, edit output: Output) {
+  edit desktop = @desktops[status.desktop]
+  if desktop.reported_at is some(latest) and status.sent_at <= latest { return }
+
+  desktop.reported_at = status.sent_at
+  desktop.idle_since = status.idle_since
+  if status.last_stretch is some(stretch) { desktop.history.learn(stretch) }
+
+  @review_shelf(status, edit output)
+  @review_placement(now, status, edit output)
+}
+
+fn Matchmaker.review_shelf(edit self, status: Status, edit output: Output) {
+  holder = Address.desktop(status.desktop)
+  for checkpoint in status.complete { @adopt(Stored { checkpoint, holder }, edit output) }
+
+  for checkpoint in status.complete + status.partial {
+    newest = @jobs[checkpoint.job].newest.checkpoint
+    if newest.supersedes(checkpoint) { output.send(:matchmaker, holder, :superseded(newest)) }
+  }
+}
+
+// Makes a completely stored checkpoint the one that its job resumes from, if it's the newest.
+fn Matchmaker.adopt(edit self, stored: Stored, edit output: Output) {
+  // No job ever goes back to less progress.
+  claim @jobs.size == (old @jobs).size
+  claim every id in 0..@jobs.size {
+    @jobs[id].newest.checkpoint.progress >= (old @jobs)[id].newest.checkpoint.progress
+  }
+
+  edit record = @jobs[stored.checkpoint.job]
+  if not stored.checkpoint.supersedes(record.newest.checkpoint) { return }
+
+  record.newest = stored
+  @shelf.discard_older_than(stored.checkpoint)
+  output.events.push(:adopted(stored))
+}
+
+fn Matchmaker.review_placement(edit self, now: Seconds, status: Status, edit output: Output) {
+  offer = @desktops[status.desktop].placement?.offer else return
+  has_heard_offer = status.last_attempt == offer.attempt
+  if status.idle_since != offer.idle_since or (has_heard_offer and status.guest is none) {
+    return @release(status.desktop)
+  }
+
+  // If it's waiting to load from a silent peer, let the lease run out and free the desktop.
+  has_loaded = has_heard_offer and status.guest != :moving
+  if has_loaded or @is_in_touch(now, @jobs[offer.job].newest.holder) {
+    @send_orders(now, status.desktop, offer, edit output)
+  }
+}
+
+fn Matchmaker.expire_leases(edit self, now: Seconds) {
+  for id in 0..@desktops.size {
+    if @desktops[id].placement is some(placement) and now >= placement.lease_until { @release(id) }
+  }
+}
+
+fn Matchmaker.release(edit self, id: DesktopId) {
+  placement = @desktops[id].placement.take() else panic("only a desktop with a job is released")
+  @jobs[placement.offer.job].is_placed = false
+}
+
+// Earlier jobs choose first, and one that fits nowhere doesn't hold up the rest.
+fn Matchmaker.place_waiting_jobs(edit self, now: Seconds, edit output: Output) {
+  if not @jobs.any(record => @is_waiting(now, record)) { return }
+
+  var candidates = @free_desktops(now)
+  for id in 0..@jobs.size {
+    if candidates.is_empty() { return }
+    if not @is_waiting(now, @jobs[id]) { continue }
+
+    // The offer has to get there before loading can begin.
+    load_time = @link.transfer_time(@link.piece_count(@jobs[id].job.state_bytes))
+    at = choose_desktop(candidates, load_time + @link.max_delay) else continue
+    @place(now, id, candidates.remove(at), edit output)
+  }
+}
+
+fn Matchmaker.is_waiting(self, now: Seconds, record: JobRecord) -> Bool {
+  not record.is_placed
+    and not record.is_finished()
+    and now >= record.job.submitted_at
+    and @is_in_touch(now, record.newest.holder)
+}
+
+fn Matchmaker.free_desktops(self, now: Seconds) -> List<Candidate> {
+  var candidates = List<Candidate>()
+  for id, desktop in @desktops {
+    idle_since = desktop.idle_since else continue
+    if desktop.placement is none and @is_in_touch(now, :desktop(id)) {
+      expected = desktop.history.expected_remaining(idle_since, now)
+      candidates.push(Candidate { desktop: id, idle_since, expected })
+    }
+  }
+
+  candidates
+}
+
+fn Matchmaker.place(edit self, now: Seconds, id: JobId, host: Candidate, edit output: Output) {
+  proved require 0 <= id < @jobs.size and not @jobs[id].is_placed
+
+  // The expected stretch covers the load, with the network's losses and delays.
+  proved require host.expected >= @link.transfer_time(@link.piece_count(@jobs[id].job.state_bytes))
+
+  // However that's estimated, the link can carry the whole state within the stretch.
+  proved require host.expected * @link.bytes_per_second >= @jobs[id].job.state_bytes
+
+  @last_attempt += 1
+  @jobs[id].is_placed = true
+  pieces = @link.piece_count(@jobs[id].job.state_bytes)
+  offer = Offer {
+    attempt: @last_attempt,
+    job: id,
+    work: @jobs[id].job.work,
+    pieces,
+    load_time: @link.transfer_time(pieces),
+    idle_since: host.idle_since,
+    expected_until: now + host.expected,
+  }
+
+  @send_orders(now, host.desktop, offer, edit output)
+}
+
+// Grants or renews a lease, with a plan of saves for what's now expected of the host.
+fn Matchmaker.send_orders(
+  edit self,
+  now: Seconds,
+  host: DesktopId,
+  offer: Offer,
+  edit output: Output,
+) {
+  lease_until = now + @patience()
+  @desktops[host].placement = Placement { offer, lease_until }
+
+  expected = @desktops[host].history.expected_remaining(offer.idle_since, now)
+  orders = Orders {
+    offer,
+    newest: @jobs[offer.job].newest,
+    keeper: @choose_keeper(now, host),
+    plan: @policy.plan(now, expected, save_time: offer.load_time),
+    lease_until,
+  }
+
+  output.send(:matchmaker, :desktop(host), :orders(orders))
+}
+
+// Each host saves to the next desktop that's in touch, which spreads the checkpoints round the
+// room.
+fn Matchmaker.choose_keeper(self, now: Seconds, host: DesktopId) -> Address {
+  require 0 <= host < @desktops.size
+  claim result != :desktop(host)
+
+  for step in 1..@desktops.size {
+    peer = Address.desktop((host + step) % @desktops.size)
+    if @is_in_touch(now, peer) { return peer }
+  }
+
+  :matchmaker
+}
+
+fn Matchmaker.is_in_touch(self, now: Seconds, node: Address) -> Bool {
+  match node {
+    :matchmaker => true
+    :desktop(id) => @desktops[id].reported_at is some(time) and now - time < @patience()
+  }
+}
+
+fn Matchmaker.patience(self) -> Seconds { @link.transfer_time(heartbeats_of_patience * heartbeat) }

@@ -1,0 +1,125 @@
+import ./history { Stretch }
+import ./protocol { Piece }
+import ./units { day, hour }
+
+// Loading this takes 102 seconds, and its offer takes one more.
+const large = Job { name: "large", work: 9 * hour, state_bytes: 1_000_000_000 }
+const small = Job { name: "small", work: hour, state_bytes: 1_000_000 }
+
+fn matchmaker_for(jobs: [Job]) -> Matchmaker { Matchmaker.new(Link {}, :learned, jobs, 3) }
+
+// A desktop that was left at the start of day 2. The day before, it stayed idle for `usually`.
+fn idle(desktop: DesktopId, usually: Seconds) -> Status {
+  Status {
+    desktop,
+    sent_at: 0,
+    idle_since: day,
+    last_stretch: Stretch { start: 0, length: usually },
+  }
+}
+
+fn busy(desktop: DesktopId) -> Status { Status { desktop, sent_at: 0, idle_since: none } }
+
+// Hears these reports, `elapsed` into day 2.
+fn Matchmaker.after(edit self, elapsed: Seconds, reports: [Status]) -> Output {
+  inbox = reports.map(status => Letter {
+    from: :desktop(status.desktop),
+    to: :matchmaker,
+    message: :status(Status { ..status, sent_at: day + elapsed }),
+  })
+
+  var output = Output {}
+  @tick(day + elapsed, inbox, edit output)
+  output
+}
+
+fn orders_in(output: Output) -> List<Orders> {
+  output.letters.filter_map(letter => if letter.message is :orders(orders) { orders } else { none })
+}
+
+// The job and the desktop of each letter of orders.
+fn placed(output: Output) -> List<(JobId, Address)> {
+  output.letters.filter_map(letter => {
+    :orders(orders) = letter.message else return none
+    (orders.offer.job, letter.to)
+  })
+}
+
+fn hosting(desktop: DesktopId) -> Status {
+  Status { ..idle(desktop, hour), last_attempt: 1, guest: :working }
+}
+
+fn saved(progress: Seconds) -> Checkpoint { Checkpoint { job: 0, progress, attempt: 1 } }
+
+test "earlier jobs get the desktops that should stay idle longest" {
+  var matchmaker = matchmaker_for([large, small, small])
+  output = matchmaker.after(0, [idle(0, hour), idle(1, 9 * hour), busy(2)])
+  expect placed(output) == [(0, :desktop(1)), (1, :desktop(0))]
+}
+
+test "a job that couldn't load in time lets a smaller one go first" {
+  var too_short = matchmaker_for([large, small]), long_enough = matchmaker_for([large, small])
+  expect placed(too_short.after(0, [idle(0, 102)])) == [(1, :desktop(0))]
+  expect placed(long_enough.after(0, [idle(0, 103)])) == [(0, :desktop(0))]
+}
+
+test "a job waits until it's submitted" {
+  var matchmaker = matchmaker_for([Job { ..small, submitted_at: day + 10 }])
+  expect placed(matchmaker.after(0, [idle(0, hour)])).is_empty()
+  expect placed(matchmaker.after(10, [])) == [(0, :desktop(0))]
+}
+
+test "an offer is repeated until it's answered, and an evicted job resumes from its checkpoint" {
+  var matchmaker = matchmaker_for([large])
+  offer = orders_in(matchmaker.after(0, [idle(0, hour)]))[0].offer
+  expect orders_in(matchmaker.after(5, [idle(0, hour)]))[0].offer == offer
+
+  output =
+    matchmaker.after(10, [busy(0), idle(1, hour), Status { ..busy(2), complete: [saved(7)] }])
+  expect placed(output) == [(0, :desktop(1))]
+  expect orders_in(output)[0].newest == Stored { checkpoint: saved(7), holder: :desktop(2) }
+}
+
+test "a silent host's job moves only when its lease has run out" {
+  var matchmaker = matchmaker_for([large])
+  expect orders_in(matchmaker.after(0, [idle(0, hour)]))[0].lease_until == day + 122
+  expect placed(matchmaker.after(120, [idle(1, hour)])).is_empty()
+  expect placed(matchmaker.after(130, [])) == [(0, :desktop(1))]
+}
+
+test "a guest saves to a peer that's in touch, or else to the matchmaker" {
+  var matchmaker = matchmaker_for([large])
+  expect orders_in(matchmaker.after(0, [idle(2, hour), busy(0), busy(1)]))[0].keeper == :desktop(0)
+  expect orders_in(matchmaker.after(125, [busy(1), hosting(2)]))[0].keeper == :desktop(1)
+  expect orders_in(matchmaker.after(255, [hosting(2)]))[0].keeper == :matchmaker
+}
+
+test "an old checkpoint is let go for a complete one, and not for a partial one" {
+  var matchmaker = matchmaker_for([large])
+  old_holder = Status { ..busy(0), complete: [saved(10)] }
+  _ = matchmaker.after(1, [old_holder, Status { ..busy(1), partial: [saved(20)] }])
+  expect matchmaker.after(2, [old_holder]).letters.is_empty()
+
+  _ = matchmaker.after(3, [Status { ..busy(1), complete: [saved(20)] }])
+  expect matchmaker.after(4, [old_holder]).letters
+    == [Letter { from: :matchmaker, to: :desktop(0), message: :superseded(saved(20)) }]
+}
+
+test "a job whose checkpoint is out of reach isn't left holding a desktop" {
+  var matchmaker = matchmaker_for([large])
+  loading = Status { ..hosting(0), guest: :moving }
+  _ = matchmaker.after(0, [idle(0, hour), Status { ..busy(1), complete: [saved(10)] }])
+  expect placed(matchmaker.after(100, [loading])).size == 1
+  expect placed(matchmaker.after(130, [loading])).is_empty()
+  expect placed(matchmaker.after(230, [loading])).is_empty()
+  expect matchmaker.desktops[0].placement is none
+}
+
+test "a job is finished when its result is on the matchmaker's shelf" {
+  var matchmaker = matchmaker_for([small]), output = Output {}
+  piece = Piece { checkpoint: saved(hour), index: 0, count: 1 }
+  letter = Letter { from: :desktop(0), to: :matchmaker, message: :store(piece) }
+  matchmaker.tick(1, [letter], edit output)
+  expect matchmaker.jobs[0].is_finished() and matchmaker.shelf.complete == [saved(hour)]
+  expect placed(matchmaker.after(0, [idle(1, hour)])).is_empty()
+}
