@@ -1,0 +1,83 @@
+import ./ledger { Tally }
+import ./link { Link }
+import ./office { Job, Machine, Period, Schedule }
+
+fn schedule(spans: [(Int, Int)]) -> Schedule {
+  Schedule.of(spans.map(((from, to)) => Period { from, to }))
+}
+
+fn machine(present: [(Int, Int)] = [], unplugged: [(Int, Int)] = []) -> Machine {
+  Machine { name: "desk", present: schedule(present), unplugged: schedule(unplugged) }
+}
+
+// There's one job, of 1,000 seconds. On the default link its state is 5 pieces.
+fn office_with(machines: [Machine], link: Link = Link {}) -> Office {
+  job = Job { name: "job", work: 1000, state_bytes: 50_000_000 }
+  Office { duration: 5000, link, jobs: [job], machines: copy machines }
+}
+
+fn run(office: Office, policy: SavePolicy = :fixed(300), seed: Int = 1) -> Simulation {
+  var simulation = Simulation.new(office, policy, seed)
+  while not simulation.is_over() { _ = simulation.step() }
+  simulation
+}
+
+fn Simulation.tallies(self) -> List<Tally> { @ledger.stays.map((_, stay) => @ledger.tally(stay)) }
+
+fn Simulation.hosts(self) -> List<Int> { @ledger.stays.map((_, stay) => stay.desktop) }
+
+// A transfer of 5 pieces takes 6 seconds. The run ends a second before the last one is confirmed.
+test "a lone desktop finishes a job, with the matchmaker as its keeper" {
+  done = run(office_with([machine()]))
+  expect done.tallies() == [Tally { useful: 1000, moving: 6, saving: 4 * 6 }]
+  expect done.ledger.milestones[0].at == 11 + 6 + 1000 + 4 * 6 - 1
+}
+
+// The guest works from 17 to 317, saves until 323, and works on until 400.
+test "an evicted job loses only what it hadn't saved, and resumes elsewhere" {
+  done = run(office_with([machine(present: [(400, 5000)]), machine()]))
+  expect done.hosts() == [0, 1]
+  expect done.tallies() == [
+    Tally { useful: 300, moving: 6, saving: 6, lost: 77 },
+    Tally { useful: 700, moving: 6, saving: 3 * 6 },
+  ]
+}
+
+// The second save begins at 623.
+test "an eviction in the middle of a save falls back on the older checkpoint" {
+  done = run(office_with([machine(present: [(626, 5000)]), machine()]))
+  expect done.tallies()[0] == Tally { useful: 300, moving: 6, saving: 6 + 3, lost: 300 }
+  expect done.finished_jobs == 1
+}
+
+test "a job moves on from an unplugged host" {
+  done = run(office_with([machine(unplugged: [(400, 5000)]), machine()]))
+  expect done.ledger.stays.map((_, stay) => stay.departure) == [:lease_expired, none]
+  expect done.finished_jobs == 1
+}
+
+test "a job waits for an unplugged peer that has its only checkpoint" {
+  done = run(office_with([machine(present: [(400, 500)]), machine(unplugged: [(350, 2000)])]))
+  expect done.ledger.milestones[0].at > 2700
+  expect done.tallies().sum(tally => tally.lost) == 77
+}
+
+test "a job finishes over a network that loses half of everything" (seed: u8) {
+  link = Link { loss: 50, duplicates: 20, max_delay: 8 }
+  office = office_with([machine(present: [(400, 900)]), machine(present: [(800, 1200)])], link)
+  expect run(office, each(SavePolicy.learned, :fixed(300)), seed).finished_jobs == 1
+}
+
+test "a job that no idle stretch could load is never placed" {
+  breaks = List.filled_by(50, n => (100 * n + 60, 100 * n + 100))
+  done = run(office_with([machine(present: breaks)], Link { bytes_per_second: 500_000 }))
+  expect done.hosts().is_empty()
+}
+
+test "once the stretches are learned, a guest saves just before each one ends" {
+  breaks = List.filled_by(12, n => (400 * n + 300, 400 * n + 400))
+  office = office_with([machine(present: breaks), machine(present: [(0, 5000)])])
+  learned = run(office, :learned)
+  expect learned.finished_jobs == 1 and learned.tallies()[1..].all(tally => tally.lost <= 3)
+  expect run(office, :fixed(300)).ledger.milestones[0].progress == 0
+}
