@@ -81,3 +81,13 @@ test "once the stretches are learned, a guest saves just before each one ends" {
   expect learned.finished_jobs == 1 and learned.tallies()[1..].all(tally => tally.lost <= 3)
   expect run(office, :fixed(300)).ledger.milestones[0].progress == 0
 }
+
+// The last piece leaves at 370. The matchmaker hears of the eviction at 379, places the job again
+// at 380, and hears of the checkpoint at 386.
+test "a save that's reported after the job has moved on isn't wasted" {
+  slow = Link { min_delay: 8, max_delay: 8 }
+  done = run(office_with([machine(present: [(371, 5000)]), machine()], slow), :fixed(308))
+  expect done.ledger.stays.map((_, stay) => (stay.resumed_from, stay.departure))
+    == [(0, :evicted), (0, :overtaken), (308, none)]
+  expect done.tallies().all(tally => tally.lost == 0)
+}
