@@ -18,7 +18,7 @@ pub type Simulation {
   pub readonly ledger: Ledger,
   pub readonly idle_time: List<Seconds>,  // How long each desktop's owner has been away in all.
   inboxes: List<List<Letter>>,            // One for each desktop.
-  finished_jobs: Int = 0,
+  pub readonly finished_jobs: Int = 0,
 }
 
 pub fn Simulation.new(office: Office, policy: SavePolicy, seed: Int) -> Simulation {
