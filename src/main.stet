@@ -2,6 +2,8 @@
 import cli
 import io
 import system
+import ./log { log_line }
+import ./office { Office }
 import ./office_file
 import ./policy { SavePolicy }
 import ./report { report }
@@ -13,6 +15,7 @@ data Options {
   office: cli.FileOrDash,  // the jobs, desktops and network, or - for standard input
   seed: Int = 1,           // chooses which messages the network loses, repeats and delays
   save_every: Text?,       // save after this much work, such as 30m, whatever the history says
+  log: Bool,               // first print each start, save and eviction
 }
 
 Options is cli.Cli { office as "OFFICE", save_every as "--save-every LENGTH" }
@@ -20,6 +23,25 @@ Options is cli.Cli { office as "OFFICE", save_every as "--save-every LENGTH" }
 fn save_policy(options: Options) -> SavePolicy? {
   text = options.save_every else return :learned
   :fixed(try units.parse_length(text))
+}
+
+fn run_office(
+  office: Office,
+  policy: SavePolicy,
+  options: Options,
+  print: fn([u8]) fails io.Error,
+) {
+  var run = Simulation.new(office, policy, options.seed)
+  while not run.is_over() {
+    time = run.now
+    events = run.step()
+    if not options.log { continue }
+
+    for event in events { print(log_line(run, time, event)) }
+  }
+
+  if options.log { print("\n") }
+  print(report(run))
 }
 
 fn refuse(message: Str) -> u8 { io.report(2, "borrow: {system.unquoted_line(message)}") }
@@ -36,10 +58,7 @@ fn main() -> u8 {
     return refuse("{options.office.text()}{place}: {mistake.message}")
   }
 
-  var run = Simulation.new(office, policy, options.seed)
-  while not run.is_over() { _ = run.step() }
-
-  io.with_stdout(print => print(report(run))) catch e {
+  io.with_stdout(print => run_office(office, policy, options, print)) catch e {
     return io.report(3, "borrow: the output is incomplete: {e}")
   }
 

@@ -79,3 +79,20 @@ test "bad input is refused with its place" with scenarios {
     expect soon.exit_code == 2 and soon.stderr.contains("--save-every takes a length such as 30m")
   })
 }
+
+test "the log tells of each start, save and eviction" with scenarios {
+  expected = """
+    day 1 00:00:11  sums starts on ann from 0:00:00 (expected idle 0:00:09, load 0:00:07, save every 0:05:00)
+    day 1 00:05:23  sums is saved at 0:05:00 on bo
+    day 1 00:06:40  sums leaves ann at 0:06:17: the owner came back
+    day 1 00:06:51  sums starts on bo from 0:05:00 (expected idle 0:06:49, load 0:00:07, save every 0:05:00)
+    day 1 00:12:03  sums is saved at 0:10:00 on ann
+    day 1 00:17:09  sums is saved at 0:15:00 on ann
+    day 1 00:18:54  sums has its result
+
+    """
+  with_tool(() => {
+    plain = run_command("office --save-every 5m").stdout
+    expect run_command("office --save-every 5m --log").stdout == "{expected}\n{plain}"
+  })
+}
