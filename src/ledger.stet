@@ -84,6 +84,8 @@ pub fn Ledger.tally(self, stay: Stay) -> Tally {
   }
 }
 
+pub fn Ledger.stay_of(self, attempt: Attempt) -> Stay { @stay(attempt) }
+
 fn Ledger.stay(self, attempt: Attempt) -> edit Stay {
   @stays.get(attempt) else panic("a guest arrives before it does anything")
 }

@@ -20,7 +20,7 @@ fn describe(run: Simulation, time: Seconds, event: Event) -> Text {
         + "load {show_length(offer.load_time)}, save every {show_length(orders.plan.interval)})"
     }
     :left(attempt, departure) => {
-      stay = run.ledger.stays.get(attempt) else panic("a guest arrives before it leaves")
+      stay = run.ledger.stay_of(attempt)
       reached = show_length(stay.resumed_from + stay.working)
       "{jobs[stay.job].name} leaves {name_of(run, :desktop(stay.desktop))} at {reached}: "
         + departure.text

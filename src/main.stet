@@ -2,6 +2,7 @@
 import cli
 import io
 import system
+import ./chart { Chart }
 import ./log { log_line }
 import ./office { Office }
 import ./office_file
@@ -16,6 +17,7 @@ data Options {
   seed: Int = 1,           // chooses which messages the network loses, repeats and delays
   save_every: Text?,       // save after this much work, such as 30m, whatever the history says
   log: Bool,               // first print each start, save and eviction
+  chart: Bool,             // draw what each desktop did through each day
 }
 
 Options is cli.Cli { office as "OFFICE", save_every as "--save-every LENGTH" }
@@ -31,16 +33,18 @@ fn run_office(
   options: Options,
   print: fn([u8]) fails io.Error,
 ) {
-  var run = Simulation.new(office, policy, options.seed)
+  var run = Simulation.new(office, policy, options.seed), chart = Chart.new()
   while not run.is_over() {
     time = run.now
     events = run.step()
+    if options.chart { chart.watch(run) }
     if not options.log { continue }
 
     for event in events { print(log_line(run, time, event)) }
   }
 
   if options.log { print("\n") }
+  if options.chart { print("{chart.draw(run)}\n") }
   print(report(run))
 }
 

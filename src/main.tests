@@ -96,3 +96,15 @@ test "the log tells of each start, save and eviction" with scenarios {
     expect run_command("office --save-every 5m --log").stdout == "{expected}\n{plain}"
   })
 }
+
+// Loading and saving take 20 minutes each. The first load begins at 0:20, and the second at 4:00.
+test "the chart shows where the time went" with scenarios {
+  office = "run 7h\njob sums 9h 12GB\ndesktop ann\npresent 1 03:00-03:25"
+  with_tool(() => {
+    lines =
+      run_command("- --save-every 80m --chart", input: office).stdout.lines().map(line => "{line}")
+    expect lines[0].starts_with("day 1  0h       3h       6h ")
+    expect lines[1] == "ann    .>AAAAsxx#>AAAAs????s"
+    expect lines.has("A  sums")
+  })
+}
