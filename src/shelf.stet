@@ -42,6 +42,13 @@ pub fn Shelf.store(edit self, checkpoint: Checkpoint, piece: Size, count: PieceC
 
   if @complete.has(checkpoint) { return false }
 
+  // An earlier attempt is over, so a save that it left unfinished would otherwise stay for good.
+  if not @partial.has(checkpoint) {
+    @partial.retain(
+      (other, _) => other.job != checkpoint.job or other.attempt >= checkpoint.attempt
+    )
+  }
+
   edit pieces = @partial.get_or_insert_by(checkpoint, () => Pieces.new(count))
   pieces.mark(piece)
   if not pieces.is_complete() { return false }
@@ -51,7 +58,7 @@ pub fn Shelf.store(edit self, checkpoint: Checkpoint, piece: Size, count: PieceC
   true
 }
 
-// Frees the space of what `newest` replaces. This is the only way that a checkpoint is removed.
+// Frees the space of what `newest` replaces. Nothing else removes a complete checkpoint.
 pub fn Shelf.discard_older_than(edit self, newest: Checkpoint) {
   claim every kept: Checkpoint {
     @complete.has(kept)

@@ -31,3 +31,16 @@ test "discarding removes only the same job's older checkpoints, whole or not" {
   expect shelf.complete == [other_job, newer]
   expect shelf.partial.keys() == [newest]
 }
+
+test "saves that evictions cut short don't pile up" {
+  other_job = Checkpoint { job: 1, progress: 5, attempt: 1 }
+  var shelf = Shelf.new([older])
+  _ = shelf.store(other_job, 0, 2)
+  for attempt in 2..=50 { _ = shelf.store(Checkpoint { ..newer, attempt }, 0, 2) }
+  expect shelf.partial.keys() == [other_job, Checkpoint { ..newer, attempt: 50 }]
+  expect shelf.complete == [older]
+
+  // A straggler from an earlier attempt doesn't disturb the save in progress.
+  _ = shelf.store(Checkpoint { ..newer, attempt: 49 }, 1, 2)
+  expect shelf.store(Checkpoint { ..newer, attempt: 50 }, 1, 2)
+}
