@@ -71,7 +71,8 @@ pub fn Ledger.count_second(edit self, attempt: Attempt, activity: Activity) {
 }
 
 pub fn Ledger.tally(self, stay: Stay) -> Tally {
-  claim result.total() == stay.moving + stay.working + stay.saving
+  claim result.useful + result.saving + result.moving + result.lost + result.unsaved
+    == stay.moving + stay.working + stay.saving
 
   ahead = stay.resumed_from + stay.working - @milestones[stay.job].progress
   unsaved = if stay.departure is none and ahead > 0 { ahead } else { 0 }

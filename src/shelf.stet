@@ -40,6 +40,15 @@ pub fn Shelf.store(edit self, checkpoint: Checkpoint, piece: Size, count: PieceC
     }
   }
 
+  // No piece counts as having arrived until it has.
+  claim if @partial.get(checkpoint) is some(has) {
+    every at in 0..has.arrived.size {
+      if has.arrived[at] and at != piece {
+        (old @partial).get(checkpoint) is some(had) and had.arrived.get(at) == true
+      }
+    }
+  }
+
   if @complete.has(checkpoint) { return false }
 
   // An earlier attempt is over, so a save that it left unfinished would otherwise stay for good.
