@@ -75,6 +75,8 @@ test "bad input is refused with its place" with scenarios {
     scenarios.write_file("binary", [u8(0xff)])
     expect run_command("binary") == refusal("binary: this isn't UTF-8 text")
 
+    expect run_command("").exit_code == 2
+
     soon = run_command("office --save-every soon")
     expect soon.exit_code == 2 and soon.stderr.contains("--save-every takes a length such as 30m")
   })
@@ -106,5 +108,15 @@ test "the chart shows where the time went" with scenarios {
     expect lines[0].starts_with("day 1  0h       3h       6h ")
     expect lines[1] == "ann    .>AAAAsxx#>AAAAs????s"
     expect lines.has("A  sums")
+  })
+}
+
+test "the log shows a lone desktop saving to the matchmaker, and no name's control codes"
+    with scenarios {
+  office = "run 6m\njob su\u{1b}ms 1000s 50MB\ndesktop ann"
+  with_tool(() => {
+    output = run_command("- --save-every 5m --log --chart", input: office).stdout
+    expect output.contains("su\u{fffd}ms is saved at 0:05:00 on the matchmaker\n")
+    expect not output.contains("\u{1b}")
   })
 }

@@ -44,6 +44,9 @@ test "the network is perfect unless it's described" {
   expect parse("\u{feff}run 1h\r\njob a 1s 1KB\r\ndesktop b\r\n").link == Link {}
 }
 
+expect parse("run 1h\ndelay 4s\njob a 1s 1KB\ndesktop b").link
+  == Link { min_delay: 4, max_delay: 4 }
+
 fn complaint(text: Str) -> Text {
   _ = parse(text) catch mistake {
     return if mistake.line is some(line) { "{line}: {mistake.message}" } else { mistake.message }
@@ -68,6 +71,7 @@ test complaint {
   "job a 0h 1MB"                       => "1: expected a length such as 2h30m, from 1s to 10000d, but found '0h'"
   "job a 1h 0MB"                       => "1: expected a size such as 800MB, from 1KB to 1000TB, but found '0MB'"
   "job a 1h 1MB from 0 09:00"          => "1: expected a day from 1 to 10000, but found '0'"
+  "job a 1h"                           => "1: expected job NAME WORK SIZE, which may end with: from DAY TIME"
   "job a 1h 1MB from 2"                => "1: expected job NAME WORK SIZE, which may end with: from DAY TIME"
   "present 1 09:00-10:00"              => "1: expected a desktop line before present"
   "desktop a\npresent 1"               => "2: expected present DAYS FROM-TO, as in: present 1-5 09:00-17:30"
