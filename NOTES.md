@@ -12,3 +12,18 @@
 4. My job never runs on two desktops at once.
 5. The report counts each borrowed second once, and calls work useful only if it's in a stored checkpoint.
 6. The same office and seed always give the same report.
+
+## Other rules
+- The matchmaker is always on and never unplugged. All nodes share one clock, and no node crashes or loses its disk.
+- The matchmaker holds each job's original state, and a job is finished only when its final state is back there. It also keeps checkpoints for a host that has no peer in touch.
+- There's one copy of a job's newest checkpoint. If its keeper is unplugged, the job can't resume until that's back.
+- A guest computes nothing while it loads or saves, and doesn't save when it's evicted. It moves only when it has to leave, and never to get a better desktop.
+- A desktop has one guest at a time. All are equally fast, and transfers don't slow each other.
+- Jobs choose desktops in the file's order. One that fits nowhere doesn't hold up the rest, and none is preempted.
+- A job's load time allows for the network's losses and its longest delay. Loading from the host's own shelf is as slow as a perfect network.
+- A lease lasts about 2 minutes, and longer on a lossy or slow network. A host that's cut off for longer drops its guest, and loses what wasn't saved.
+- A guest works for at least its save time between regular saves, unless `--save-every` says otherwise.
+- The matchmaker remembers a desktop's last 100 idle stretches, and "about the same time of day" is within an hour. It doesn't know weekdays from weekends. A stretch that's under way when the run starts counts from then, and one whose reports were all lost isn't learned.
+- If a save is reported after its job has moved on, it still counts. A guest that's behind it leaves, and work that both did is useful once and lost once.
+- Each mark of the chart shows the middle second of 20 minutes, so a short save may not appear.
+- Lengths go up to 10,000 days, and sizes from 1KB to 1000TB, so that the arithmetic fits in 64 bits.
