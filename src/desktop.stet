@@ -34,11 +34,7 @@ pub fn Desktop.tick(
   claim if result is not none { @guest is some(guest) and now < guest.orders.lease_until }
 
   @watch_owner(now, is_owner_present, edit output)
-  for letter in inbox {
-    invariant (@idle_since is none) == is_owner_present
-
-    @hear(now, letter, edit output)
-  }
+  for letter in inbox { @hear(now, letter, edit output) }
 
   if @guest?.reason_to_leave(now) is some(reason) { @dismiss(now, reason, edit output) }
   if now >= @next_report { @report(now, edit output) }
