@@ -52,7 +52,7 @@ NOTES.md has the smaller rules.
 Proved, about a single node:
 - In a second when its owner is present, a desktop has no guest, and none works, loads or saves. Nor does one run past its lease.
 - The matchmaker places a job only where the idle stretch that it expects covers the load time, and is long enough for the link to carry the whole state. A desktop takes the job only if it's still in that stretch, with the offer's load time left. How the stretch is estimated is only tested.
-- A checkpoint counts as complete only when every piece has arrived. No message removes a complete one from a node's shelf, except word that the same job has one with more progress. That this word is true is only tested.
+- A checkpoint counts as complete only when every piece has arrived. A desktop gives up a complete one only on word that the same job has one with more progress. That this word is true, and what the matchmaker drops from its own shelf, are only tested.
 - The peer that the matchmaker picks to keep a job's checkpoints is never its host.
 
 Only tested, after every second of generated offices with losses, repeats, delays and outages (src/audit.tests):

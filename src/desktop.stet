@@ -33,6 +33,15 @@ pub fn Desktop.tick(
   // The matchmaker counts on this when it gives a silent desktop's job to another.
   claim if result is not none { @guest is some(guest) and now < guest.orders.lease_until }
 
+  // A desktop gives up a checkpoint only when it's told of one with more progress.
+  claim every had in old @shelf.complete {
+    @shelf.complete.has(had) or any letter in inbox {
+      letter.message is :superseded(newest)
+        and newest.job == had.job
+        and newest.progress > had.progress
+    }
+  }
+
   @watch_owner(now, is_owner_present, edit output)
   for letter in inbox { @hear(now, letter, edit output) }
 
