@@ -11,14 +11,17 @@ import ./simulation { Simulation }
 // Owners and outages are done with soon after this time, so every job should finish in the end.
 const troubled_until = 1500
 
-fn random_schedule(edit rng: random.Rng, most_periods: Int, longest: Int) -> Schedule {
-  Schedule.of(List.filled_by(rng.between(0, most_periods), _ => {
+// `visits` has each owner's hours as they were drawn, so the audit needn't ask a Schedule.
+data Trial { office: Office, visits: List<List<Period>> }
+
+fn random_periods(edit rng: random.Rng, most_periods: Int, longest: Int) -> List<Period> {
+  List.filled_by(rng.between(0, most_periods), _ => {
     from = rng.below(troubled_until)
     Period { from, to: from + rng.between(1, longest) }
-  }))
+  })
 }
 
-fn random_office(edit rng: random.Rng) -> Office {
+fn troubled_office(edit rng: random.Rng) -> Trial {
   link = Link {
     bytes_per_second: 1000,
     loss: [0, 10, 30, 60][rng.below(4)],
@@ -33,20 +36,27 @@ fn random_office(edit rng: random.Rng) -> Office {
     submitted_at: rng.below(300),
   })
 
-  machines = List.filled_by(rng.between(1, 4), _ => Machine {
-    name: "desk",
-    present: random_schedule(edit rng, 20, [2, 60][rng.below(2)]),
-    unplugged: random_schedule(edit rng, 2, 400),
-  })
+  var machines = List<Machine>(), visits = List<List<Period>>()
+  for _ in 0..rng.between(1, 4) {
+    present = random_periods(edit rng, 20, [2, 60][rng.below(2)])
+    unplugged = Schedule.of(random_periods(edit rng, 2, 400))
+    machines.push(Machine { name: "desk", present: Schedule.of(present), unplugged })
+    visits.push(present)
+  }
 
-  Office { duration: 50_000, link, jobs, machines }
+  Trial { office: Office { duration: 50_000, link, jobs, machines }, visits }
 }
 
-fn random_simulation(seed: Int) -> Simulation {
-  var rng = random.new(seed)
-  office = random_office(edit rng)
-  policy: SavePolicy = if rng.chance(0.5) { :learned } else { :fixed(rng.between(1, 100)) }
-  Simulation.new(office, policy, seed)
+// What an onlooker in the room has seen of one owner.
+data Owner { visits: List<Period>, away_since: Int? = none, time_away: Int = 0 }
+
+fn Owner.watch(edit self, second: Int) {
+  if @visits.any(visit => visit.from <= second < visit.to) {
+    @away_since = none
+  } else {
+    @away_since = @away_since else second
+    @time_away += 1
+  }
 }
 
 fn complete_copies(world: Simulation) -> List<(Checkpoint, Address)> {
@@ -58,11 +68,14 @@ fn complete_copies(world: Simulation) -> List<(Checkpoint, Address)> {
   copies
 }
 
-fn check_guests(world: Simulation, second: Int) {
+fn check_guests(world: Simulation, owners: [Owner]) {
   var running = Set<Int>()
   for id, desktop in world.desktops {
+    expect desktop.idle_since == owners[id].away_since
+    expect world.idle_time[id] == owners[id].time_away
+
     guest = desktop.guest else continue
-    expect not world.office.machines[id].present.covers(second)
+    expect owners[id].away_since is not none
     expect not running.has(guest.orders.offer.job)
     running.add(guest.orders.offer.job)
   }
@@ -111,14 +124,20 @@ fn check_accounts(world: Simulation, guest_seconds: Int) {
 }
 
 fn audit(seed: Int) -> Simulation {
-  var world = random_simulation(seed), guest_seconds = 0
+  var rng = random.new(seed)
+  trial = troubled_office(edit rng)
+  policy: SavePolicy = if rng.chance(0.5) { :learned } else { :fixed(rng.between(1, 100)) }
+
+  var world = Simulation.new(trial.office, policy, seed), guest_seconds = 0
+  var owners = trial.visits.map(visits => Owner { visits })
   while not world.is_over() {
     second = world.now
     before = complete_copies(world)
     events = world.step()
     guest_seconds += world.desktops.count(desktop => desktop.guest is not none)
+    for edit owner in owners { owner.watch(second) }
 
-    check_guests(world, second)
+    check_guests(world, owners)
     check_checkpoints(world, before)
     check_arrivals(world, second, events)
     if not events.is_empty() { check_accounts(world, guest_seconds) }

@@ -11,13 +11,31 @@ pub data Machine { name: Text, present: Schedule, unplugged: Schedule }
 // This includes `from`, and not `to`.
 pub data Period { from: Seconds, to: Seconds } where from < to
 
-// The periods are in order, with a gap after each.
-pub type Schedule { periods: List<Period> }
+pub type Schedule { pub readonly periods: List<Period> }
+  // The periods are in order, with a gap after each.
+  claim every later in 0..@periods.size {
+    every earlier in 0..later { @periods[earlier].to < @periods[later].from }
+  }
+
+pub spec fn is_within(time: Seconds, periods: [Period]) -> Bool {
+  any period in periods { period.from <= time < period.to }
+}
 
 // The periods may be in any order, and may overlap.
 pub fn Schedule.of(periods: [Period]) -> Schedule {
+  // Merging them neither adds a second nor loses one.
+  claim every time: Seconds { is_within(time, result.periods) == is_within(time, periods) }
+
   var merged = List<Period>()
-  for period in periods.sorted_by(each => each.from) {
+  by_start = periods.sorted_by(each => each.from)
+  for at, period in by_start {
+    invariant every later in 0..merged.size {
+      every earlier in 0..later { merged[earlier].to < merged[later].from }
+    }
+
+    invariant every done in merged { at > 0 and done.from <= by_start[at - 1].from }
+    invariant every time: Seconds { is_within(time, merged) == is_within(time, by_start[..at]) }
+
     if edit merged.last() is some(last) and period.from <= last.to {
       last.to = max(last.to, period.to)
     } else {
@@ -29,6 +47,8 @@ pub fn Schedule.of(periods: [Period]) -> Schedule {
 }
 
 pub fn Schedule.covers(self, time: Seconds) -> Bool {
+  claim result == is_within(time, @periods)
+
   next = @periods.partition_point(period => period.to <= time)
   @periods.get(next) is some(period) and period.from <= time
 }
