@@ -1,10 +1,11 @@
 // Runs made-up offices, and checks the rules in NOTES.md after every second, with a view of all the
 // nodes that none of them has.
 import random
+import ./history { Stretch }
 import ./link { Link }
 import ./office { Job, Machine, Office, Period, Schedule }
 import ./policy { SavePolicy }
-import ./protocol { Address, Departure, Event }
+import ./protocol { Address, Departure, Event, Offer }
 import ./shelf { Checkpoint }
 import ./simulation { Simulation }
 
@@ -48,11 +49,18 @@ fn troubled_office(edit rng: random.Rng) -> Trial {
 }
 
 // What an onlooker in the room has seen of one owner.
-data Owner { visits: List<Period>, away_since: Int? = none, time_away: Int = 0 }
+data Owner {
+  visits: List<Period>,
+  away_since: Int? = none,
+  time_away: Int = 0,
+  absences: List<Stretch> = [],
+}
 
 fn Owner.watch(edit self, second: Int) {
   if @visits.any(visit => visit.from <= second < visit.to) {
-    @away_since = none
+    if @away_since.take() is some(start) {
+      @absences.push(Stretch { start, length: second - start })
+    }
   } else {
     @away_since = @away_since else second
     @time_away += 1
@@ -100,13 +108,55 @@ fn check_checkpoints(world: Simulation, before: [(Checkpoint, Address)]) {
   }
 }
 
-fn check_arrivals(world: Simulation, second: Int, events: [Event]) {
+// When README.md says to expect the owner back. It shares no code with the matchmaker.
+fn expected_return(past: [Stretch], start: Int, now: Int) -> Int {
+  longer = past.filter(stretch => start + stretch.length > now)
+  alike = longer.filter(stretch => {
+    gap = (stretch.start % 86_400 - start % 86_400).abs()
+    gap <= 3600 or gap >= 82_800
+  })
+
+  lengths = (if alike.is_empty() { longer } else { alike }).map(stretch => stretch.length)
+  median =
+    lengths.filter(length => 2 * lengths.count(other => other <= length) >= lengths.size).min()
+  start + (median else (2 * (now - start)))
+}
+
+// Checks each offer in the second that it's made, and notes which desktop it was for.
+fn check_offers(
+  world: Simulation,
+  second: Int,
+  owners: [Owner],
+  edit offers: Map<Int, (Int, Offer)>,
+) {
+  link = world.office.link
+  for id, record in world.matchmaker.desktops {
+    offer = record.placement?.offer else continue
+    if offers.has(offer.attempt) { continue }
+    offers[offer.attempt] = (id, offer)
+
+    past = record.history.stretches
+    expect past.all(stretch => owners[id].absences.has(stretch))
+    expect offer.expected_until == expected_return(past, offer.idle_since, second)
+
+    // A piece gets across only if neither it nor the request for it is lost.
+    delivered = 100 - link.loss
+    sending_time = offer.load_time - 2 * link.max_delay
+    expect sending_time * link.bytes_per_second * delivered * delivered
+      >= world.office.jobs[offer.job].state_bytes * 100 * 100
+  }
+}
+
+fn check_arrivals(world: Simulation, second: Int, events: [Event], offers: Map<Int, (Int, Offer)>) {
   for event in events {
-    :arrived(_, orders) = event else continue
-    job = world.office.jobs[orders.offer.job]
+    :arrived(id, orders) = event else continue
+    offer = orders.offer
+    job = world.office.jobs[offer.job]
+    expect offers[offer.attempt] == (id, offer)
+    expect world.desktops[id].idle_since == offer.idle_since
     expect second >= job.submitted_at
-    expect (orders.offer.expected_until - second) * world.office.link.bytes_per_second
-      >= job.state_bytes
+    expect offer.expected_until - second >= offer.load_time
+    expect (offer.expected_until - second) * world.office.link.bytes_per_second >= job.state_bytes
   }
 }
 
@@ -129,7 +179,7 @@ fn audit(seed: Int) -> Simulation {
   policy: SavePolicy = if rng.chance(0.5) { :learned } else { :fixed(rng.between(1, 100)) }
 
   var world = Simulation.new(trial.office, policy, seed), guest_seconds = 0
-  var owners = trial.visits.map(visits => Owner { visits })
+  var owners = trial.visits.map(visits => Owner { visits }), offers = Map<Int, (Int, Offer)>()
   while not world.is_over() {
     second = world.now
     before = complete_copies(world)
@@ -139,7 +189,8 @@ fn audit(seed: Int) -> Simulation {
 
     check_guests(world, owners)
     check_checkpoints(world, before)
-    check_arrivals(world, second, events)
+    check_offers(world, second, owners, edit offers)
+    check_arrivals(world, second, events, offers)
     if not events.is_empty() { check_accounts(world, guest_seconds) }
   }
 

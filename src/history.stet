@@ -28,6 +28,7 @@ pub fn History.learn(edit self, stretch: Stretch) {
 
 // Whether it's right to expect that an idle stretch which began at `start` will end at `until`.
 pub spec fn is_expected_end(past: [Stretch], start: Seconds, now: Seconds, until: Seconds) -> Bool {
+  opaque
   longer = past.filter(stretch => stretch.length > now - start)
   alike = longer.filter(stretch => is_within_an_hour(stretch.start, start))
   if alike.size > 0 { return is_median(until - start, alike) }

@@ -1,5 +1,5 @@
 // The rules of the one node that's always on. It knows a desktop only from that desktop's reports.
-import ./history { History }
+import ./history { History, is_expected_end }
 import ./link { Link }
 import ./office { Job }
 import ./policy { Candidate, DesktopId, SavePolicy, choose_desktop }
@@ -11,19 +11,19 @@ import ./units { Seconds }
 // there and back.
 const heartbeats_of_patience = 12
 
-pub type JobRecord { job: Job, pub readonly newest: Stored, is_placed: Bool = false }
+pub type JobRecord { pub readonly job: Job, pub readonly newest: Stored, is_placed: Bool = false }
 
 pub type DesktopRecord {
   pub readonly history: History,
   reported_at: Seconds? = none,
   idle_since: Seconds? = none,
-  placement: Placement? = none,
+  pub readonly placement: Placement? = none,
 }
 
-type Placement { offer: Offer, lease_until: Seconds }
+pub data Placement { offer: Offer, lease_until: Seconds }
 
 pub type Matchmaker {
-  link: Link,
+  pub readonly link: Link,
   policy: SavePolicy,
   pub readonly shelf: Shelf,
   pub readonly jobs: List<JobRecord>,
@@ -32,6 +32,9 @@ pub type Matchmaker {
 }
 
 pub fn Matchmaker.new(link: Link, policy: SavePolicy, jobs: [Job], desktops: Size) -> Matchmaker {
+  claim result.link == link and result.desktops.size == desktops and result.jobs.size == jobs.size
+  claim every id in 0..jobs.size { result.jobs[id].job == jobs[id] }
+
   originals = List.filled_by(jobs.size, id => Checkpoint.original(id))
   Matchmaker {
     link,
@@ -47,8 +50,48 @@ pub fn Matchmaker.new(link: Link, policy: SavePolicy, jobs: [Job], desktops: Siz
 
 pub fn JobRecord.is_finished(self) -> Bool { @newest.checkpoint.progress == @job.work }
 
+// Whether an offer that's made `now` is true to its job, to the link and to the host's history.
+pub spec fn is_fair(offer: Offer, now: Seconds, job: Job, link: Link, past: History) -> Bool {
+  offer.work == job.work
+    and (offer.pieces - 1) * link.bytes_per_second < job.state_bytes
+    and job.state_bytes <= offer.pieces * link.bytes_per_second
+    and link.is_time_for(offer.pieces, offer.load_time)
+    and is_expected_end(past.stretches, offer.idle_since, now, offer.expected_until)
+    and now + link.max_delay + offer.load_time <= offer.expected_until
+}
+
+// Whether this desktop's job, if it has one, is one that it had before or has been fairly offered.
+pub spec fn Matchmaker.has_fair_job(self, id: DesktopId, was: Matchmaker, now: Seconds) -> Bool {
+  desktop = @desktops.get(id) else return true
+  offer = desktop.placement?.offer else return true
+  was.desktops.get(id)?.placement?.offer == offer
+    or (desktop.idle_since == offer.idle_since
+      and @jobs.get(offer.job) is some(record)
+      and is_fair(offer, now, record.job, @link, desktop.history))
+}
+
+// Whether the link, the jobs and the number of desktops are as they were.
+pub spec fn Matchmaker.has_same_office(self, was: Matchmaker) -> Bool {
+  @link == was.link
+    and @desktops.size == was.desktops.size
+    and @jobs.size == was.jobs.size
+    and every id in 0..@jobs.size { @jobs[id].job == was.jobs[id].job }
+}
+
 pub fn Matchmaker.tick(edit self, now: Seconds, inbox: [Letter], edit output: Output) {
+  claim @has_same_office(old self)
+
+  // A job goes only where the desktop's own history promises enough time for the job's own size.
+  claim every id in 0..@desktops.size { @has_fair_job(id, old self, now) }
+
   for letter in inbox {
+    invariant @has_same_office(old self)
+    invariant every id in 0..@desktops.size {
+      if @desktops[id].placement is some(placement) {
+        (old @desktops)[id].placement?.offer == placement.offer
+      }
+    }
+
     if serve_shelf(edit @shelf, letter, edit output) is some(checkpoint) {
       @adopt(Stored { checkpoint, holder: :matchmaker }, edit output)
     }
@@ -75,6 +118,8 @@ fn Matchmaker.hear_status(edit self, now: Seconds, status: Status, edit output: 
 }
 
 fn Matchmaker.review_shelf(edit self, status: Status, edit output: Output) {
+  claim @has_same_office(old self)
+
   holder = Address.desktop(status.desktop)
   for checkpoint in status.complete { @adopt(Stored { checkpoint, holder }, edit output) }
 
@@ -115,6 +160,11 @@ fn Matchmaker.review_placement(edit self, now: Seconds, status: Status, edit out
 }
 
 fn Matchmaker.expire_leases(edit self, now: Seconds) {
+  claim @has_same_office(old self)
+  claim every id in 0..@desktops.size {
+    @desktops[id].placement is none or @desktops[id].placement == (old @desktops)[id].placement
+  }
+
   for id in 0..@desktops.size {
     if @desktops[id].placement is some(placement) and now >= placement.lease_until { @release(id) }
   }
@@ -127,10 +177,18 @@ fn Matchmaker.release(edit self, id: DesktopId) {
 
 // Earlier jobs choose first, and one that fits nowhere doesn't hold up the rest.
 fn Matchmaker.place_waiting_jobs(edit self, now: Seconds, edit output: Output) {
+  claim @has_same_office(old self)
+  claim every id in 0..@desktops.size { @has_fair_job(id, old self, now) }
+
   if not @jobs.any(record => @is_waiting(now, record)) { return }
 
   var candidates = @free_desktops(now)
   for id in 0..@jobs.size {
+    invariant @has_same_office(old self)
+    invariant every host in 0..@desktops.size { @has_fair_job(host, old self, now) }
+    invariant every candidate in candidates { @is_free(candidate, now) }
+    invariant are_distinct(candidates)
+
     if candidates.is_empty() { return }
     if not @is_waiting(now, @jobs[id]) { continue }
 
@@ -148,9 +206,34 @@ fn Matchmaker.is_waiting(self, now: Seconds, record: JobRecord) -> Bool {
     and @is_in_touch(now, record.newest.holder)
 }
 
+// Whether the candidate has no job, and is described as its own reports and history have it.
+spec fn Matchmaker.is_free(self, candidate: Candidate, now: Seconds) -> Bool {
+  desktop = @desktops.get(candidate.desktop) else return false
+  desktop.placement is none
+    and desktop.idle_since == candidate.idle_since
+    and is_expected_end(
+      desktop.history.stretches,
+      candidate.idle_since,
+      now,
+      now + candidate.expected,
+    )
+}
+
+spec fn are_distinct(candidates: [Candidate]) -> Bool {
+  every later in 0..candidates.size {
+    every earlier in 0..later { candidates[earlier].desktop < candidates[later].desktop }
+  }
+}
+
 fn Matchmaker.free_desktops(self, now: Seconds) -> List<Candidate> {
+  claim every candidate in result { @is_free(candidate, now) }
+  claim are_distinct(result)
+
   var candidates = List<Candidate>()
   for id, desktop in @desktops {
+    invariant every candidate in candidates { candidate.desktop < id and @is_free(candidate, now) }
+    invariant are_distinct(candidates)
+
     idle_since = desktop.idle_since else continue
     if desktop.placement is none and @is_in_touch(now, :desktop(id)) {
       expected = desktop.history.expected_remaining(idle_since, now)
