@@ -20,7 +20,7 @@
 - A guest computes nothing while it loads or saves, and doesn't save when it's evicted. It moves only when it has to leave, and never to get a better desktop.
 - A desktop has one guest at a time. All are equally fast, and transfers don't slow each other.
 - Jobs choose desktops in the file's order. One that fits nowhere doesn't hold up the rest, and none is preempted.
-- A job's load time allows for the network's losses and its longest delay. Loading from the host's own shelf is as slow as a perfect network.
+- A job's load time is an estimate of the average, so an unlucky load takes longer. It allows for the network's losses and its longest delay, and for a few more round trips where losses and delays come together. Loading from the host's own shelf is as slow as a perfect network.
 - A lease lasts about 2 minutes, and longer on a lossy or slow network. A host that's cut off for longer drops its guest, and loses what wasn't saved.
 - A guest works for at least its save time between regular saves, unless `--save-every` says otherwise.
 - The matchmaker remembers a desktop's last 100 idle stretches, and "about the same time of day" is within an hour. It doesn't know weekdays from weekends. A stretch that's under way when the run starts counts from then, and one whose reports were all lost isn't learned.

@@ -23,20 +23,36 @@ pub fn Link.piece_count(self, state_bytes: ByteCount) -> PieceCount {
   state_bytes.ceil_div(@bytes_per_second)
 }
 
-// Whether this is just enough time for the pieces, at one try a second and then the last round
-// trip.
-pub spec fn Link.is_time_for(self, pieces: Int, time: Seconds) -> Bool {
-  tries = time - 2 * @max_delay
-  successes_in_10_000 = (100 - @loss) * (100 - @loss)
-  (tries - 1) * successes_in_10_000 < pieces * 10_000 <= tries * successes_in_10_000
+// Whether there's time for all the tries that the pieces should need, at one a second, and then for
+// the slowest round trip.
+pub spec fn Link.has_time_for(self, pieces: Int, time: Seconds) -> Bool {
+  (time - 2 * @max_delay) * (100 - @loss) * (100 - @loss) >= pieces * 10_000
 }
 
 // The time to expect for moving this many pieces. Each takes a message there and one back, and is
 // tried again until both get through.
 pub fn Link.transfer_time(self, pieces: PieceCount) -> Seconds {
   claim result > pieces
-  claim @is_time_for(pieces, result)
+  claim @has_time_for(pieces, result)
+
+  // It's not a second more than that, unless losses come together with delays.
+  claim if @loss == 0 or @max_delay == 1 { not @has_time_for(pieces, result - 1) }
 
   delivered = 100 - @loss
-  (pieces * 100 * 100).ceil_div(delivered * delivered) + 2 * @max_delay
+  tries = (pieces * 100 * 100).ceil_div(delivered * delivered)
+
+  // Near the end, seconds are wasted on repeating pieces whose answers are still on their way. None
+  // is wasted if a round trip takes just its least 2 seconds.
+  waste = min(closing_round_trips(@loss), pieces) * (@min_delay + @max_delay - 2)
+  tries + max(2 + waste, 2 * @max_delay)
+}
+
+// How many round trips to allow for the last few pieces. These were measured, and rounded up.
+table closing_round_trips(loss: LossPercent) -> Int {
+  0       => 1
+  1..=10  => 2
+  11..=30 => 3
+  31..=60 => 4
+  61..=90 => 7
+  else    => 13
 }

@@ -55,7 +55,7 @@ pub spec fn is_fair(offer: Offer, now: Seconds, job: Job, link: Link, past: Hist
   offer.work == job.work
     and (offer.pieces - 1) * link.bytes_per_second < job.state_bytes
     and job.state_bytes <= offer.pieces * link.bytes_per_second
-    and link.is_time_for(offer.pieces, offer.load_time)
+    and link.has_time_for(offer.pieces, offer.load_time)
     and is_expected_end(past.stretches, offer.idle_since, now, offer.expected_until)
     and now + link.max_delay + offer.load_time <= offer.expected_until
 }

@@ -91,3 +91,30 @@ test "a save that's reported after the job has moved on isn't wasted" {
     == [(0, :evicted), (0, :overtaken), (308, none)]
   expect done.tallies().all(tally => tally.lost == 0)
 }
+
+// The mean time that loading took in 40 runs, as a percentage of the load time that was offered.
+fn loading_percentage(link: Link, pieces: Int) -> Int {
+  job = Job { name: "job", work: 1, state_bytes: pieces * link.bytes_per_second }
+  office = Office { duration: 50_000, link, jobs: [job], machines: [machine()] }
+  var taken = 0, offered = 0
+  for seed in 0..40 {
+    var simulation = Simulation.new(office, :learned, seed)
+    while simulation.tallies().all(tally => tally.unsaved == 0) {
+      for event in simulation.step() {
+        if event is :arrived(_, orders) { offered += orders.offer.load_time }
+      }
+    }
+
+    taken += simulation.tallies().sum(tally => tally.moving)
+  }
+
+  100 * taken / offered
+}
+
+// The 5% over is for the luck of the runs.
+test "loading takes no longer on average than the offer says, and not far less" {
+  set_time_limit(120s)
+  (min_delay, max_delay) = each((1, 1), (1, 30), (30, 30))
+  link = Link { loss: each(0, 5, 30, 60), min_delay, max_delay }
+  expect 50 <= loading_percentage(link, each(12, 100)) <= 105
+}
