@@ -2,6 +2,7 @@
 // nodes that none of them has.
 import random
 import ./history { Stretch }
+import ./ledger { Tally }
 import ./link { Link }
 import ./office { Job, Machine, Office, Period, Schedule }
 import ./policy { SavePolicy }
@@ -160,10 +161,66 @@ fn check_arrivals(world: Simulation, second: Int, events: [Event], offers: Map<I
   }
 }
 
-fn check_accounts(world: Simulation, guest_seconds: Int) {
+// What an onlooker saw one guest do. It took its job from `from` to `to`.
+data Lodger { job: Int, from: Int, to: Int, moving: Int = 0, saving: Int = 0 }
+
+// An attempt's checkpoint was the first to hold this part of a job.
+data Advance { job: Int, attempt: Int, from: Int, to: Int }
+
+// A second set of books, kept without the ledger.
+data Books { lodgers: Map<Int, Lodger> = Map(), advances: List<Advance> = [] }
+
+fn Books.stored_progress(self, job: Int) -> Int {
+  @advances.last_where(advance => advance.job == job)?.to else 0
+}
+
+fn Books.watch(edit self, world: Simulation, events: [Event]) {
+  for desktop in world.desktops {
+    guest = desktop.guest else continue
+    offer = guest.orders.offer
+    edit lodger = @lodgers.get_or_insert(offer.attempt, Lodger {
+      job: offer.job,
+      from: guest.progress,
+      to: guest.progress,
+    })
+
+    expect guest.progress == lodger.to + Int(guest.activity() is :working)
+    lodger.to = guest.progress
+    lodger.moving += Int(guest.activity() is :moving)
+    lodger.saving += Int(guest.activity() is :saving)
+  }
+
+  for event in events {
+    :adopted(stored) = event else continue
+    Checkpoint { job, progress, attempt } = stored.checkpoint
+    @advances.push(Advance { job, attempt, from: @stored_progress(job), to: progress })
+  }
+}
+
+// Work is lost if another attempt stored it first, or if it left with its guest.
+fn Books.tally(self, attempt: Int, is_still_there: Bool) -> Tally {
+  lodger = @lodgers[attempt]
+  var tally = Tally { moving: lodger.moving, saving: lodger.saving }
+  for advance in @advances {
+    if advance.job != lodger.job { continue }
+    overlap = max(min(advance.to, lodger.to) - max(advance.from, lodger.from), 0)
+    if advance.attempt == attempt { tally.useful += overlap } else { tally.lost += overlap }
+  }
+
+  beyond = max(lodger.to - @stored_progress(lodger.job), 0)
+  if is_still_there { tally.unsaved += beyond } else { tally.lost += beyond }
+  tally
+}
+
+fn check_accounts(world: Simulation, books: Books, guest_seconds: Int) {
   var total = 0, useful = List.filled(world.office.jobs.size, 0)
-  for _, stay in world.ledger.stays {
+  for attempt, stay in world.ledger.stays {
     tally = world.ledger.tally(stay)
+    is_still_there = world.desktops[stay.desktop].guest?.orders.offer.attempt == attempt
+
+    // A guest can be sent away in the second that it arrives, before the onlooker sees it.
+    expect tally
+      == if books.lodgers.has(attempt) { books.tally(attempt, is_still_there) } else { Tally {} }
     expect tally.lost >= 0
     total += tally.total()
     useful[stay.job] += tally.useful
@@ -178,7 +235,7 @@ fn audit(seed: Int) -> Simulation {
   trial = troubled_office(edit rng)
   policy: SavePolicy = if rng.chance(0.5) { :learned } else { :fixed(rng.between(1, 100)) }
 
-  var world = Simulation.new(trial.office, policy, seed), guest_seconds = 0
+  var world = Simulation.new(trial.office, policy, seed), books = Books {}, guest_seconds = 0
   var owners = trial.visits.map(visits => Owner { visits }), offers = Map<Int, (Int, Offer)>()
   while not world.is_over() {
     second = world.now
@@ -186,12 +243,13 @@ fn audit(seed: Int) -> Simulation {
     events = world.step()
     guest_seconds += world.desktops.count(desktop => desktop.guest is not none)
     for edit owner in owners { owner.watch(second) }
+    books.watch(world, events)
 
     check_guests(world, owners)
     check_checkpoints(world, before)
     check_offers(world, second, owners, edit offers)
     check_arrivals(world, second, events, offers)
-    if not events.is_empty() { check_accounts(world, guest_seconds) }
+    if not events.is_empty() { check_accounts(world, books, guest_seconds) }
   }
 
   for id, job in world.office.jobs {

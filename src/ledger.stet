@@ -1,7 +1,7 @@
 // An onlooker's account of what became of every borrowed second.
 import ./policy { DesktopId }
 import ./protocol { Activity, Departure, Event }
-import ./shelf { Attempt, JobId }
+import ./shelf { Attempt, Checkpoint, JobId }
 import ./units { Seconds }
 
 // One attempt's time on a desktop.
@@ -41,27 +41,87 @@ pub type Ledger {
   pub readonly stays: Map<Attempt, Stay> = Map(),
   pub readonly milestones: List<Milestone>,  // One for each job.
 }
+  // A job's useful time, over all its stays, is just the progress of its newest checkpoint.
+  claim every job in 0..@milestones.size {
+    @stays.values().sum(stay => if stay.job == job { stay.useful } else { 0 })
+      == @milestones[job].progress
+  }
+
+  // A stay is credited only with work that it did, and that the job's checkpoint has reached.
+  claim every _, stay in @stays {
+    0 <= stay.useful <= stay.working
+      and @milestones.get(stay.job) is some(milestone)
+      and stay.resumed_from + stay.useful <= milestone.progress
+  }
 
 pub fn Ledger.new(jobs: Size) -> Ledger { Ledger { milestones: List.filled(jobs, Milestone {}) } }
 
+// The seconds that guests have spent, in all.
+pub spec fn Ledger.borrowed(self) -> Seconds {
+  @stays.values().sum(stay => stay.moving + stay.working + stay.saving)
+}
+
 pub fn Ledger.record(edit self, now: Seconds, event: Event) {
+  claim @borrowed() == (old self).borrowed()
+
+  // Work becomes useful only when a checkpoint is adopted, and only for that checkpoint's job.
+  claim @milestones.size == (old @milestones).size
+  claim every job in 0..@milestones.size {
+    @milestones[job].progress
+      == if event is :adopted(stored) and stored.checkpoint.job == job {
+        stored.checkpoint.progress
+      } else {
+        (old @milestones)[job].progress
+      }
+  }
+
   match event {
     :arrived(desktop, orders) => {
-      resumed_from = orders.newest.checkpoint.progress
-      @stays[orders.offer.attempt] = Stay { job: orders.offer.job, desktop, resumed_from }
+      @begin_stay(
+        orders.offer.attempt, orders.offer.job, desktop, orders.newest.checkpoint.progress,
+      )
     }
     :left(attempt, departure) => @stay(attempt).departure = departure
-    :adopted(stored) => {
-      // Only the advance is useful. If two attempts did the same work, the second one's is lost.
-      checkpoint = stored.checkpoint
-      advance = checkpoint.progress - @milestones[checkpoint.job].progress
-      @stay(checkpoint.attempt).useful += advance
-      @milestones[checkpoint.job] = Milestone { progress: checkpoint.progress, at: now }
-    }
+    :adopted(stored) => @credit(now, stored.checkpoint)
   }
 }
 
+fn Ledger.begin_stay(
+  edit self,
+  attempt: Attempt,
+  job: JobId,
+  desktop: DesktopId,
+  resumed_from: Seconds,
+) {
+  require not @stays.has(attempt), resumed_from <= @milestones[job].progress
+
+  @stays[attempt] = Stay { job, desktop, resumed_from }
+}
+
+// Only the advance is useful. If two attempts did the same work, the second one's is lost.
+fn Ledger.credit(edit self, now: Seconds, checkpoint: Checkpoint) {
+  advance = checkpoint.progress - @milestones[checkpoint.job].progress
+  edit stay = @stay(checkpoint.attempt)
+  if advance <= 0
+      or stay.job != checkpoint.job
+      or checkpoint.progress > stay.resumed_from + stay.working {
+    panic("an adopted checkpoint holds new work that its attempt did")
+  }
+
+  stay.useful += advance
+  @milestones[checkpoint.job] = Milestone { progress: checkpoint.progress, at: now }
+}
+
 pub fn Ledger.count_second(edit self, attempt: Attempt, activity: Activity) {
+  // The second is counted once, under what it was spent on, and nothing else changes.
+  claim @borrowed() == (old self).borrowed() + 1
+  claim @milestones == old @milestones
+  claim @stays.get(attempt) is some(stay)
+    and (old @stays).get(attempt) is some(was)
+    and stay.moving == was.moving + Int(activity is :moving)
+    and stay.working == was.working + Int(activity is :working)
+    and stay.saving == was.saving + Int(activity is :saving)
+
   edit stay = @stay(attempt)
   match activity {
     :moving => stay.moving += 1
@@ -73,6 +133,21 @@ pub fn Ledger.count_second(edit self, attempt: Attempt, activity: Activity) {
 pub fn Ledger.tally(self, stay: Stay) -> Tally {
   claim result.useful + result.saving + result.moving + result.lost + result.unsaved
     == stay.moving + stay.working + stay.saving
+  claim result.useful == stay.useful
+    and result.saving == stay.saving
+    and result.moving == stay.moving
+
+  // Lost time isn't a remainder that can make up for a mistake elsewhere.
+  claim if @stays.values().has(stay) { result.lost >= 0 and result.unsaved >= 0 }
+
+  // A guest that has left holds nothing, and one that's still there holds what's past the
+  // checkpoint.
+  claim result.unsaved
+    == if stay.departure is not none {
+      0
+    } else {
+      max(stay.resumed_from + stay.working - @milestones[stay.job].progress, 0)
+    }
 
   ahead = stay.resumed_from + stay.working - @milestones[stay.job].progress
   unsaved = if stay.departure is none and ahead > 0 { ahead } else { 0 }
