@@ -3,51 +3,13 @@
 import random
 import ./history { Stretch }
 import ./ledger { Tally }
-import ./link { Link }
-import ./office { Job, Machine, Office, Period, Schedule }
+import ./office { Period }
 import ./policy { SavePolicy }
 import ./protocol { Address, Departure, Event, Offer }
 import ./shelf { Checkpoint }
 import ./simulation { Simulation }
-
-// Owners and outages are done with soon after this time, so every job should finish in the end.
-const troubled_until = 1500
-
-// `visits` has each owner's hours as they were drawn, so the audit needn't ask a Schedule.
-data Trial { office: Office, visits: List<List<Period>> }
-
-fn random_periods(edit rng: random.Rng, most_periods: Int, longest: Int) -> List<Period> {
-  List.filled_by(rng.between(0, most_periods), _ => {
-    from = rng.below(troubled_until)
-    Period { from, to: from + rng.between(1, longest) }
-  })
-}
-
-fn troubled_office(edit rng: random.Rng) -> Trial {
-  link = Link {
-    bytes_per_second: 1000,
-    loss: [0, 10, 30, 60][rng.below(4)],
-    duplicates: [0, 20, 100][rng.below(3)],
-    max_delay: [1, 4, 30][rng.below(3)],
-  }
-
-  jobs = List.filled_by(rng.between(1, 4), _ => Job {
-    name: "job",
-    work: rng.between(1, 500),
-    state_bytes: rng.between(1000, 12_000),
-    submitted_at: rng.below(300),
-  })
-
-  var machines = List<Machine>(), visits = List<List<Period>>()
-  for _ in 0..rng.between(1, 4) {
-    present = random_periods(edit rng, 20, [2, 60][rng.below(2)])
-    unplugged = Schedule.of(random_periods(edit rng, 2, 400))
-    machines.push(Machine { name: "desk", present: Schedule.of(present), unplugged })
-    visits.push(present)
-  }
-
-  Trial { office: Office { duration: 50_000, link, jobs, machines }, visits }
-}
+import ./trials { Trial, daily_office, troubled_office }
+import ./units { day, hour, minute }
 
 // What an onlooker in the room has seen of one owner.
 data Owner {
@@ -230,11 +192,9 @@ fn check_accounts(world: Simulation, books: Books, guest_seconds: Int) {
   expect useful == world.matchmaker.jobs.map(record => record.newest.checkpoint.progress)
 }
 
-fn audit(seed: Int) -> Simulation {
-  var rng = random.new(seed)
-  trial = troubled_office(edit rng)
-  policy: SavePolicy = if rng.chance(0.5) { :learned } else { :fixed(rng.between(1, 100)) }
+data Outcome { world: Simulation, owners: List<Owner>, offers: Map<Int, (Int, Offer)> }
 
+fn audit(trial: Trial, policy: SavePolicy, seed: Int) -> Outcome {
   var world = Simulation.new(trial.office, policy, seed), books = Books {}, guest_seconds = 0
   var owners = trial.visits.map(visits => Owner { visits }), offers = Map<Int, (Int, Offer)>()
   while not world.is_over() {
@@ -256,19 +216,41 @@ fn audit(seed: Int) -> Simulation {
     expect world.matchmaker.shelf.complete.any(kept => kept.job == id and kept.progress == job.work)
   }
 
-  world
+  Outcome { world, owners, offers }
+}
+
+fn audit_troubled(seed: Int) -> Simulation {
+  var rng = random.new(seed)
+  trial = troubled_office(edit rng)
+  policy: SavePolicy = if rng.chance(0.5) { :learned } else { :fixed(rng.between(1, 100)) }
+  audit(trial, policy, seed).world
+}
+
+fn audit_daily(seed: Int, lateness: Int) -> Outcome {
+  var rng = random.new(seed)
+  outcome = audit(daily_office(edit rng, lateness), :learned, seed)
+
+  // Every visit outlasts an outage, so no stretch goes unreported for long.
+  for id, owner in outcome.owners {
+    learned = outcome.world.matchmaker.desktops[id].history.stretches
+    for absence in owner.absences {
+      expect learned.has(absence) or absence.start + absence.length > outcome.world.now - hour
+    }
+  }
+
+  outcome
 }
 
 test "the rules hold in every second, and every job finishes once things calm down" (seed: u32) {
   set_time_limit(120s)
-  _ = audit(seed)
+  _ = audit_troubled(seed)
 }
 
 test "the audited offices reach every way that a guest can leave" {
   set_time_limit(120s)
   var seen = Set<Departure>()
   for seed in 0..120 {
-    for _, stay in audit(seed).ledger.stays {
+    for _, stay in audit_troubled(seed).ledger.stays {
       if stay.departure is some(departure) { seen.add(departure) }
     }
   }
@@ -277,5 +259,29 @@ test "the audited offices reach every way that a guest can leave" {
 }
 
 test "the same office and seed give the same run" {
-  expect audit(7).ledger.stays == audit(7).ledger.stays
+  expect audit_troubled(7).ledger.stays == audit_troubled(7).ledger.stays
+}
+
+test "the rules hold over days of loosely kept routines" (seed: u32) {
+  set_time_limit(120s)
+  _ = audit_daily(seed, lateness: 40 * minute)
+}
+
+// An offer that's made just after the owner's return, before that's reported, takes the break to
+// have overrun. The desktop refuses it, so it has no stay.
+test "after two days of a strict routine, each guest is told when the owner will be back" {
+  set_time_limit(120s)
+  outcome = audit_daily(each(0..8), lateness: 0)
+  var checked = 0
+  for attempt, _ in outcome.world.ledger.stays {
+    (id, offer) = outcome.offers[attempt]
+    back =
+      outcome.owners[id].visits.first_where(visit => visit.from > offer.idle_since) else continue
+    if back.from < 2 * day { continue }
+
+    expect offer.expected_until == back.from
+    checked += 1
+  }
+
+  expect checked > 0
 }
