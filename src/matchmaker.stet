@@ -1,4 +1,6 @@
 // The rules of the one node that's always on. It knows a desktop only from that desktop's reports.
+part matchmaker_terms
+
 import ./history { History, is_expected_end }
 import ./link { Link }
 import ./office { Job }
@@ -30,10 +32,18 @@ pub type Matchmaker {
   pub readonly desktops: List<DesktopRecord>,
   last_attempt: Attempt = 0,
 }
+  // If it says that a job's newest checkpoint is on its own shelf, all of that checkpoint is there.
+  claim every id, record in @jobs {
+    record.newest.checkpoint.job == id
+      and (record.newest.holder != :matchmaker or @shelf.complete.has(record.newest.checkpoint))
+  }
 
 pub fn Matchmaker.new(link: Link, policy: SavePolicy, jobs: [Job], desktops: Size) -> Matchmaker {
   claim result.link == link and result.desktops.size == desktops and result.jobs.size == jobs.size
   claim every id in 0..jobs.size { result.jobs[id].job == jobs[id] }
+  claim every record in result.jobs {
+    record.newest.holder is :matchmaker and record.newest.checkpoint.progress == 0
+  }
 
   originals = List.filled_by(jobs.size, id => Checkpoint.original(id))
   Matchmaker {
@@ -50,47 +60,29 @@ pub fn Matchmaker.new(link: Link, policy: SavePolicy, jobs: [Job], desktops: Siz
 
 pub fn JobRecord.is_finished(self) -> Bool { @newest.checkpoint.progress == @job.work }
 
-// Whether an offer that's made `now` is true to its job, to the link and to the host's history.
-pub spec fn is_fair(offer: Offer, now: Seconds, job: Job, link: Link, past: History) -> Bool {
-  offer.work == job.work
-    and (offer.pieces - 1) * link.bytes_per_second < job.state_bytes
-    and job.state_bytes <= offer.pieces * link.bytes_per_second
-    and link.has_time_for(offer.pieces, offer.load_time)
-    and is_expected_end(past.stretches, offer.idle_since, now, offer.expected_until)
-    and now + link.max_delay + offer.load_time <= offer.expected_until
-}
-
-// Whether this desktop's job, if it has one, is one that it had before or has been fairly offered.
-pub spec fn Matchmaker.has_fair_job(self, id: DesktopId, was: Matchmaker, now: Seconds) -> Bool {
-  desktop = @desktops.get(id) else return true
-  offer = desktop.placement?.offer else return true
-  was.desktops.get(id)?.placement?.offer == offer
-    or (desktop.idle_since == offer.idle_since
-      and @jobs.get(offer.job) is some(record)
-      and is_fair(offer, now, record.job, @link, desktop.history))
-}
-
-// Whether the link, the jobs and the number of desktops are as they were.
-pub spec fn Matchmaker.has_same_office(self, was: Matchmaker) -> Bool {
-  @link == was.link
-    and @desktops.size == was.desktops.size
-    and @jobs.size == was.jobs.size
-    and every id in 0..@jobs.size { @jobs[id].job == was.jobs[id].job }
-}
-
 pub fn Matchmaker.tick(edit self, now: Seconds, inbox: [Letter], edit output: Output) {
   claim @has_same_office(old self)
 
   // A job goes only where the desktop's own history promises enough time for the job's own size.
   claim every id in 0..@desktops.size { @has_fair_job(id, old self, now) }
 
+  // It drops a checkpoint, or tells a desktop to, only for a newer one that's completely stored.
+  claim @adopts_soundly(old self, inbox)
+  claim @drops_soundly(old self)
+  claim @sends_soundly(old output, output)
+
   for letter in inbox {
     invariant @has_same_office(old self)
+    invariant @adopts_soundly(old self, inbox) and @drops_soundly(old self)
+    invariant @sends_soundly(old output, output)
     invariant every id in 0..@desktops.size {
       if @desktops[id].placement is some(placement) {
         (old @desktops)[id].placement?.offer == placement.offer
       }
     }
+
+    // The matchmaker alone decides what's superseded, so it takes nobody's word for that.
+    if letter.message is :superseded(_) { continue }
 
     if serve_shelf(edit @shelf, letter, edit output) is some(checkpoint) {
       @adopt(Stored { checkpoint, holder: :matchmaker }, edit output)
@@ -118,12 +110,23 @@ fn Matchmaker.hear_status(edit self, now: Seconds, status: Status, edit output: 
 }
 
 fn Matchmaker.review_shelf(edit self, status: Status, edit output: Output) {
-  claim @has_same_office(old self)
+  claim @has_same_office(old self) and @drops_soundly(old self)
+  claim @adopts_from(old self, status)
+  claim @sends_soundly(old output, output)
 
   holder = Address.desktop(status.desktop)
-  for checkpoint in status.complete { @adopt(Stored { checkpoint, holder }, edit output) }
+  for checkpoint in status.complete {
+    invariant @has_same_office(old self)
+      and @drops_soundly(old self)
+      and @adopts_from(old self, status)
+    invariant output.letters == (old output).letters
+
+    @adopt(Stored { checkpoint, holder }, edit output)
+  }
 
   for checkpoint in status.complete + status.partial {
+    invariant @sends_soundly(old output, output)
+
     newest = @jobs[checkpoint.job].newest.checkpoint
     if newest.supersedes(checkpoint) { output.send(:matchmaker, holder, :superseded(newest)) }
   }
@@ -131,6 +134,8 @@ fn Matchmaker.review_shelf(edit self, status: Status, edit output: Output) {
 
 // Makes a completely stored checkpoint the one that its job resumes from, if it's the newest.
 fn Matchmaker.adopt(edit self, stored: Stored, edit output: Output) {
+  proved require stored.holder != :matchmaker or @shelf.complete.has(stored.checkpoint)
+
   // No job ever goes back to less progress.
   claim @jobs.size == (old @jobs).size
   claim every id in 0..@jobs.size {
@@ -160,7 +165,7 @@ fn Matchmaker.review_placement(edit self, now: Seconds, status: Status, edit out
 }
 
 fn Matchmaker.expire_leases(edit self, now: Seconds) {
-  claim @has_same_office(old self)
+  claim @has_same_office(old self) and @has_same_checkpoints(old self)
   claim every id in 0..@desktops.size {
     @desktops[id].placement is none or @desktops[id].placement == (old @desktops)[id].placement
   }
@@ -177,14 +182,16 @@ fn Matchmaker.release(edit self, id: DesktopId) {
 
 // Earlier jobs choose first, and one that fits nowhere doesn't hold up the rest.
 fn Matchmaker.place_waiting_jobs(edit self, now: Seconds, edit output: Output) {
-  claim @has_same_office(old self)
+  claim @has_same_office(old self) and @has_same_checkpoints(old self)
+  claim @sends_soundly(old output, output)
   claim every id in 0..@desktops.size { @has_fair_job(id, old self, now) }
 
   if not @jobs.any(record => @is_waiting(now, record)) { return }
 
   var candidates = @free_desktops(now)
   for id in 0..@jobs.size {
-    invariant @has_same_office(old self)
+    invariant @has_same_office(old self) and @has_same_checkpoints(old self)
+    invariant @sends_soundly(old output, output)
     invariant every host in 0..@desktops.size { @has_fair_job(host, old self, now) }
     invariant every candidate in candidates { @is_free(candidate, now) }
     invariant are_distinct(candidates)
@@ -204,25 +211,6 @@ fn Matchmaker.is_waiting(self, now: Seconds, record: JobRecord) -> Bool {
     and not record.is_finished()
     and now >= record.job.submitted_at
     and @is_in_touch(now, record.newest.holder)
-}
-
-// Whether the candidate has no job, and is described as its own reports and history have it.
-spec fn Matchmaker.is_free(self, candidate: Candidate, now: Seconds) -> Bool {
-  desktop = @desktops.get(candidate.desktop) else return false
-  desktop.placement is none
-    and desktop.idle_since == candidate.idle_since
-    and is_expected_end(
-      desktop.history.stretches,
-      candidate.idle_since,
-      now,
-      now + candidate.expected,
-    )
-}
-
-spec fn are_distinct(candidates: [Candidate]) -> Bool {
-  every later in 0..candidates.size {
-    every earlier in 0..later { candidates[earlier].desktop < candidates[later].desktop }
-  }
 }
 
 fn Matchmaker.free_desktops(self, now: Seconds) -> List<Candidate> {

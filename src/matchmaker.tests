@@ -123,3 +123,10 @@ test "a job is finished when its result is on the matchmaker's shelf" {
   expect matchmaker.jobs[0].is_finished() and matchmaker.shelf.complete == [saved(hour)]
   expect placed(matchmaker.after(0, [idle(1, hour)])).is_empty()
 }
+
+test "the matchmaker drops nothing on another node's word" {
+  var matchmaker = matchmaker_for([small]), output = Output {}
+  letter = Letter { from: :desktop(0), to: :matchmaker, message: :superseded(saved(10)) }
+  matchmaker.tick(1, [letter], edit output)
+  expect matchmaker.shelf.complete == [Checkpoint.original(0)]
+}

@@ -51,6 +51,11 @@ pub data Offer {
 
 pub data Stored { checkpoint: Checkpoint, holder: Address }
 
+// Whether this is the holder's own report, and says that it has the whole checkpoint.
+pub spec fn Status.vouches_for(self, stored: Stored) -> Bool {
+  stored.holder == :desktop(@desktop) and @complete.has(stored.checkpoint)
+}
+
 // The first orders of an attempt offer the job, and later ones renew its lease.
 pub data Orders {
   offer: Offer,
