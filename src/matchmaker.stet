@@ -38,9 +38,34 @@ pub type Matchmaker {
       and (record.newest.holder != :matchmaker or @shelf.complete.has(record.newest.checkpoint))
   }
 
+  // A job is leased to one desktop at most.
+  claim every desktop in @desktops {
+    if desktop.placement is some(placement) { @jobs.get(placement.offer.job)?.is_placed == true }
+  }
+  claim every one in 0..@desktops.size {
+    every other in 0..@desktops.size {
+      if one != other
+          and @desktops[one].placement is some(a)
+          and @desktops[other].placement is some(b) {
+        a.offer.job != b.offer.job
+      }
+    }
+  }
+
+  // It knows of an idle stretch only from a report, so any later report is from after its start.
+  claim every desktop in @desktops {
+    if desktop.idle_since is some(start) { desktop.reported_at is some(time) and time >= start }
+  }
+  claim every desktop in @desktops {
+    if desktop.placement is some(placement) {
+      desktop.reported_at is some(time) and time >= placement.offer.idle_since
+    }
+  }
+
 pub fn Matchmaker.new(link: Link, policy: SavePolicy, jobs: [Job], desktops: Size) -> Matchmaker {
   claim result.link == link and result.desktops.size == desktops and result.jobs.size == jobs.size
   claim every id in 0..jobs.size { result.jobs[id].job == jobs[id] }
+  claim every desktop in result.desktops { desktop.placement is none }
   claim every record in result.jobs {
     record.newest.holder is :matchmaker and record.newest.checkpoint.progress == 0
   }
@@ -61,7 +86,8 @@ pub fn Matchmaker.new(link: Link, policy: SavePolicy, jobs: [Job], desktops: Siz
 pub fn JobRecord.is_finished(self) -> Bool { @newest.checkpoint.progress == @job.work }
 
 pub fn Matchmaker.tick(edit self, now: Seconds, inbox: [Letter], edit output: Output) {
-  claim @has_same_office(old self)
+  proved require @is_not_ahead_of(now)
+  claim @has_same_office(old self) and @is_not_ahead_of(now)
 
   // A job goes only where the desktop's own history promises enough time for the job's own size.
   claim every id in 0..@desktops.size { @has_fair_job(id, old self, now) }
@@ -71,8 +97,15 @@ pub fn Matchmaker.tick(edit self, now: Seconds, inbox: [Letter], edit output: Ou
   claim @drops_soundly(old self)
   claim @sends_soundly(old output, output)
 
+  // It takes a job back only when the lease has run out, or the desktop says that it's done with
+  // it.
+  claim @keeps_leases(old self, now, inbox)
+  claim @grants_soundly(old output, output, now, inbox)
+
   for letter in inbox {
-    invariant @has_same_office(old self)
+    invariant @has_same_office(old self) and @is_not_ahead_of(now)
+    invariant @keeps_leases(old self, now, inbox)
+      and @grants_soundly(old output, output, now, inbox)
     invariant @adopts_soundly(old self, inbox) and @drops_soundly(old self)
     invariant @sends_soundly(old output, output)
     invariant every id in 0..@desktops.size {
@@ -112,6 +145,10 @@ fn Matchmaker.hear_status(edit self, now: Seconds, status: Status, edit output: 
 fn Matchmaker.review_shelf(edit self, status: Status, edit output: Output) {
   claim @has_same_office(old self) and @drops_soundly(old self)
   claim @adopts_from(old self, status)
+  claim every letter in output.letters {
+    (old output).letters.has(letter) or letter.message is :superseded(_)
+  }
+
   claim @sends_soundly(old output, output)
 
   holder = Address.desktop(status.desktop)
@@ -125,6 +162,10 @@ fn Matchmaker.review_shelf(edit self, status: Status, edit output: Output) {
   }
 
   for checkpoint in status.complete + status.partial {
+    invariant every letter in output.letters {
+      (old output).letters.has(letter) or letter.message is :superseded(_)
+    }
+
     invariant @sends_soundly(old output, output)
 
     newest = @jobs[checkpoint.job].newest.checkpoint
@@ -167,7 +208,9 @@ fn Matchmaker.review_placement(edit self, now: Seconds, status: Status, edit out
 fn Matchmaker.expire_leases(edit self, now: Seconds) {
   claim @has_same_office(old self) and @has_same_checkpoints(old self)
   claim every id in 0..@desktops.size {
-    @desktops[id].placement is none or @desktops[id].placement == (old @desktops)[id].placement
+    was = (old @desktops)[id].placement
+    @desktops[id].placement
+      == if was is some(lease) and now >= lease.lease_until { none } else { was }
   }
 
   for id in 0..@desktops.size {
@@ -182,9 +225,12 @@ fn Matchmaker.release(edit self, id: DesktopId) {
 
 // Earlier jobs choose first, and one that fits nowhere doesn't hold up the rest.
 fn Matchmaker.place_waiting_jobs(edit self, now: Seconds, edit output: Output) {
+  proved require @is_not_ahead_of(now)
   claim @has_same_office(old self) and @has_same_checkpoints(old self)
   claim @sends_soundly(old output, output)
   claim every id in 0..@desktops.size { @has_fair_job(id, old self, now) }
+  claim @is_not_ahead_of(now) and @only_adds_leases(old self)
+  claim @grants_soundly(old output, output, now, [])
 
   if not @jobs.any(record => @is_waiting(now, record)) { return }
 
@@ -195,6 +241,8 @@ fn Matchmaker.place_waiting_jobs(edit self, now: Seconds, edit output: Output) {
     invariant every host in 0..@desktops.size { @has_fair_job(host, old self, now) }
     invariant every candidate in candidates { @is_free(candidate, now) }
     invariant are_distinct(candidates)
+    invariant @is_not_ahead_of(now) and @only_adds_leases(old self)
+    invariant @grants_soundly(old output, output, now, [])
 
     if candidates.is_empty() { return }
     if not @is_waiting(now, @jobs[id]) { continue }
@@ -234,6 +282,7 @@ fn Matchmaker.free_desktops(self, now: Seconds) -> List<Candidate> {
 
 fn Matchmaker.place(edit self, now: Seconds, id: JobId, host: Candidate, edit output: Output) {
   proved require 0 <= id < @jobs.size and not @jobs[id].is_placed
+  proved require @is_free(host, now)
 
   // The expected stretch covers the load, with the network's losses and delays.
   proved require host.expected >= @link.transfer_time(@link.piece_count(@jobs[id].job.state_bytes))
@@ -265,7 +314,9 @@ fn Matchmaker.send_orders(
   offer: Offer,
   edit output: Output,
 ) {
-  lease_until = now + @patience()
+  proved require @may_lease(host, offer)
+
+  lease_until = now + patience(@link)
   @desktops[host].placement = Placement { offer, lease_until }
 
   expected = @desktops[host].history.expected_remaining(offer.idle_since, now)
@@ -297,8 +348,8 @@ fn Matchmaker.choose_keeper(self, now: Seconds, host: DesktopId) -> Address {
 fn Matchmaker.is_in_touch(self, now: Seconds, node: Address) -> Bool {
   match node {
     :matchmaker => true
-    :desktop(id) => @desktops[id].reported_at is some(time) and now - time < @patience()
+    :desktop(id) => @desktops[id].reported_at is some(time) and now - time < patience(@link)
   }
 }
 
-fn Matchmaker.patience(self) -> Seconds { @link.transfer_time(heartbeats_of_patience * heartbeat) }
+fn patience(link: Link) -> Seconds { link.transfer_time(heartbeats_of_patience * heartbeat) }

@@ -12,7 +12,7 @@ fn matchmaker_for(jobs: [Job]) -> Matchmaker { Matchmaker.new(Link {}, :learned,
 fn idle(desktop: DesktopId, usually: Seconds) -> Status {
   Status {
     desktop,
-    sent_at: 0,
+    sent_at: day,
     idle_since: day,
     last_stretch: Stretch { start: 0, length: usually },
   }

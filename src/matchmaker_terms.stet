@@ -107,3 +107,68 @@ spec fn are_distinct(candidates: [Candidate]) -> Bool {
     every earlier in 0..later { candidates[earlier].desktop < candidates[later].desktop }
   }
 }
+
+// Whether it's holding the offer's job for this desktop, at least until the given time.
+pub spec fn Matchmaker.holds(self, host: DesktopId, offer: Offer, until: Seconds) -> Bool {
+  @desktops.get(host)?.placement is some(placement)
+    and placement.offer == offer
+    and until <= placement.lease_until
+}
+
+// Whether one of these letters is the desktop's report that it's done with the offer.
+pub spec fn is_given_up(host: DesktopId, offer: Offer, letters: [Letter]) -> Bool {
+  any letter in letters {
+    letter.message is :status(status) and status.desktop == host and status.ends(offer)
+  }
+}
+
+// Whether each lease still stands, unless it has run out or its desktop has given it up.
+pub spec fn Matchmaker.keeps_leases(self, was: Matchmaker, now: Seconds, inbox: [Letter]) -> Bool {
+  every host in 0..was.desktops.size {
+    if was.desktops[host].placement is some(lease) {
+      @holds(host, lease.offer, lease.lease_until)
+        or now >= lease.lease_until
+        or is_given_up(host, lease.offer, inbox)
+    }
+  }
+}
+
+// Whether it stands by each lease that it has sent, in the same way.
+pub spec fn Matchmaker.grants_soundly(
+  self,
+  before: Output,
+  after: Output,
+  now: Seconds,
+  inbox: [Letter],
+) -> Bool {
+  every letter in after.letters {
+    if not before.letters.has(letter) and letter.message is :orders(orders) {
+      letter.to is :desktop(host)
+        and (@holds(host, orders.offer, orders.lease_until)
+          or now >= orders.lease_until
+          or is_given_up(host, orders.offer, inbox))
+    }
+  }
+}
+
+// Whether no lease was granted after `now`, so that a renewal can't shorten one.
+pub spec fn Matchmaker.is_not_ahead_of(self, now: Seconds) -> Bool {
+  every desktop in @desktops {
+    if desktop.placement is some(placement) { placement.lease_until <= now + patience(@link) }
+  }
+}
+
+spec fn Matchmaker.only_adds_leases(self, was: Matchmaker) -> Bool {
+  @desktops.size == was.desktops.size and every id in 0..@desktops.size {
+    was.desktops[id].placement is none or @desktops[id].placement == was.desktops[id].placement
+  }
+}
+
+// Whether the job is set aside, no other desktop has it, and the host has reported the idle
+// stretch.
+spec fn Matchmaker.may_lease(self, host: DesktopId, offer: Offer) -> Bool {
+  @jobs.get(offer.job)?.is_placed == true
+    and @desktops.get(host)?.reported_at is some(time)
+    and time >= offer.idle_since
+    and every id, desktop in @desktops { id == host or desktop.placement?.offer.job != offer.job }
+}

@@ -34,7 +34,7 @@ pub data Status {
   guest: Activity? = none,
   complete: List<Checkpoint> = [],
   partial: List<Checkpoint> = [],
-}
+} where (idle_since else sent_at) <= sent_at
 
 pub type Activity = moving | working | saving
 
@@ -47,6 +47,13 @@ pub data Offer {
   load_time: Seconds,
   idle_since: Seconds,  // This names the idle stretch that the matchmaker had in mind.
   expected_until: Seconds,
+}
+
+// Whether the report shows that an offer is over: its idle stretch has ended, or it was heard and
+// no guest came of it or is left.
+pub spec fn Status.ends(self, offer: Offer) -> Bool {
+  (@sent_at > offer.idle_since and @idle_since != offer.idle_since)
+    or (@last_attempt == offer.attempt and @guest is none)
 }
 
 pub data Stored { checkpoint: Checkpoint, holder: Address }

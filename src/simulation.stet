@@ -20,6 +20,7 @@ pub type Simulation {
   inboxes: List<List<Letter>>,            // One for each desktop.
   pub readonly finished_jobs: Int = 0,
 }
+  claim @matchmaker.is_not_ahead_of(@now)
 
 pub fn Simulation.new(office: Office, policy: SavePolicy, seed: Int) -> Simulation {
   count = office.machines.size
