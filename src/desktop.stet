@@ -1,13 +1,17 @@
 // The rules that each office computer follows.
+part desktop_terms
+
 import ./guest { Guest }
 import ./history { Stretch }
 import ./policy { DesktopId }
-import ./protocol { Activity, Departure, Letter, Orders, Output, Status, heartbeat, serve_shelf }
+import ./protocol {
+  Activity, Departure, Letter, Offer, Orders, Output, Status, heartbeat, serve_shelf,
+}
 import ./shelf { Attempt, Shelf }
 import ./units { Seconds }
 
 pub type Desktop {
-  id: DesktopId,
+  pub readonly id: DesktopId,
   pub readonly shelf: Shelf,
   pub readonly guest: Guest? = none,
   pub readonly idle_since: Seconds? = none,
@@ -15,7 +19,10 @@ pub type Desktop {
   last_attempt: Attempt = 0,
   next_report: Seconds = 0,
 }
-  claim if @guest is not none { @idle_since is not none }
+  // A guest belongs to the latest offer, and to the idle stretch that's under way.
+  claim if @guest is some(guest) {
+    @idle_since == guest.orders.offer.idle_since and @last_attempt == guest.orders.offer.attempt
+  }
 
 pub fn Desktop.new(id: DesktopId) -> Desktop { Desktop { id, shelf: Shelf.new([]) } }
 
@@ -28,10 +35,26 @@ pub fn Desktop.tick(
   edit output: Output,
 ) -> Activity? {
   claim if is_owner_present { result is none and @guest is none }
+  claim (@idle_since is none) == is_owner_present
   claim if is_owner_present { Guest.spend_second never called }
 
   // The matchmaker counts on this when it gives a silent desktop's job to another.
-  claim if result is not none { @guest is some(guest) and now < guest.orders.lease_until }
+  claim (result is none) == (@guest is none)
+  claim if @guest is some(guest) { now < guest.orders.lease_until }
+  claim @follows_orders(old self, now, inbox)
+  claim @keeps_refusing(old self, now, now + 1)
+
+  // What it reports is true, and its guest saves the whole state to another node.
+  claim @id == old @id
+  claim every letter in output.letters {
+    (old output).letters.has(letter) or @may_send(letter, now + 1)
+  }
+
+  claim if (old self).saves_elsewhere() and name_other_keepers(inbox, @id) {
+    @saves_elsewhere() and every letter in output.letters {
+      (old output).letters.has(letter) or not is_save_to_self(letter)
+    }
+  }
 
   // A desktop gives up a checkpoint only when it's told of one with more progress.
   claim every had in old @shelf.complete {
@@ -43,7 +66,18 @@ pub fn Desktop.tick(
   }
 
   @watch_owner(now, is_owner_present, edit output)
-  for letter in inbox { @hear(now, letter, edit output) }
+  for letter in inbox {
+    invariant @follows_orders(old self, now, inbox) and @keeps_refusing(old self, now, now)
+    invariant if (old self).saves_elsewhere() and name_other_keepers(inbox, @id) {
+      @saves_elsewhere()
+    }
+
+    invariant every sent in output.letters {
+      (old output).letters.has(sent) or sent.message is :stored(_) | :fetched(_)
+    }
+
+    @hear(now, letter, edit output)
+  }
 
   if @guest?.reason_to_leave(now) is some(reason) { @dismiss(now, reason, edit output) }
   if now >= @next_report { @report(now, edit output) }

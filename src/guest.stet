@@ -14,6 +14,14 @@ pub type Guest {
   phase: Phase,
   working_since: Seconds = 0,
 }
+  // A save is of the whole state as it is now.
+  claim if @phase is :saving(transfer) {
+    transfer.checkpoint == Checkpoint {
+      job: @orders.offer.job,
+      progress: @progress,
+      attempt: @orders.offer.attempt,
+    } and transfer.pieces.arrived.size == @orders.offer.pieces
+  }
 
 pub fn Guest.new(orders: Orders) -> Guest {
   checkpoint = orders.newest.checkpoint
@@ -26,6 +34,11 @@ pub fn Guest.new(orders: Orders) -> Guest {
   }
 }
 
+// Whether neither the save that's under way nor the next one would go to this node.
+pub spec fn Guest.avoids(self, host: Address) -> Bool {
+  @orders.keeper != host and not (@phase is :saving(transfer) and transfer.peer == host)
+}
+
 pub fn Guest.activity(self) -> Activity {
   match @phase {
     :loading(_) => :moving
@@ -36,6 +49,10 @@ pub fn Guest.activity(self) -> Activity {
 
 pub fn Guest.hear(edit self, now: Seconds, letter: Letter) {
   claim @progress == old @progress
+
+  // Only the matchmaker's orders change the lease, and nothing changes the offer.
+  claim @orders == old @orders or letter.message == :orders(@orders)
+  claim @orders.offer == (old @orders).offer
 
   match letter.message {
     :orders(orders) => @follow(now, orders)
@@ -51,9 +68,7 @@ pub fn Guest.hear(edit self, now: Seconds, letter: Letter) {
 
 fn Guest.follow(edit self, now: Seconds, orders: Orders) {
   // Later orders have a later lease, which sorts out those that the network reordered.
-  if orders.offer.attempt != @orders.offer.attempt or orders.lease_until <= @orders.lease_until {
-    return
-  }
+  if orders.offer != @orders.offer or orders.lease_until <= @orders.lease_until { return }
 
   @orders = orders
   :saving(transfer) = @phase else return

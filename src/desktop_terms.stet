@@ -1,0 +1,61 @@
+// The terms that a desktop's claims use. In each, `was` is the desktop before a change.
+part of desktop
+
+// Whether it isn't running the offer and won't from `now` on, however late the orders turn up.
+pub spec fn Desktop.is_done_with(self, offer: Offer, now: Seconds) -> Bool {
+  (offer.idle_since < now and @idle_since != offer.idle_since)
+    or offer.attempt < @last_attempt
+    or (offer.attempt == @last_attempt and @guest is none)
+}
+
+// Whether it's still done, at `later`, with each offer that it was done with at `earlier`.
+pub spec fn Desktop.keeps_refusing(self, was: Desktop, earlier: Seconds, later: Seconds) -> Bool {
+  every offer: Offer {
+    if was.is_done_with(offer, earlier) { @is_done_with(offer, later) }
+  }
+}
+
+// Whether any guest runs on the orders that it had or on some in the inbox, and a new one has the
+// offer's load time left of the expected stretch.
+pub spec fn Desktop.follows_orders(self, was: Desktop, now: Seconds, inbox: [Letter]) -> Bool {
+  orders = @guest?.orders else return true
+  (was.guest?.orders == orders or any letter in inbox { letter.message == :orders(orders) })
+    and (was.guest?.orders.offer == orders.offer
+      or now + orders.offer.load_time <= orders.offer.expected_until)
+}
+
+// Whether it really is done with each offer that the report says it is.
+pub spec fn Desktop.stands_by(self, status: Status, now: Seconds) -> Bool {
+  every offer: Offer {
+    if status.ends(offer) { @is_done_with(offer, now) }
+  }
+}
+
+// Whether it may send this letter. Only the matchmaker gives orders or lets checkpoints go.
+pub spec fn Desktop.may_send(self, letter: Letter, now: Seconds) -> Bool {
+  match letter.message {
+    :status(status) =>
+      status.desktop == @id and status.complete == @shelf.complete and @stands_by(status, now)
+    :store(piece) => letter.from == :desktop(@id)
+      and @guest is some(guest)
+      and piece.checkpoint.job == guest.orders.offer.job
+      and piece.checkpoint.progress == guest.progress
+      and piece.count == guest.orders.offer.pieces
+    :stored(_) | :fetch(_) | :fetched(_) => true
+    :orders(_) | :superseded(_) => false
+  }
+}
+
+pub spec fn Desktop.saves_elsewhere(self) -> Bool {
+  if @guest is some(guest) { guest.avoids(:desktop(@id)) }
+}
+
+pub spec fn name_other_keepers(inbox: [Letter], host: DesktopId) -> Bool {
+  every letter in inbox {
+    if letter.message is :orders(orders) { orders.keeper != :desktop(host) }
+  }
+}
+
+pub spec fn is_save_to_self(letter: Letter) -> Bool {
+  letter.message is :store(_) and letter.to == letter.from
+}
