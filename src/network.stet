@@ -13,13 +13,22 @@ pub type Network {
   rng: random.Rng,
   arrivals: Map<Seconds, List<Letter>> = Map(),
   pub readonly traffic: Traffic = Traffic {},
+  pub readonly posted: ProofOnly<List<Letter>> = proof_only([]),  // Every letter ever sent.
 }
+  // Whatever else it does, it makes up no letter and alters none.
+  claim every _, letters in @arrivals {
+    every letter in letters { @posted.has(letter) }
+  }
 
 pub fn Network.new(link: Link, take unplugged: List<Schedule>, seed: Int) -> Network {
   Network { link, unplugged, rng: random.new(seed) }
 }
 
 pub fn Network.send(edit self, now: Seconds, take letter: Letter) {
+  claim @posted == old @posted + [old letter]
+
+  @posted = proof_only(@posted + [letter])
+
   // A desktop that loads from its own shelf doesn't need the network.
   if letter.from == letter.to { return @arrivals.get_or_insert(now + 1, []).push(letter) }
 
@@ -43,6 +52,8 @@ pub fn Network.send(edit self, now: Seconds, take letter: Letter) {
 
 // This has to be called for every second.
 pub fn Network.take_arrivals(edit self, now: Seconds) -> List<Letter> {
+  claim every letter in result { @posted.has(letter) }
+
   @arrivals.swap_remove(now) else []
 }
 

@@ -1,11 +1,13 @@
 // Runs every node a second at a time, with only the network between them.
-import ./desktop { Desktop }
+part simulation_terms
+
+import ./desktop { Desktop, is_save_to_self }
 import ./ledger { Ledger }
 import ./matchmaker { Matchmaker }
 import ./network { Network }
-import ./office { Office }
+import ./office { Office, is_within }
 import ./policy { SavePolicy }
-import ./protocol { Activity, Event, Letter, Output }
+import ./protocol { Activity, Event, Letter, Output, Stored }
 import ./shelf { Attempt }
 import ./units { Seconds }
 
@@ -20,7 +22,40 @@ pub type Simulation {
   inboxes: List<List<Letter>>,            // One for each desktop.
   pub readonly finished_jobs: Int = 0,
 }
+  // Each node is working from the office that the user described.
+  claim @desktops.size == @office.machines.size and @inboxes.size == @desktops.size
+  claim @matchmaker.desktops.size == @desktops.size and @matchmaker.link == @office.link
+  claim @matchmaker.jobs.size == @office.jobs.size
+    and every id, job in @office.jobs { @matchmaker.jobs[id].job == job }
+  claim every id, desktop in @desktops { desktop.id == id }
+
+  // No guest ran in the last second on a desktop whose owner was there.
+  claim every id, desktop in @desktops {
+    desktop.guest is none or not is_within(@now - 1, @office.machines[id].present.periods)
+  }
+
+  // Each job's newest checkpoint is complete, on the node where the matchmaker says that it is.
+  claim every record in @matchmaker.jobs { is_stored(record.newest, @matchmaker, @desktops) }
+
+  // No desktop has ever saved a checkpoint to itself.
+  claim every letter in @network.posted { not is_save_to_self(letter) }
+
+  // No job is on two desktops.
+  claim every one in 0..@desktops.size {
+    every other in 0..@desktops.size {
+      if one != other and @desktops[one].guest is some(a) and @desktops[other].guest is some(b) {
+        a.orders.offer.job != b.orders.offer.job
+      }
+    }
+  }
+
+  // The rest is why those stay true.
   claim @matchmaker.is_not_ahead_of(@now)
+  claim every inbox in @inboxes { inbox.is_empty() }
+  claim every desktop in @desktops {
+    desktop.saves_elsewhere() and is_leased(desktop, @matchmaker)
+  }
+  claim are_harmless(@network.posted, @matchmaker, @desktops, @now)
 
 pub fn Simulation.new(office: Office, policy: SavePolicy, seed: Int) -> Simulation {
   count = office.machines.size
@@ -41,8 +76,18 @@ pub fn Simulation.is_over(self) -> Bool {
 
 // Runs the second that begins at `now`, and returns what happened in it.
 pub fn Simulation.step(edit self) -> List<Event> {
+  claim @now == old @now + 1
+
+  // No node loses a checkpoint, unless its job's newest one, which is complete, is further on.
+  claim @matchmaker.drops_soundly(old @matchmaker)
+  claim every id, desktop in @desktops { drops_soundly(desktop, (old @desktops)[id], @matchmaker) }
+
   var for_matchmaker = List<Letter>(), output = Output {}
   for letter in take @network.take_arrivals(@now) {
+    invariant @inboxes.size == @desktops.size
+    invariant every sorted in for_matchmaker { @network.posted.has(sorted) }
+    invariant every id, inbox in @inboxes { is_mail_for(id, inbox, @network.posted) }
+
     match letter.to {
       :matchmaker => for_matchmaker.push(letter)
       :desktop(id) => @inboxes[id].push(letter)
@@ -50,8 +95,31 @@ pub fn Simulation.step(edit self) -> List<Event> {
   }
 
   @matchmaker.tick(@now, for_matchmaker, edit output)
+  prove are_harmless(@network.posted, @matchmaker, @desktops, @now)
+  prove are_harmless(output.letters, @matchmaker, @desktops, @now)
+  prove every record in @matchmaker.jobs { is_stored(record.newest, @matchmaker, @desktops) }
+  prove every desktop in @desktops { is_leased_or_expired(desktop, @matchmaker, @now) }
+
+  spec from_matchmaker = output.letters
   var busy = List<(Attempt, Activity)>()
   for id, edit desktop in @desktops {
+    invariant @desktops.size == (old @desktops).size and @inboxes.size == @desktops.size
+    invariant every at in id..@desktops.size {
+      identical(@desktops[at], (old @desktops)[at])
+        and is_mail_for(at, @inboxes[at], @network.posted)
+    }
+
+    invariant every at in 0..id {
+      @inboxes[at].is_empty()
+        and has_ticked(@desktops[at], (old @desktops)[at], @matchmaker, @now)
+        and (@desktops[at].guest is none
+          or not is_within(@now, @office.machines[at].present.periods))
+    }
+
+    invariant every letter in output.letters {
+      from_matchmaker.has(letter) or is_from_one_of(letter, @desktops, id, @now + 1)
+    }
+
     is_owner_present = @office.machines[id].present.covers(@now)
     if not is_owner_present { @idle_time[id] += 1 }
 
@@ -63,16 +131,24 @@ pub fn Simulation.step(edit self) -> List<Event> {
     @inboxes[id].clear()
   }
 
-  for event in output.events { @record(event) }
+  prove are_harmless(@network.posted, @matchmaker, @desktops, @now + 1)
+  prove are_harmless(output.letters, @matchmaker, @desktops, @now + 1)
+
+  for event in output.events {
+    @ledger.record(@now, event)
+    :adopted(stored) = event else continue
+    if stored.checkpoint.progress == @office.jobs[stored.checkpoint.job].work {
+      @finished_jobs += 1
+    }
+  }
+
   for (attempt, activity) in busy { @ledger.count_second(attempt, activity) }
-  for letter in take output.letters { @network.send(@now, letter) }
+  for letter in take output.letters {
+    invariant are_harmless(@network.posted, @matchmaker, @desktops, @now + 1)
+
+    @network.send(@now, letter)
+  }
 
   @now += 1
   output.events
-}
-
-fn Simulation.record(edit self, event: Event) {
-  @ledger.record(@now, event)
-  :adopted(stored) = event else return
-  if stored.checkpoint.progress == @office.jobs[stored.checkpoint.job].work { @finished_jobs += 1 }
 }
