@@ -41,11 +41,12 @@ pub fn Desktop.tick(
   // The matchmaker counts on this when it gives a silent desktop's job to another.
   claim (result is none) == (@guest is none)
   claim if @guest is some(guest) { now < guest.orders.lease_until }
-  claim @follows_orders(old self, now, inbox)
+  claim @follows_orders(old self, inbox) and @has_time_to_load(old self, now)
   claim @keeps_refusing(old self, now, now + 1)
 
   // What it reports is true, and its guest saves the whole state to another node.
   claim @id == old @id
+  claim tells_of_no_adoption(old output, output)
   claim every letter in output.letters {
     (old output).letters.has(letter) or @may_send(letter, now + 1)
   }
@@ -67,7 +68,10 @@ pub fn Desktop.tick(
 
   @watch_owner(now, is_owner_present, edit output)
   for letter in inbox {
-    invariant @follows_orders(old self, now, inbox) and @keeps_refusing(old self, now, now)
+    invariant tells_of_no_adoption(old output, output)
+    invariant @follows_orders(old self, inbox)
+      and @has_time_to_load(old self, now)
+      and @keeps_refusing(old self, now, now)
     invariant if (old self).saves_elsewhere() and name_other_keepers(inbox, @id) {
       @saves_elsewhere()
     }

@@ -15,13 +15,16 @@ pub spec fn Desktop.keeps_refusing(self, was: Desktop, earlier: Seconds, later: 
   }
 }
 
-// Whether any guest runs on the orders that it had or on some in the inbox, and a new one has the
-// offer's load time left of the expected stretch.
-pub spec fn Desktop.follows_orders(self, was: Desktop, now: Seconds, inbox: [Letter]) -> Bool {
+// Whether any guest runs on the orders that it had, or on some in the inbox.
+pub spec fn Desktop.follows_orders(self, was: Desktop, inbox: [Letter]) -> Bool {
   orders = @guest?.orders else return true
-  (was.guest?.orders == orders or any letter in inbox { letter.message == :orders(orders) })
-    and (was.guest?.orders.offer == orders.offer
-      or now + orders.offer.load_time <= orders.offer.expected_until)
+  was.guest?.orders == orders or any letter in inbox { letter.message == :orders(orders) }
+}
+
+// Whether a guest that's new has the offer's load time left of the expected stretch.
+pub spec fn Desktop.has_time_to_load(self, was: Desktop, now: Seconds) -> Bool {
+  offer = @guest?.orders.offer else return true
+  was.guest?.orders.offer == offer or now + offer.load_time <= offer.expected_until
 }
 
 // Whether it really is done with each offer that the report says it is.
@@ -58,4 +61,10 @@ pub spec fn name_other_keepers(inbox: [Letter], host: DesktopId) -> Bool {
 
 pub spec fn is_save_to_self(letter: Letter) -> Bool {
   letter.message is :store(_) and letter.to == letter.from
+}
+
+// Only the matchmaker can say that a checkpoint counts.
+pub spec fn tells_of_no_adoption(before: Output, after: Output) -> Bool {
+  (every event in before.events { after.events.has(event) })
+    and every event in after.events { before.events.has(event) or event is not :adopted(_) }
 }

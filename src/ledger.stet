@@ -61,7 +61,45 @@ pub spec fn Ledger.borrowed(self) -> Seconds {
   @stays.values().sum(stay => stay.moving + stay.working + stay.saving)
 }
 
-pub fn Ledger.record(edit self, now: Seconds, event: Event) {
+// Whether no job has gone back, and each is as far on as its furthest checkpoint among the events.
+spec fn follow(milestones: [Milestone], before: [Milestone], events: [Event]) -> Bool {
+  milestones.size == before.size and every job in 0..milestones.size {
+    progress = milestones[job].progress
+    progress >= before[job].progress
+      and (every event in events {
+        if event is :adopted(stored) and stored.checkpoint.job == job {
+          stored.checkpoint.progress <= progress
+        }
+      })
+      and (progress == before[job].progress or any event in events {
+        event is :adopted(stored)
+          and stored.checkpoint.job == job
+          and stored.checkpoint.progress == progress
+      })
+  }
+}
+
+// Enters what happened in one second, and what each guest spent it on.
+pub fn Ledger.enter_second(edit self, now: Seconds, events: [Event], busy: [(Attempt, Activity)]) {
+  claim @borrowed() == (old self).borrowed() + busy.size
+  claim follow(@milestones, old @milestones, events)
+
+  for at, event in events {
+    invariant @borrowed() == (old self).borrowed()
+    invariant follow(@milestones, old @milestones, events[..at])
+
+    @record(now, event)
+  }
+
+  for at, (attempt, activity) in busy {
+    invariant @borrowed() == (old self).borrowed() + at
+    invariant follow(@milestones, old @milestones, events)
+
+    @count_second(attempt, activity)
+  }
+}
+
+fn Ledger.record(edit self, now: Seconds, event: Event) {
   claim @borrowed() == (old self).borrowed()
 
   // Work becomes useful only when a checkpoint is adopted, and only for that checkpoint's job.
@@ -112,7 +150,7 @@ fn Ledger.credit(edit self, now: Seconds, checkpoint: Checkpoint) {
   @milestones[checkpoint.job] = Milestone { progress: checkpoint.progress, at: now }
 }
 
-pub fn Ledger.count_second(edit self, attempt: Attempt, activity: Activity) {
+fn Ledger.count_second(edit self, attempt: Attempt, activity: Activity) {
   // The second is counted once, under what it was spent on, and nothing else changes.
   claim @borrowed() == (old self).borrowed() + 1
   claim @milestones == old @milestones

@@ -96,6 +96,7 @@ pub fn Matchmaker.tick(edit self, now: Seconds, inbox: [Letter], edit output: Ou
   claim @adopts_soundly(old self, inbox)
   claim @drops_soundly(old self)
   claim @sends_soundly(old output, output)
+  claim @tells_of_adoptions(old self, old output, output)
 
   // It takes a job back only when the lease has run out, or the desktop says that it's done with
   // it.
@@ -107,6 +108,7 @@ pub fn Matchmaker.tick(edit self, now: Seconds, inbox: [Letter], edit output: Ou
     invariant @keeps_leases(old self, now, inbox)
       and @grants_soundly(old output, output, now, inbox)
     invariant @adopts_soundly(old self, inbox) and @drops_soundly(old self)
+    invariant @tells_of_adoptions(old self, old output, output)
     invariant @sends_soundly(old output, output)
     invariant every id in 0..@desktops.size {
       if @desktops[id].placement is some(placement) {
@@ -144,7 +146,7 @@ fn Matchmaker.hear_status(edit self, now: Seconds, status: Status, edit output: 
 
 fn Matchmaker.review_shelf(edit self, status: Status, edit output: Output) {
   claim @has_same_office(old self) and @drops_soundly(old self)
-  claim @adopts_from(old self, status)
+  claim @adopts_from(old self, status) and @tells_of_adoptions(old self, old output, output)
   claim every letter in output.letters {
     (old output).letters.has(letter) or letter.message is :superseded(_)
   }
@@ -157,6 +159,7 @@ fn Matchmaker.review_shelf(edit self, status: Status, edit output: Output) {
       and @drops_soundly(old self)
       and @adopts_from(old self, status)
     invariant output.letters == (old output).letters
+    invariant @tells_of_adoptions(old self, old output, output)
 
     @adopt(Stored { checkpoint, holder }, edit output)
   }

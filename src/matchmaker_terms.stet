@@ -74,6 +74,25 @@ pub spec fn Matchmaker.sends_soundly(self, before: Output, after: Output) -> Boo
   every letter in after.letters { before.letters.has(letter) or @may_send(letter) }
 }
 
+// Whether the events tell of each job's new checkpoint, and of none that's further on than that.
+pub spec fn Matchmaker.tells_of_adoptions(
+  self,
+  was: Matchmaker,
+  before: Output,
+  after: Output,
+) -> Bool {
+  @jobs.size == was.jobs.size
+    and (every event in before.events { after.events.has(event) })
+    and (every event in after.events {
+      before.events.has(event)
+        or (event is :adopted(stored)
+          and @has_reached(stored.checkpoint.job, stored.checkpoint.progress))
+    })
+    and every id in 0..@jobs.size {
+      @jobs[id].newest == was.jobs[id].newest or after.events.has(:adopted(@jobs[id].newest))
+    }
+}
+
 // This is `adopts_soundly` for one report.
 spec fn Matchmaker.adopts_from(self, was: Matchmaker, status: Status) -> Bool {
   @jobs.size == was.jobs.size and every id in 0..@jobs.size {

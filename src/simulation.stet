@@ -1,7 +1,7 @@
 // Runs every node a second at a time, with only the network between them.
 part simulation_terms
 
-import ./desktop { Desktop, is_save_to_self }
+import ./desktop { Desktop, is_save_to_self, tells_of_no_adoption }
 import ./ledger { Ledger }
 import ./matchmaker { Matchmaker }
 import ./network { Network }
@@ -49,6 +49,11 @@ pub type Simulation {
     }
   }
 
+  // A job's useful time in the ledger is the progress of that stored checkpoint.
+  claim @ledger.milestones.size == @matchmaker.jobs.size and every id, record in @matchmaker.jobs {
+    @ledger.milestones[id].progress == record.newest.checkpoint.progress
+  }
+
   // The rest is why those stay true.
   claim @matchmaker.is_not_ahead_of(@now)
   claim every inbox in @inboxes { inbox.is_empty() }
@@ -82,6 +87,16 @@ pub fn Simulation.step(edit self) -> List<Event> {
   claim @matchmaker.drops_soundly(old @matchmaker)
   claim every id, desktop in @desktops { drops_soundly(desktop, (old @desktops)[id], @matchmaker) }
 
+  // Each new placement is fair, and a guest arrives only with its load time still left.
+  claim every id in 0..@desktops.size {
+    @matchmaker.has_fair_job(id, old @matchmaker, old @now)
+      and @desktops[id].has_time_to_load((old @desktops)[id], old @now)
+  }
+
+  // The ledger gains one second for each guest.
+  claim @ledger.borrowed()
+    == (old @ledger).borrowed() + @desktops.count(desktop => desktop.guest is not none)
+
   var for_matchmaker = List<Letter>(), output = Output {}
   for letter in take @network.take_arrivals(@now) {
     invariant @inboxes.size == @desktops.size
@@ -100,7 +115,7 @@ pub fn Simulation.step(edit self) -> List<Event> {
   prove every record in @matchmaker.jobs { is_stored(record.newest, @matchmaker, @desktops) }
   prove every desktop in @desktops { is_leased_or_expired(desktop, @matchmaker, @now) }
 
-  spec from_matchmaker = output.letters
+  spec from_matchmaker = output
   var busy = List<(Attempt, Activity)>()
   for id, edit desktop in @desktops {
     invariant @desktops.size == (old @desktops).size and @inboxes.size == @desktops.size
@@ -109,6 +124,8 @@ pub fn Simulation.step(edit self) -> List<Event> {
         and is_mail_for(at, @inboxes[at], @network.posted)
     }
 
+    invariant tells_of_no_adoption(from_matchmaker, output)
+    invariant busy.size == @desktops[..id].count(each => each.guest is not none)
     invariant every at in 0..id {
       @inboxes[at].is_empty()
         and has_ticked(@desktops[at], (old @desktops)[at], @matchmaker, @now)
@@ -117,7 +134,7 @@ pub fn Simulation.step(edit self) -> List<Event> {
     }
 
     invariant every letter in output.letters {
-      from_matchmaker.has(letter) or is_from_one_of(letter, @desktops, id, @now + 1)
+      from_matchmaker.letters.has(letter) or is_from_one_of(letter, @desktops, id, @now + 1)
     }
 
     is_owner_present = @office.machines[id].present.covers(@now)
@@ -134,15 +151,16 @@ pub fn Simulation.step(edit self) -> List<Event> {
   prove are_harmless(@network.posted, @matchmaker, @desktops, @now + 1)
   prove are_harmless(output.letters, @matchmaker, @desktops, @now + 1)
 
-  for event in output.events {
-    @ledger.record(@now, event)
-    :adopted(stored) = event else continue
-    if stored.checkpoint.progress == @office.jobs[stored.checkpoint.job].work {
-      @finished_jobs += 1
-    }
+  @ledger.enter_second(@now, output.events, busy)
+  prove every id in 0..@matchmaker.jobs.size {
+    @ledger.milestones[id].progress <= @matchmaker.jobs[id].newest.checkpoint.progress
   }
 
-  for (attempt, activity) in busy { @ledger.count_second(attempt, activity) }
+  prove every id in 0..@matchmaker.jobs.size {
+    @ledger.milestones[id].progress >= @matchmaker.jobs[id].newest.checkpoint.progress
+  }
+
+  @finished_jobs += output.events.count(event => is_finish(event, @office))
   for letter in take output.letters {
     invariant are_harmless(@network.posted, @matchmaker, @desktops, @now + 1)
 
@@ -151,4 +169,9 @@ pub fn Simulation.step(edit self) -> List<Event> {
 
   @now += 1
   output.events
+}
+
+fn is_finish(event: Event, office: Office) -> Bool {
+  event is :adopted(stored)
+    and stored.checkpoint.progress == office.jobs[stored.checkpoint.job].work
 }
