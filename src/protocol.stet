@@ -101,6 +101,11 @@ pub fn serve_shelf(edit shelf: Shelf, letter: Letter, edit output: Output) -> Ch
         and newest.progress > had.progress)
   }
 
+  // Only a piece that was really sent counts toward a checkpoint, and only as what it says it is.
+  claim before Shelf.store(_, checkpoint, index, count) {
+    letter.message == :store(Piece { checkpoint, index, count })
+  }
+
   match letter.message {
     :store(piece) => {
       output.send(letter.to, letter.from, :stored(piece))

@@ -63,6 +63,8 @@ pub type Simulation {
   claim are_harmless(@network.posted, @matchmaker, @desktops, @now)
 
 pub fn Simulation.new(office: Office, policy: SavePolicy, seed: Int) -> Simulation {
+  claim identical(result.office, office) and result.now == 0 and result.ledger.borrowed() == 0
+
   count = office.machines.size
   Simulation {
     office,
@@ -81,7 +83,7 @@ pub fn Simulation.is_over(self) -> Bool {
 
 // Runs the second that begins at `now`, and returns what happened in it.
 pub fn Simulation.step(edit self) -> List<Event> {
-  claim @now == old @now + 1
+  claim @now == old @now + 1 and identical(@office, old @office)
 
   // No node loses a checkpoint, unless its job's newest one, which is complete, is further on.
   claim @matchmaker.drops_soundly(old @matchmaker)
