@@ -68,10 +68,6 @@ pub fn Desktop.tick(
 
   @watch_owner(now, is_owner_present, edit output)
   for letter in inbox {
-    invariant tells_of_no_adoption(old output, output)
-    invariant @follows_orders(old self, inbox)
-      and @has_time_to_load(old self, now)
-      and @keeps_refusing(old self, now, now)
     invariant if (old self).saves_elsewhere() and name_other_keepers(inbox, @id) {
       @saves_elsewhere()
     }

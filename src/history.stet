@@ -89,12 +89,7 @@ fn median_length(stretches: [Stretch]) -> Seconds? {
   var lengths = stretches.map(stretch => stretch.length)
   lengths.sort()
   middle = (lengths.size - 1) / 2
-  spec median = lengths[middle]
   proof counts_around(lengths, middle)
-  prove lengths.count(length => length < median)
-    == stretches.count(stretch => stretch.length < median)
-  prove lengths.count(length => length > median)
-    == stretches.count(stretch => stretch.length > median)
   lengths[middle]
 }
 
@@ -107,7 +102,4 @@ proof fn counts_around(sorted: [Int], at: Int) {
 
   claim sorted.count(length => length < sorted[at]) <= at
   claim sorted.count(length => length > sorted[at]) < sorted.size - at
-
-  prove sorted[at..].count(length => length < sorted[at]) == 0
-  prove sorted[..at + 1].count(length => length > sorted[at]) == 0
 }

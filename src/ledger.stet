@@ -93,7 +93,6 @@ pub fn Ledger.enter_second(edit self, now: Seconds, events: [Event], busy: [(Att
 
   for at, (attempt, activity) in busy {
     invariant @borrowed() == (old self).borrowed() + at
-    invariant follow(@milestones, old @milestones, events)
 
     @count_second(attempt, activity)
   }

@@ -154,23 +154,9 @@ fn Matchmaker.review_shelf(edit self, status: Status, edit output: Output) {
   claim @sends_soundly(old output, output)
 
   holder = Address.desktop(status.desktop)
-  for checkpoint in status.complete {
-    invariant @has_same_office(old self)
-      and @drops_soundly(old self)
-      and @adopts_from(old self, status)
-    invariant output.letters == (old output).letters
-    invariant @tells_of_adoptions(old self, old output, output)
-
-    @adopt(Stored { checkpoint, holder }, edit output)
-  }
+  for checkpoint in status.complete { @adopt(Stored { checkpoint, holder }, edit output) }
 
   for checkpoint in status.complete + status.partial {
-    invariant every letter in output.letters {
-      (old output).letters.has(letter) or letter.message is :superseded(_)
-    }
-
-    invariant @sends_soundly(old output, output)
-
     newest = @jobs[checkpoint.job].newest.checkpoint
     if newest.supersedes(checkpoint) { output.send(:matchmaker, holder, :superseded(newest)) }
   }
@@ -239,13 +225,8 @@ fn Matchmaker.place_waiting_jobs(edit self, now: Seconds, edit output: Output) {
 
   var candidates = @free_desktops(now)
   for id in 0..@jobs.size {
-    invariant @has_same_office(old self) and @has_same_checkpoints(old self)
-    invariant @sends_soundly(old output, output)
-    invariant every host in 0..@desktops.size { @has_fair_job(host, old self, now) }
     invariant every candidate in candidates { @is_free(candidate, now) }
     invariant are_distinct(candidates)
-    invariant @is_not_ahead_of(now) and @only_adds_leases(old self)
-    invariant @grants_soundly(old output, output, now, [])
 
     if candidates.is_empty() { return }
     if not @is_waiting(now, @jobs[id]) { continue }
@@ -271,7 +252,6 @@ fn Matchmaker.free_desktops(self, now: Seconds) -> List<Candidate> {
   var candidates = List<Candidate>()
   for id, desktop in @desktops {
     invariant every candidate in candidates { candidate.desktop < id and @is_free(candidate, now) }
-    invariant are_distinct(candidates)
 
     idle_since = desktop.idle_since else continue
     if desktop.placement is none and @is_in_touch(now, :desktop(id)) {

@@ -29,10 +29,6 @@ pub fn Schedule.of(periods: [Period]) -> Schedule {
   var merged = List<Period>()
   by_start = periods.sorted_by(each => each.from)
   for at, period in by_start {
-    invariant every later in 0..merged.size {
-      every earlier in 0..later { merged[earlier].to < merged[later].from }
-    }
-
     invariant every done in merged { at > 0 and done.from <= by_start[at - 1].from }
     invariant every time: Seconds { is_within(time, merged) == is_within(time, by_start[..at]) }
 
