@@ -49,15 +49,21 @@ The run starts at midnight on day 1. Numbers are whole, times may have seconds, 
 NOTES.md has the smaller rules.
 
 ## What's proved and what's tested
-Proved, about a single node:
-- In a second when its owner is present, a desktop has no guest, and none works, loads or saves. Nor does one run past its lease.
-- The matchmaker places a job only where the idle stretch that it expects covers the load time, and is long enough for the link to carry the whole state. A desktop takes the job only if it's still in that stretch, with the offer's load time left. How the stretch is estimated is only tested.
-- A checkpoint counts as complete only when every piece has arrived. A desktop gives up a complete one only on word that the same job has one with more progress. That this word is true, and what the matchmaker drops from its own shelf, are only tested.
-- The peer that the matchmaker picks to keep a job's checkpoints is never its host.
+**Proved of the whole room,** for every office and every second, whichever messages the network loses, repeats or delays. These are claims on `Simulation` and its `step`, in src/simulation.stet.
+- No desktop has a guest in a second that its owner's schedule covers. A schedule covers just the periods that it was made from.
+- A job's newest checkpoint is complete on the node where the matchmaker says that it is. No node drops a checkpoint unless that newest one has more progress, and no desktop sends a save to itself.
+- No job is on two desktops at once.
+- A job is placed only where the expected idle stretch covers its load time, and it starts only in that stretch, with the load time still left. The expectation is the median described above, of what the matchmaker has learned of that desktop. The load time covers that job's whole state at the link's speed, with its average losses and one slowest round trip.
+- In the ledger, a job's useful time equals the progress of that stored checkpoint, and each second adds one for each guest. A stay's lost and unsaved time are never negative.
 
-Only tested, after every second of generated offices with losses, repeats, delays and outages (src/audit.tests):
-- Across all the nodes, no checkpoint goes until a newer one is complete, and none is stored on the desktop that made it.
-- No job runs on two desktops at once, and every job finishes once the interruptions stop.
-- Each borrowed second is counted once, and a job's useful time equals its stored progress.
+**Proved of one node:** a guest's save has as many pieces as its offer says, and a shelf counts a checkpoint as complete only when each of its pieces has arrived.
 
-Reading the office, the report's text, and that a seed repeats its run are tested by examples.
+**Checked at run time:** the ledger stops the run if a checkpoint holds work that its attempt didn't do, or isn't an advance, or if a stay begins twice or from progress that was never stored. Its proofs rest on those checks. No proof covers a run that panics, or says that none does.
+
+**Only tested,** after every second of generated offices (src/audit.tests). Some are brief with a very poor network, and others are read from text and keep daily routines for four days. The audit keeps its own record of the owners, its own estimate and its own books, and checks the rules above again too.
+- The hours in the file become the right periods, and idle time is counted correctly.
+- The matchmaker learns only stretches that really happened, misses none in the daily offices, and predicts a strict routine exactly after two days.
+- Each second goes to the right stay, under the right one of useful, saving, moving, lost and unsaved.
+- Every job finishes once the interruptions stop. The proofs only say that nothing bad happens, so a matchmaker that placed no job would pass them.
+
+A load time is an estimate. That real loads take no longer on average, give or take 5%, is tested for losses up to 60% and delays up to 30 seconds (src/simulation.tests). When guests save, the file's other lines, the report's sums and text, the log, the chart, and that a seed repeats its run are tested by examples.

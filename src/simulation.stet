@@ -112,6 +112,8 @@ pub fn Simulation.step(edit self) -> List<Event> {
   }
 
   @matchmaker.tick(@now, for_matchmaker, edit output)
+
+  // The letters that it heard were true, so what it has decided is sound.
   prove are_harmless(@network.posted, @matchmaker, @desktops, @now)
   prove are_harmless(output.letters, @matchmaker, @desktops, @now)
   prove every record in @matchmaker.jobs { is_stored(record.newest, @matchmaker, @desktops) }
@@ -150,6 +152,7 @@ pub fn Simulation.step(edit self) -> List<Event> {
     @inboxes[id].clear()
   }
 
+  // No desktop has gone back on a report, so the letters stay harmless for the next second.
   prove are_harmless(@network.posted, @matchmaker, @desktops, @now + 1)
   prove are_harmless(output.letters, @matchmaker, @desktops, @now + 1)
 
