@@ -3,7 +3,7 @@
 import random
 import ./history { Stretch }
 import ./ledger { Tally }
-import ./office { Period }
+import ./office { Office, Period }
 import ./policy { SavePolicy }
 import ./protocol { Address, Departure, Event, Offer }
 import ./shelf { Checkpoint }
@@ -221,9 +221,18 @@ fn audit(trial: Trial, policy: SavePolicy, seed: Int) -> Outcome {
 
 fn audit_troubled(seed: Int) -> Simulation {
   var rng = random.new(seed)
-  trial = troubled_office(edit rng)
+  var trial = troubled_office(edit rng)
   policy: SavePolicy = if rng.chance(0.5) { :learned } else { :fixed(rng.between(1, 100)) }
+  if policy is :fixed(interval) { trial.office.duration += saving_time(trial.office, interval) }
   audit(trial, policy, seed).world
+}
+
+// A short interval on a poor network can call for days of saving.
+fn saving_time(office: Office, interval: Int) -> Int {
+  link = office.link
+  office.jobs.sum(
+    job => job.work / interval * link.transfer_time(link.piece_count(job.state_bytes))
+  )
 }
 
 fn audit_daily(seed: Int, lateness: Int) -> Outcome {
@@ -244,6 +253,11 @@ fn audit_daily(seed: Int, lateness: Int) -> Outcome {
 test "the rules hold in every second, and every job finishes once things calm down" (seed: u32) {
   set_time_limit(120s)
   _ = audit_troubled(seed)
+}
+
+test "jobs that save after each second of work finish, though the network loses 60%" {
+  set_time_limit(120s)
+  expect audit_troubled(2_363_107_880).finished_jobs == 3
 }
 
 test "the audited offices reach every way that a guest can leave" {
