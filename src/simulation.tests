@@ -118,3 +118,11 @@ test "loading takes no longer on average than the offer says, and not far less" 
   link = Link { loss: each(0, 5, 30, 60), min_delay, max_delay }
   expect 50 <= loading_percentage(link, each(12, 100)) <= 105
 }
+
+// The job's state is 500 pieces, and its first keeper is unplugged for 200 seconds in every 400.
+test "a save isn't taken from a steady keeper when an unsteady one comes back" {
+  outages = List.filled_by(25, n => (400 * n + 200, 400 * n + 400))
+  machines = [machine(), machine([(0, 10_000)], outages), machine([(0, 10_000)])]
+  office = office_with(machines, Link { bytes_per_second: 100_000 })
+  expect run(Office { ..office, duration: 10_000 }).finished_jobs == 1
+}
