@@ -1,3 +1,4 @@
+import random
 import ./ledger { Tally }
 import ./link { Link }
 import ./office { Job, Machine, Period, Schedule }
@@ -125,4 +126,37 @@ test "a save isn't taken from a steady keeper when an unsteady one comes back" {
   machines = [machine(), machine([(0, 10_000)], outages), machine([(0, 10_000)])]
   office = office_with(machines, Link { bytes_per_second: 100_000 })
   expect run(Office { ..office, duration: 10_000 }).finished_jobs == 1
+}
+
+// The outages go on for the whole run, and may be closer together than a save takes.
+fn unsteady_peer(edit rng: random.Rng, duration: Int) -> Machine {
+  cycle = rng.between(200, 900)
+  length = rng.between(1, cycle - 1)
+  first = rng.below(cycle)
+  outages = List.filled_by(duration / cycle, n => (first + cycle * n, first + cycle * n + length))
+  machine(present: [(0, duration)], unplugged: outages)
+}
+
+test "however its peers are unplugged, a save takes at most one try for each keeper" (seed: u32) {
+  var rng = random.new(seed)
+  duration = 20_000
+  peers = List.filled_by(rng.between(1, 3), _ => unsteady_peer(edit rng, duration))
+  link = Link { bytes_per_second: 1000 * rng.between(80, 500), max_delay: rng.between(1, 5) }
+  office = Office { ..office_with([machine()] + peers, link), duration }
+
+  // It takes up to 3 minutes to give a keeper up. The matchmaker is the last one.
+  one_try = link.transfer_time(link.piece_count(office.jobs[0].state_bytes)) + 180
+  var simulation = Simulation.new(office, :fixed(300), seed), saving_for = 0
+  while not simulation.is_over() {
+    _ = simulation.step()
+    saving_for = if simulation.desktops[0].guest?.activity() == :saving {
+      saving_for + 1
+    } else {
+      0
+    }
+
+    expect saving_for <= (peers.size + 1) * one_try
+  }
+
+  expect simulation.finished_jobs == 1
 }
