@@ -16,6 +16,7 @@
 ## Other rules
 - The matchmaker is always on and never unplugged. All nodes share one clock, and no node crashes or loses its disk.
 - The matchmaker holds each job's original state, and a job is finished only when its final state is back there. It also keeps checkpoints for a host that has no peer in touch.
+- A host saves to the next desktop in the file that's in touch. If that keeper falls silent during a save, the save starts again at the next one after it, and in the end at the matchmaker. A keeper that comes back gets the next save.
 - There's one copy of a job's newest checkpoint. If its keeper is unplugged, the job can't resume until that's back.
 - A guest computes nothing while it loads or saves, and doesn't save when it's evicted. It moves only when it has to leave, and never to get a better desktop.
 - A desktop has one guest at a time. All are equally fast, and transfers don't slow each other.

@@ -22,7 +22,7 @@ pub type DesktopRecord {
   pub readonly placement: Placement? = none,
 }
 
-pub data Placement { offer: Offer, lease_until: Seconds }
+pub data Placement { offer: Offer, keeper: Address, lease_until: Seconds }
 
 pub type Matchmaker {
   pub readonly link: Link,
@@ -181,7 +181,8 @@ fn Matchmaker.adopt(edit self, stored: Stored, edit output: Output) {
 }
 
 fn Matchmaker.review_placement(edit self, now: Seconds, status: Status, edit output: Output) {
-  offer = @desktops[status.desktop].placement?.offer else return
+  placement = @desktops[status.desktop].placement else return
+  offer = placement.offer
   has_heard_offer = status.last_attempt == offer.attempt
   if status.idle_since != offer.idle_since or (has_heard_offer and status.guest is none) {
     return @release(status.desktop)
@@ -190,7 +191,8 @@ fn Matchmaker.review_placement(edit self, now: Seconds, status: Status, edit out
   // If it's waiting to load from a silent peer, let the lease run out and free the desktop.
   has_loaded = has_heard_offer and status.guest != :moving
   if has_loaded or @is_in_touch(now, @jobs[offer.job].newest.holder) {
-    @send_orders(now, status.desktop, offer, edit output)
+    saving_to: Address? = if status.guest == :saving { placement.keeper } else { none }
+    @send_orders(now, status.desktop, offer, saving_to, edit output)
   }
 }
 
@@ -286,7 +288,7 @@ fn Matchmaker.place(edit self, now: Seconds, id: JobId, host: Candidate, edit ou
     expected_until: now + host.expected,
   }
 
-  @send_orders(now, host.desktop, offer, edit output)
+  @send_orders(now, host.desktop, offer, none, edit output)
 }
 
 // Grants or renews a lease, with a plan of saves for what's now expected of the host.
@@ -295,18 +297,20 @@ fn Matchmaker.send_orders(
   now: Seconds,
   host: DesktopId,
   offer: Offer,
+  saving_to: Address?,
   edit output: Output,
 ) {
   proved require @may_lease(host, offer)
 
   lease_until = now + patience(@link)
-  @desktops[host].placement = Placement { offer, lease_until }
+  keeper = @choose_keeper(now, host, saving_to)
+  @desktops[host].placement = Placement { offer, keeper, lease_until }
 
   expected = @desktops[host].history.expected_remaining(offer.idle_since, now)
   orders = Orders {
     offer,
     newest: @jobs[offer.job].newest,
-    keeper: @choose_keeper(now, host),
+    keeper,
     plan: @policy.plan(now, expected, save_time: offer.load_time),
     lease_until,
   }
@@ -315,14 +319,17 @@ fn Matchmaker.send_orders(
 }
 
 // Each host saves to the next desktop that's in touch, which spreads the checkpoints round the
-// room.
-fn Matchmaker.choose_keeper(self, now: Seconds, host: DesktopId) -> Address {
+// room. A change of keeper starts a save again, so one that's under way moves only if its keeper is
+// silent, and never back to an earlier one. At worst it ends on the matchmaker.
+fn Matchmaker.choose_keeper(self, now: Seconds, host: DesktopId, saving_to: Address?) -> Address {
   require 0 <= host < @desktops.size
   claim result != :desktop(host)
 
+  var may_choose = saving_to is none
   for step in 1..@desktops.size {
     peer = Address.desktop((host + step) % @desktops.size)
-    if @is_in_touch(now, peer) { return peer }
+    if peer == saving_to { may_choose = true }
+    if may_choose and @is_in_touch(now, peer) { return peer }
   }
 
   :matchmaker

@@ -94,6 +94,16 @@ test "a guest saves to a peer that's in touch, or else to the matchmaker" {
   expect orders_in(matchmaker.after(255, [hosting(2)]))[0].keeper == :matchmaker
 }
 
+test "a keeper that's back in touch gets the next save, and not the one that's under way" {
+  var matchmaker = matchmaker_for([large])
+  saving = Status { ..hosting(2), guest: :saving }
+  expect orders_in(matchmaker.after(0, [idle(2, hour), busy(1)]))[0].keeper == :desktop(1)
+  expect orders_in(matchmaker.after(100, [busy(0), saving]))[0].keeper == :desktop(1)
+  expect orders_in(matchmaker.after(130, [busy(0), saving]))[0].keeper == :matchmaker
+  expect orders_in(matchmaker.after(140, [busy(1), saving]))[0].keeper == :matchmaker
+  expect orders_in(matchmaker.after(150, [hosting(2)]))[0].keeper == :desktop(0)
+}
+
 test "an old checkpoint is let go for a complete one, and not for a partial one" {
   var matchmaker = matchmaker_for([large])
   old_holder = Status { ..busy(0), complete: [saved(10)] }
