@@ -160,3 +160,13 @@ test "however its peers are unplugged, a save takes at most one try for each kee
 
   expect simulation.finished_jobs == 1
 }
+
+// Breaks of 60 and 300 seconds come by turns, and the job takes 102 to load. The desktop is
+// unplugged through the first four, and the job is submitted before the fifth.
+test "a job isn't placed in a short break that the desktop has only had while unplugged" {
+  present = [(0, 100), (160, 400), (700, 1100), (1160, 1400), (1700, 2100), (2160, 3000)]
+  desk = machine(present, unplugged: [(0, 750), (1000, 1750)])
+  office = office_with([desk], Link { bytes_per_second: 500_000 })
+  job = Job { ..office.jobs[0], submitted_at: 2000 }
+  expect run(Office { ..office, duration: 3000, jobs: [job] }).hosts().is_empty()
+}
