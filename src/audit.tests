@@ -71,6 +71,15 @@ fn check_checkpoints(world: Simulation, before: [(Checkpoint, Address)]) {
   }
 }
 
+// Whichever reports were lost, one that gets through tells of every stretch that had ended by then.
+fn check_histories(world: Simulation, owners: [Owner]) {
+  for id, record in world.matchmaker.desktops {
+    reported_at = record.reported_at else continue
+    ended = owners[id].absences.filter(absence => absence.start + absence.length <= reported_at)
+    expect record.history.stretches == ended.last_items(100)
+  }
+}
+
 // When README.md says to expect the owner back. It shares no code with the matchmaker.
 fn expected_return(past: [Stretch], start: Int, now: Int) -> Int {
   longer = past.filter(stretch => start + stretch.length > now)
@@ -207,6 +216,7 @@ fn audit(trial: Trial, policy: SavePolicy, seed: Int) -> Outcome {
 
     check_guests(world, owners)
     check_checkpoints(world, before)
+    check_histories(world, owners)
     check_offers(world, second, owners, edit offers)
     check_arrivals(world, second, events, offers)
     if not events.is_empty() { check_accounts(world, books, guest_seconds) }

@@ -17,7 +17,7 @@ pub type JobRecord { pub readonly job: Job, pub readonly newest: Stored, is_plac
 
 pub type DesktopRecord {
   pub readonly history: History,
-  reported_at: Seconds? = none,
+  pub readonly reported_at: Seconds? = none,
   idle_since: Seconds? = none,
   pub readonly placement: Placement? = none,
 }
