@@ -2,7 +2,7 @@
 part desktop_terms
 
 import ./guest { Guest }
-import ./history { Stretch }
+import ./history { History, Stretch }
 import ./policy { DesktopId }
 import ./protocol {
   Activity, Departure, Letter, Offer, Orders, Output, Status, heartbeat, serve_shelf,
@@ -15,7 +15,7 @@ pub type Desktop {
   pub readonly shelf: Shelf,
   pub readonly guest: Guest? = none,
   pub readonly idle_since: Seconds? = none,
-  last_stretch: Stretch? = none,
+  history: History = History.new(),
   last_attempt: Attempt = 0,
   next_report: Seconds = 0,
 }
@@ -89,7 +89,7 @@ pub fn Desktop.tick(
 fn Desktop.watch_owner(edit self, now: Seconds, is_present: Bool, edit output: Output) {
   if is_present and @idle_since is some(start) {
     @dismiss(now, :evicted, edit output)
-    @last_stretch = Stretch { start, length: now - start }
+    @history.learn(Stretch { start, length: now - start })
     @idle_since = none
     @next_report = now
   } else if not is_present and @idle_since is none {
@@ -139,7 +139,7 @@ fn Desktop.report(edit self, now: Seconds, edit output: Output) {
     desktop: @id,
     sent_at: now,
     idle_since: @idle_since,
-    last_stretch: @last_stretch,
+    stretches: @history.stretches,
     last_attempt: @last_attempt,
     guest: @guest?.activity(),
     complete: @shelf.complete,

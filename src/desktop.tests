@@ -37,7 +37,7 @@ test "a desktop reports at each heartbeat, and at once when its owner comes or g
   }
 
   expect times == [0, 10, 13, 23, 25, 35]
-  expect desktop.live(45).status()?.last_stretch == Stretch { start: 0, length: 13 }
+  expect desktop.live(45).status()?.stretches == [Stretch { start: 0, length: 13 }]
 }
 
 test "a returning owner evicts the guest in that second" {

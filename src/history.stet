@@ -1,4 +1,4 @@
-// What the matchmaker has learned about one desktop's idle stretches.
+// One desktop's idle stretches, and what the matchmaker expects from them.
 import ./units { Seconds, day, hour }
 
 // Older stretches are forgotten, so that a change of habits shows within a few weeks.
@@ -11,7 +11,7 @@ pub type History { pub readonly stretches: List<Stretch> = [] }
 
 pub fn History.new() -> History { History {} }
 
-// A desktop reports its last stretch again and again, so a repeat is ignored.
+// A desktop reports its stretches again and again, so a repeat is ignored.
 pub fn History.learn(edit self, stretch: Stretch) {
   // A new stretch is remembered as it was reported, and only the oldest makes room for it.
   claim if (old @stretches).last() is some(last) and stretch.start <= last.start {

@@ -138,7 +138,7 @@ fn Matchmaker.hear_status(edit self, now: Seconds, status: Status, edit output: 
 
   desktop.reported_at = status.sent_at
   desktop.idle_since = status.idle_since
-  if status.last_stretch is some(stretch) { desktop.history.learn(stretch) }
+  for stretch in status.stretches { desktop.history.learn(stretch) }
 
   @review_shelf(status, edit output)
   @review_placement(now, status, edit output)

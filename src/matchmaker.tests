@@ -14,7 +14,7 @@ fn idle(desktop: DesktopId, usually: Seconds) -> Status {
     desktop,
     sent_at: day,
     idle_since: day,
-    last_stretch: Stretch { start: 0, length: usually },
+    stretches: [Stretch { start: 0, length: usually }],
   }
 }
 

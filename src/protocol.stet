@@ -29,7 +29,7 @@ pub data Status {
   desktop: DesktopId,
   sent_at: Seconds,
   idle_since: Seconds?,  // This is none while the owner is present.
-  last_stretch: Stretch? = none,
+  stretches: List<Stretch> = [],  // The latest that have ended, in order.
   last_attempt: Attempt = 0,  // The latest that it was offered. A guest always belongs to this one.
   guest: Activity? = none,
   complete: List<Checkpoint> = [],

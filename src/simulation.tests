@@ -170,3 +170,9 @@ test "a job isn't placed in a short break that the desktop has only had while un
   job = Job { ..office.jobs[0], submitted_at: 2000 }
   expect run(Office { ..office, duration: 3000, jobs: [job] }).hosts().is_empty()
 }
+
+test "after a long outage, the matchmaker learns the last 100 stretches" {
+  desk = machine(List.filled_by(150, n => (10 * n + 5, 10 * n + 10)), unplugged: [(20, 1600)])
+  learned = run(office_with([desk])).matchmaker.desktops[0].history.stretches
+  expect learned.map(stretch => stretch.start) == List.filled_by(100, n => 500 + 10 * n)
+}
