@@ -111,6 +111,27 @@ test "the chart shows where the time went" with scenarios {
   })
 }
 
+// With this seed, bo's report of ann's save is lost just before bo is unplugged. So the job starts
+// again from nothing on cy, which has passed that save by the time that it's heard of.
+test "the chart shows work as lost where another desktop had done it already" with scenarios {
+  office = """
+    run 12h
+    loss 30%
+    job sums 20h 6GB
+    desktop ann
+      present 1 02:09:11-24:00
+    desktop bo
+      present 1 00:00-24:00
+      unplugged 1 02:08:10-04:00
+    desktop cy
+    """
+  with_tool(() => {
+    output = run_command("- --seed 3 --log --chart", input: office).stdout
+    expect output.contains("day 1 04:00:01  sums is saved at 1:06:20 on bo\n")
+    expect output.lines().has("cy     ......>>xxxAAsAAAAAAsAAAAAAAAs??????")
+  })
+}
+
 test "the log shows a lone desktop saving to the matchmaker, and no name's control codes"
     with scenarios {
   office = "run 6m\njob su\u{1b}ms 1000s 50MB\ndesktop ann"
