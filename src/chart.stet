@@ -1,5 +1,6 @@
 // Draws each day of a run, with a row for each desktop.
 import unicode
+import ./desktop { Desktop }
 import ./ledger { Stay }
 import ./protocol { Activity }
 import ./shelf { Attempt, JobId }
@@ -23,12 +24,13 @@ pub fn Chart.new() -> Chart { Chart {} }
 pub fn Chart.watch(edit self, run: Simulation) {
   if run.now % mark_length != mark_length / 2 { return }
 
-  @columns.push(run.desktops.map(desktop => {
-    guest = desktop.guest
-      else return if desktop.idle_since is none { Sample.owner } else { :unused }
-    attempt = guest.orders.offer.attempt
-    :guest(attempt, guest.activity(), run.ledger.stay_of(attempt).working)
-  }))
+  @columns.push(run.desktops.map(desktop => sample_of(run, desktop)))
+}
+
+fn sample_of(run: Simulation, desktop: Desktop) -> Sample {
+  guest = desktop.guest else return if desktop.idle_since is none { :owner } else { :unused }
+  attempt = guest.orders.offer.attempt
+  :guest(attempt, guest.activity(), run.ledger.stay_of(attempt).working)
 }
 
 pub fn Chart.draw(self, run: Simulation) -> Text {

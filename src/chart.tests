@@ -1,0 +1,61 @@
+import random
+import ./ledger { Tally }
+import ./trials { troubled_office }
+
+// A desktop's sample of one second, and how far that left its guest's job.
+data Seen { sample: Sample, progress: Seconds }
+
+// Marks every second of a run, which often ends while the jobs are still going.
+fn check_marks(seed: Int) -> Simulation {
+  var rng = random.new(seed)
+  var office = troubled_office(edit rng).office
+  office.duration = rng.between(1000, 3000)
+
+  var run = Simulation.new(office, :learned, seed), seconds = List<Seen>()
+  while not run.is_over() {
+    _ = run.step()
+    for desktop in run.desktops {
+      seconds.push(Seen {
+        sample: sample_of(run, desktop),
+        progress: desktop.guest?.progress else 0,
+      })
+    }
+  }
+
+  // A job's letter is on each second of its stored work, and on none of them twice.
+  marks = seconds.map(seen => (mark(run, seen.sample), seen.progress))
+  for id, milestone in run.ledger.milestones {
+    useful = marks.filter(((text, _)) => text == letter_of(id)).map(((_, progress)) => progress)
+    expect useful.sorted() == List.filled_by(milestone.progress, at => at + 1)
+  }
+
+  // The other marks add up to what the report says.
+  var all = Tally {}
+  for _, stay in run.ledger.stays { all.add(run.ledger.tally(stay)) }
+  for (symbol, total) in [
+    (">", all.moving),
+    ("s", all.saving),
+    ("x", all.lost),
+    ("?", all.unsaved),
+  ] {
+    expect marks.count(((text, _)) => text == symbol) == total
+  }
+
+  run
+}
+
+test "each second's mark says what became of that second" (seed: u32) { _ = check_marks(seed) }
+
+// A guest that's still there has lost work only if another attempt's save was reported late.
+test "the marks are right in runs with a late report, which are rare" {
+  set_time_limit(120s)
+  var late_reports = 0
+  for seed in 0..400 {
+    ledger = check_marks(seed).ledger
+    late_reports += ledger.stays.count(
+      (_, stay) => stay.departure is none and ledger.tally(stay).lost > 0
+    )
+  }
+
+  expect late_reports > 0
+}
