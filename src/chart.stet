@@ -1,7 +1,6 @@
 // Draws each day of a run, with a row for each desktop.
 import unicode
 import ./desktop { Desktop }
-import ./ledger { Stay }
 import ./protocol { Activity }
 import ./shelf { Attempt, JobId }
 import ./simulation { Simulation }
@@ -12,8 +11,8 @@ const mark_length = 20 * minute
 const marks_per_day = day / mark_length
 const ruler = "0h       3h       6h       9h       12h      15h      18h      21h"
 
-// Whether work was useful is known only later, so a sample says how far into its stay it was.
-type Sample = owner | unused | guest(attempt: Attempt, activity: Activity, worked: Seconds)
+// Whether work was useful is known only later, so a sample says how far the job had got.
+type Sample = owner | unused | guest(attempt: Attempt, activity: Activity, progress: Seconds)
 
 // There's a column for each mark, with a sample for each desktop.
 pub type Chart { columns: List<List<Sample>> = [] }
@@ -24,13 +23,12 @@ pub fn Chart.new() -> Chart { Chart {} }
 pub fn Chart.watch(edit self, run: Simulation) {
   if run.now % mark_length != mark_length / 2 { return }
 
-  @columns.push(run.desktops.map(desktop => sample_of(run, desktop)))
+  @columns.push(run.desktops.map(sample_of))
 }
 
-fn sample_of(run: Simulation, desktop: Desktop) -> Sample {
+fn sample_of(desktop: Desktop) -> Sample {
   guest = desktop.guest else return if desktop.idle_since is none { :owner } else { :unused }
-  attempt = guest.orders.offer.attempt
-  :guest(attempt, guest.activity(), run.ledger.stay_of(attempt).working)
+  :guest(guest.orders.offer.attempt, guest.activity(), guest.progress)
 }
 
 pub fn Chart.draw(self, run: Simulation) -> Text {
@@ -59,13 +57,12 @@ fn mark(run: Simulation, sample: Sample) -> Text {
     :unused => "."
     :guest(_, :moving, _) => ">"
     :guest(_, :saving, _) => "s"
-    :guest(attempt, :working, worked) => work_mark(run.ledger.stay_of(attempt), worked)
+    :guest(attempt, :working, progress) => match run.ledger.fate_of(attempt, progress) {
+      :useful => letter_of(run.ledger.stay_of(attempt).job)
+      :lost => "x"
+      :unsaved => "?"
+    }
   }
-}
-
-fn work_mark(stay: Stay, worked: Seconds) -> Text {
-  if worked <= stay.useful { return letter_of(stay.job) }
-  if stay.departure is none { "?" } else { "x" }
 }
 
 // After Z the letters begin again.

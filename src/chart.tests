@@ -5,20 +5,23 @@ import ./trials { troubled_office }
 // A desktop's sample of one second, and how far that left its guest's job.
 data Seen { sample: Sample, progress: Seconds }
 
-// Marks every second of a run, which often ends while the jobs are still going.
-fn check_marks(seed: Int) -> Simulation {
+// A guest that's still there has lost work only if another attempt's save was reported late.
+fn shows_late_report(run: Simulation) -> Bool {
+  run.ledger.stays.any((_, stay) => stay.departure is none and run.ledger.tally(stay).lost > 0)
+}
+
+// Marks every second of a run, which often ends while the jobs are still going. Returns true if the
+// run had a late report.
+fn check_marks(seed: Int) -> Bool {
   var rng = random.new(seed)
   var office = troubled_office(edit rng).office
   office.duration = rng.between(1000, 3000)
 
-  var run = Simulation.new(office, :learned, seed), seconds = List<Seen>()
+  var run = Simulation.new(office, :learned, seed), seconds = List<Seen>(), had_late_report = false
   while not run.is_over() {
-    _ = run.step()
+    if not run.step().is_empty() and shows_late_report(run) { had_late_report = true }
     for desktop in run.desktops {
-      seconds.push(Seen {
-        sample: sample_of(run, desktop),
-        progress: desktop.guest?.progress else 0,
-      })
+      seconds.push(Seen { sample: sample_of(desktop), progress: desktop.guest?.progress else 0 })
     }
   }
 
@@ -41,21 +44,14 @@ fn check_marks(seed: Int) -> Simulation {
     expect marks.count(((text, _)) => text == symbol) == total
   }
 
-  run
+  had_late_report
 }
 
 test "each second's mark says what became of that second" (seed: u32) { _ = check_marks(seed) }
 
-// A guest that's still there has lost work only if another attempt's save was reported late.
 test "the marks are right in runs with a late report, which are rare" {
   set_time_limit(120s)
   var late_reports = 0
-  for seed in 0..400 {
-    ledger = check_marks(seed).ledger
-    late_reports += ledger.stays.count(
-      (_, stay) => stay.departure is none and ledger.tally(stay).lost > 0
-    )
-  }
-
+  for seed in 0..400 { late_reports += Int(check_marks(seed)) }
   expect late_reports > 0
 }

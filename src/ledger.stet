@@ -40,6 +40,9 @@ pub data Milestone { progress: Seconds = 0, at: Seconds = 0 }
 pub type Ledger {
   pub readonly stays: Map<Attempt, Stay> = Map(),
   pub readonly milestones: List<Milestone>,  // One for each job.
+
+  // Each job's adopted checkpoints, in order. Of several in a row by one attempt, it's the last.
+  adopted: List<List<Checkpoint>>,
 }
   // A job's useful time, over all its stays, is just the progress of its newest checkpoint.
   claim every job in 0..@milestones.size {
@@ -54,7 +57,12 @@ pub type Ledger {
       and stay.resumed_from + stay.useful <= milestone.progress
   }
 
-pub fn Ledger.new(jobs: Size) -> Ledger { Ledger { milestones: List.filled(jobs, Milestone {}) } }
+pub fn Ledger.new(jobs: Size) -> Ledger {
+  Ledger {
+    milestones: List.filled(jobs, Milestone {}),
+    adopted: List.filled(jobs, List<Checkpoint>()),
+  }
+}
 
 // The seconds that guests have spent, in all.
 pub spec fn Ledger.borrowed(self) -> Seconds {
@@ -147,6 +155,10 @@ fn Ledger.credit(edit self, now: Seconds, checkpoint: Checkpoint) {
 
   stay.useful += advance
   @milestones[checkpoint.job] = Milestone { progress: checkpoint.progress, at: now }
+
+  edit adopted = @adopted[checkpoint.job]
+  if adopted.last()?.attempt == checkpoint.attempt { _ = adopted.pop() }
+  adopted.push(checkpoint)
 }
 
 fn Ledger.count_second(edit self, attempt: Attempt, activity: Activity) {
@@ -195,6 +207,16 @@ pub fn Ledger.tally(self, stay: Stay) -> Tally {
     lost: stay.working - stay.useful - unsaved,
     unsaved,
   }
+}
+
+pub type Fate = useful | lost | unsaved
+
+// What has become of the second of work with which an attempt brought its job to `progress`.
+pub fn Ledger.fate_of(self, attempt: Attempt, progress: Seconds) -> Fate {
+  stay = @stay(attempt)
+  first = @adopted[stay.job].first_where(checkpoint => checkpoint.progress >= progress)
+    else return if stay.departure is none { :unsaved } else { :lost }
+  if first.attempt == attempt { :useful } else { :lost }
 }
 
 pub fn Ledger.stay_of(self, attempt: Attempt) -> Stay { @stay(attempt) }
