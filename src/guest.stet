@@ -14,6 +14,12 @@ pub type Guest {
   phase: Phase,
   working_since: Seconds = 0,
 }
+  // A load is of the whole state that it will work on from.
+  claim if @phase is :loading(transfer) {
+    transfer.checkpoint.progress == @progress
+      and transfer.pieces.arrived.size == @orders.offer.pieces
+  }
+
   // A save is of the whole state as it is now.
   claim if @phase is :saving(transfer) {
     transfer.checkpoint == Checkpoint {
@@ -53,6 +59,13 @@ pub fn Guest.hear(edit self, now: Seconds, letter: Letter) {
   // Only the matchmaker's orders change the lease, and nothing changes the offer.
   claim @orders == old @orders or letter.message == :orders(@orders)
   claim @orders.offer == (old @orders).offer
+
+  // Loading ends only with the arrival of the last piece that was missing.
+  claim if old @phase is :loading(had) and @phase is not :loading(_) {
+    letter.message is :fetched(piece) and every at in 0..had.pieces.arrived.size {
+      had.pieces.arrived[at] or (at == piece.index and piece.checkpoint == had.checkpoint)
+    }
+  }
 
   match letter.message {
     :orders(orders) => @follow(now, orders)

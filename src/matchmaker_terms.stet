@@ -65,6 +65,8 @@ pub spec fn Matchmaker.may_send(self, letter: Letter) -> Bool {
   match letter.message {
     :superseded(newest) => @has_reached(newest.job, newest.progress)
     :orders(orders) => orders.keeper != letter.to
+      and orders.newest.checkpoint.job == orders.offer.job
+      and @has_reached(orders.offer.job, orders.newest.checkpoint.progress)
     :stored(_) | :fetched(_) => true
     :status(_) | :store(_) | :fetch(_) => false
   }

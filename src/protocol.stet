@@ -106,6 +106,13 @@ pub fn serve_shelf(edit shelf: Shelf, letter: Letter, edit output: Output) -> Ch
     letter.message == :store(Piece { checkpoint, index, count })
   }
 
+  // It hands out pieces only of a checkpoint that it has in full.
+  claim every sent in output.letters {
+    if not (old output).letters.has(sent) and sent.message is :fetched(piece) {
+      shelf.complete.has(piece.checkpoint)
+    }
+  }
+
   match letter.message {
     :store(piece) => {
       output.send(letter.to, letter.from, :stored(piece))

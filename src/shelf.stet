@@ -40,6 +40,11 @@ pub fn Shelf.store(edit self, checkpoint: Checkpoint, piece: Size, count: PieceC
     }
   }
 
+  // It waits for as many pieces as the first one said that there are.
+  claim if @partial.get(checkpoint) is some(has) {
+    has.arrived.size == ((old @partial).get(checkpoint)?.arrived.size else count)
+  }
+
   // No piece counts as having arrived until it has.
   claim if @partial.get(checkpoint) is some(has) {
     every at in 0..has.arrived.size {
