@@ -141,3 +141,13 @@ test "the log shows a lone desktop saving to the matchmaker, and no name's contr
     expect not output.contains("\u{1b}")
   })
 }
+
+test "the report writes its counts alike" with scenarios {
+  jobs = List.filled_by(1000, id => "job j{id} 1s 1KB\n").join("")
+  with_tool(() => {
+    many = run_command("-", input: "run 1d\n{jobs}desktop a").stdout
+    expect many.starts_with("Finished 1,000 of 1,000 jobs in ")
+    expect run_command("-", input: "run 1s\njob a 1s 1KB\ndesktop b").stdout
+      .ends_with(" 1 message.\n")
+  })
+}
