@@ -48,7 +48,7 @@ fn row_of(name: Str, tally_cells: [Text], last_cells: [Text]) -> List<Text> {
 
 fn headline(run: Simulation) -> Text {
   jobs = run.office.jobs.size.with_noun("job", "jobs")
-  "Finished {run.finished_jobs} of {jobs} in {show_length(run.now)}.\n"
+  "Finished {run.finished_jobs.with_commas()} of {jobs} in {show_length(run.now)}.\n"
 }
 
 fn job_table(run: Simulation, accounts: [Account]) -> Text {
@@ -109,7 +109,7 @@ fn summary(run: Simulation, all: Account) -> Text {
 
   traffic = run.network.traffic
   text.add("The network lost {traffic.lost.with_commas()} and repeated ")
-  text.add("{traffic.repeated.with_commas()} of {traffic.sent.with_commas()} messages.\n")
+  text.add("{traffic.repeated.with_commas()} of {traffic.sent.with_noun("message", "messages")}.\n")
   text
 }
 
