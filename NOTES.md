@@ -4,6 +4,9 @@
 - **What does "stored elsewhere" mean?** It's taken as "on another node than the desktop that ran the job". The newer checkpoint may be on the same peer as the older one.
 - **May a desktop keep and serve checkpoints while its owner is present?** It's taken that it may, since that's disk and network service and no guest runs. Otherwise no job could resume in office hours.
 - **What's expected of a desktop that has no history, or has outlasted all of it?** That it stays idle for as long again as it has been idle. So a first job waits about its own load time before it's placed.
+- **Should a job go where it can load but never save?** The spec rules out only stretches that are shorter than the load, so it does go. A job that takes 20 minutes to load, on a desktop that's idle for 30 at a time, then stores nothing and keeps smaller jobs that come after it waiting for good. The alternative is to ask for time to load and to save.
+- **Is one copy of a checkpoint enough?** It's taken that it is. A job whose keeper is unplugged for good never resumes, and nor does one whose keeper drops out for some minutes during every load, since a load starts again from nothing. The alternatives are a second copy, or for the latter case a load that carries on where it stopped.
+- **Should the matchmaker tell weekdays from weekends?** It doesn't, since the file only numbers its days. So the first Monday morning takes it by surprise, which costs hours of work. The alternative is to prefer stretches that began on the same day of the week.
 
 ## Rules that must always hold
 1. No guest job works, loads or saves on my desktop while I'm at it. It's gone in the second that I return.
@@ -17,14 +20,14 @@
 - The matchmaker is always on and never unplugged. All nodes share one clock, and no node crashes or loses its disk.
 - The matchmaker holds each job's original state, and a job is finished only when its final state is back there. It also keeps checkpoints for a host that has no peer in touch.
 - A host saves to the next desktop in the file that's in touch. If that keeper falls silent during a save, the save starts again at the next one after it, and in the end at the matchmaker. A keeper that comes back gets the next save.
-- There's one copy of a job's newest checkpoint. If its keeper is unplugged, the job can't resume until that's back.
+- There's one copy of a job's newest checkpoint. If its keeper is unplugged, the job can't resume until that's back. A guest that was loading from it leaves when its lease runs out.
 - A guest computes nothing while it loads or saves, and doesn't save when it's evicted. It moves only when it has to leave, and never to get a better desktop.
 - A desktop has one guest at a time. All are equally fast, and transfers don't slow each other.
 - Jobs choose desktops in the file's order. One that fits nowhere doesn't hold up the rest, and none is preempted.
 - A job's load time is an estimate of the average, so an unlucky load takes longer. It allows for the network's losses and its longest delay, and for a few more round trips where losses and delays come together. Loading from the host's own shelf is as slow as a perfect network.
 - A lease lasts about 2 minutes, and longer on a lossy or slow network. A host that's cut off for longer drops its guest, and loses what wasn't saved.
 - A guest works for at least its save time between regular saves, unless `--save-every` says otherwise.
-- The matchmaker remembers a desktop's last 100 idle stretches, and "about the same time of day" is within an hour. It doesn't know weekdays from weekends. A stretch that's under way when the run starts counts from then, and one that ends during an outage is learned after it.
-- If a save is reported after its job has moved on, it still counts. A guest that's behind it leaves, and work that both did is useful once and lost once.
-- Each mark of the chart shows the middle second of 20 minutes, so a short save may not appear.
+- The matchmaker remembers a desktop's last 100 idle stretches, and "about the same time of day" is within an hour. A stretch that's under way when the run starts counts from then, and one that ends during an outage is learned after it.
+- If a save is reported after its job has moved on, it still counts. A guest that's behind it leaves, and work that both did is useful once and lost once. A job that turns out to be finished can still show one more stay, from an offer that was on its way.
+- Each mark of the chart shows the middle second of 20 minutes, so a short save may not appear. The jobs' letters begin again after Z.
 - Lengths go up to 10,000 days, and sizes from 1KB to 1000TB, so that the arithmetic fits in 64 bits.

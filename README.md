@@ -11,7 +11,7 @@
     tmp/borrow examples/consultancy.txt --save-every 30m   # a fixed interval, for comparison
     tmp/borrow examples/consultancy.txt --seed 2           # other luck on the network
 
-It exits with 0 after a report, even if jobs are unfinished, and with 2 for bad input. The sample's report begins:
+It exits with 0 after a report, even if jobs are unfinished, with 2 for bad input, and with 3 if the report couldn't be written. The sample's report begins:
 
     Finished 5 of 5 jobs in 191:29:45.
 
@@ -56,14 +56,14 @@ NOTES.md has the smaller rules.
 - A job is placed only where the expected idle stretch covers its load time, and it starts only in that stretch, with the load time still left. The expectation is the median described above, of what the matchmaker has learned of that desktop. The load time covers that job's whole state at the link's speed, with its average losses and one slowest round trip.
 - In the ledger, a job's useful time equals the progress of that stored checkpoint, and each second adds one for each guest. A stay's lost and unsaved time are never negative.
 
-**Proved of one node:** a guest's save has as many pieces as its offer says, and a shelf counts a checkpoint as complete only when each of its pieces has arrived.
+**Proved of one node:** the matchmaker's orders resume a job from a checkpoint of that job, no further on than its newest. A guest's load and its saves have as many pieces as its offer says. A shelf counts a checkpoint as complete only when each of its pieces has arrived, and hands out pieces only of a complete one.
 
 **Checked at run time:** the ledger stops the run if a checkpoint holds work that its attempt didn't do, or isn't an advance, or if a stay begins twice or from progress that was never stored. Its proofs rest on those checks. No proof covers a run that panics, or says that none does.
 
 **Only tested,** after every second of generated offices (src/audit.tests). Some are brief with a very poor network, and others are read from text and keep daily routines for four days. The audit keeps its own record of the owners, its own estimate and its own books, and checks the rules above again too.
 - The hours in the file become the right periods, and idle time is counted correctly.
-- The matchmaker learns only stretches that really happened, misses none in the daily offices, and predicts a strict routine exactly after two days.
+- The matchmaker knows just the stretches that had really ended by a desktop's latest report, and predicts a strict routine exactly after two days.
 - Each second goes to the right stay, under the right one of useful, saving, moving, lost and unsaved.
 - Every job finishes once the interruptions stop. The proofs only say that nothing bad happens, so a matchmaker that placed no job would pass them.
 
-A load time is an estimate. That real loads take no longer on average, give or take 5%, is tested for losses up to 60% and delays up to 30 seconds (src/simulation.tests). When guests save, the file's other lines, the report's sums and text, the log, the chart, and that a seed repeats its run are tested by examples.
+A load time is an estimate. That real loads take no longer on average, give or take 5%, is tested for losses up to 60% and delays up to 30 seconds (src/simulation.tests). That a save ends however often its peers are unplugged is tested there too, on generated outages and a network with no other losses. The chart's mark for each second is tested on generated offices (src/chart.tests). When guests save, the file's other lines, the report's sums and text, the log, the chart's layout, and that a seed repeats its run are tested by examples.
