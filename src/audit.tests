@@ -94,6 +94,11 @@ fn expected_return(past: [Stretch], start: Int, now: Int) -> Int {
   start + (median else (2 * (now - start)))
 }
 
+// What README.md says that a job needs, when its newest checkpoint has this much progress.
+fn needed(offer: Offer, progress: Int) -> Int {
+  offer.load_time + min(offer.load_time / 2, offer.work - progress) + offer.load_time
+}
+
 // Checks each offer in the second that it's made, and notes which desktop it was for.
 fn check_offers(
   world: Simulation,
@@ -111,6 +116,9 @@ fn check_offers(
     expect past.all(stretch => owners[id].absences.has(stretch))
     expect offer.expected_until == expected_return(past, offer.idle_since, second)
 
+    progress = world.matchmaker.jobs[offer.job].newest.checkpoint.progress
+    expect offer.expected_until - second >= link.max_delay + needed(offer, progress)
+
     // A piece gets across only if neither it nor the request for it is lost.
     delivered = 100 - link.loss
     sending_time = offer.load_time - 2 * link.max_delay
@@ -127,8 +135,9 @@ fn check_arrivals(world: Simulation, second: Int, events: [Event], offers: Map<I
     expect offers[offer.attempt] == (id, offer)
     expect world.desktops[id].idle_since == offer.idle_since
     expect second >= job.submitted_at
-    expect offer.expected_until - second >= offer.load_time
-    expect (offer.expected_until - second) * world.office.link.bytes_per_second >= job.state_bytes
+    time_left = offer.expected_until - second
+    expect time_left >= needed(offer, orders.newest.checkpoint.progress)
+    expect time_left * world.office.link.bytes_per_second > 2 * job.state_bytes
   }
 }
 

@@ -41,7 +41,7 @@ pub fn Desktop.tick(
   // The matchmaker counts on this when it gives a silent desktop's job to another.
   claim (result is none) == (@guest is none)
   claim if @guest is some(guest) { now < guest.orders.lease_until }
-  claim @follows_orders(old self, inbox) and @has_time_to_load(old self, now)
+  claim @follows_orders(old self, inbox) and @starts_in_time(old self, now)
   claim @keeps_refusing(old self, now, now + 1)
 
   // What it reports is true, and its guest saves the whole state to another node.
@@ -99,10 +99,10 @@ fn Desktop.watch_owner(edit self, now: Seconds, is_present: Bool, edit output: O
 }
 
 fn Desktop.hear(edit self, now: Seconds, letter: Letter, edit output: Output) {
-  // A job is taken only in the idle stretch that it was meant for, and with time left to load.
+  // A job is taken only in the idle stretch that it was meant for, and with the time that it needs.
   claim if old @guest is none and @guest is some(guest) {
     offer = guest.orders.offer
-    @idle_since == offer.idle_since and offer.expected_until - now >= offer.load_time
+    @idle_since == offer.idle_since and offer.leaves_time(now, guest.progress)
   }
 
   if serve_shelf(edit @shelf, letter, edit output) is not none { @next_report = now }

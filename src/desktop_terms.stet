@@ -21,10 +21,11 @@ pub spec fn Desktop.follows_orders(self, was: Desktop, inbox: [Letter]) -> Bool 
   was.guest?.orders == orders or any letter in inbox { letter.message == :orders(orders) }
 }
 
-// Whether a guest that's new has the offer's load time left of the expected stretch.
-pub spec fn Desktop.has_time_to_load(self, was: Desktop, now: Seconds) -> Bool {
-  offer = @guest?.orders.offer else return true
-  was.guest?.orders.offer == offer or now + offer.load_time <= offer.expected_until
+// Whether a guest that's new can load, work and save in what's left of the expected stretch.
+pub spec fn Desktop.starts_in_time(self, was: Desktop, now: Seconds) -> Bool {
+  guest = @guest else return true
+  offer = guest.orders.offer
+  was.guest?.orders.offer == offer or offer.leaves_time(now, guest.saved_progress)
 }
 
 // Whether it really is done with each offer that the report says it is.

@@ -10,7 +10,7 @@ type Phase = loading(Transfer) | working | saving(Transfer)
 pub type Guest {
   pub readonly orders: Orders,
   pub readonly progress: Seconds,
-  saved_progress: Seconds,
+  pub readonly saved_progress: Seconds,
   phase: Phase,
   working_since: Seconds = 0,
 }

@@ -2,13 +2,20 @@
 part of matchmaker
 
 // Whether an offer that's made `now` is true to its job, to the link and to the host's history.
-pub spec fn is_fair(offer: Offer, now: Seconds, job: Job, link: Link, past: History) -> Bool {
+pub spec fn is_fair(
+  offer: Offer,
+  now: Seconds,
+  record: JobRecord,
+  link: Link,
+  past: History,
+) -> Bool {
+  job = record.job
   offer.work == job.work
     and (offer.pieces - 1) * link.bytes_per_second < job.state_bytes
     and job.state_bytes <= offer.pieces * link.bytes_per_second
     and link.has_time_for(offer.pieces, offer.load_time)
     and is_expected_end(past.stretches, offer.idle_since, now, offer.expected_until)
-    and now + link.max_delay + offer.load_time <= offer.expected_until
+    and offer.leaves_time(now + link.max_delay, record.newest.checkpoint.progress)
 }
 
 // Whether this desktop's job, if it has one, is one that it had before or has been fairly offered.
@@ -18,7 +25,7 @@ pub spec fn Matchmaker.has_fair_job(self, id: DesktopId, was: Matchmaker, now: S
   was.desktops.get(id)?.placement?.offer == offer
     or (desktop.idle_since == offer.idle_since
       and @jobs.get(offer.job) is some(record)
-      and is_fair(offer, now, record.job, @link, desktop.history))
+      and is_fair(offer, now, record, @link, desktop.history))
 }
 
 // Whether the link, the jobs and the number of desktops are as they were.

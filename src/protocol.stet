@@ -49,6 +49,13 @@ pub data Offer {
   expected_until: Seconds,
 }
 
+// Whether a guest that starts then, from that much progress, can load, work and save before its
+// owner is expected. The work is all that's left, or else half a load time, rounded down.
+pub spec fn Offer.leaves_time(self, start: Seconds, progress: Seconds) -> Bool {
+  to_work = (@expected_until - @load_time) - (start + @load_time)
+  progress + to_work >= @work or 2 * to_work + 1 >= @load_time
+}
+
 // Whether the report shows that an offer is over: its idle stretch has ended, or it was heard and
 // no guest came of it or is left.
 pub spec fn Status.ends(self, offer: Offer) -> Bool {

@@ -89,10 +89,10 @@ pub fn Simulation.step(edit self) -> List<Event> {
   claim @matchmaker.drops_soundly(old @matchmaker)
   claim every id, desktop in @desktops { drops_soundly(desktop, (old @desktops)[id], @matchmaker) }
 
-  // Each new placement is fair, and a guest arrives only with its load time still left.
+  // Each new placement is fair, and a guest arrives only with time left to load, work and save.
   claim every id in 0..@desktops.size {
     @matchmaker.has_fair_job(id, old @matchmaker, old @now)
-      and @desktops[id].has_time_to_load((old @desktops)[id], old @now)
+      and @desktops[id].starts_in_time((old @desktops)[id], old @now)
   }
 
   // The ledger gains one second for each guest.

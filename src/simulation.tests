@@ -176,3 +176,50 @@ test "after a long outage, the matchmaker learns the last 100 stretches" {
   learned = run(office_with([desk])).matchmaker.desktops[0].history.stretches
   expect learned.map(stretch => stretch.start) == List.filled_by(100, n => 500 + 10 * n)
 }
+
+// Its idle stretches are all the same length, so after the first its owner is always on time.
+fn punctual_desk(edit rng: random.Rng, duration: Int) -> Machine {
+  away = rng.between(5, 250)
+  cycle = away + rng.between(10, 50)
+  machine(List.filled_by(duration / cycle + 1, n => (cycle * n + away, cycle * (n + 1))))
+}
+
+// Returns how many guests stayed until their owners were expected. The network loses nothing, and
+// the jobs range from those that fit any stretch to those that fit none.
+fn check_full_stays(seed: Int) -> Int {
+  var rng = random.new(seed)
+  duration = 3000
+  link = Link { bytes_per_second: 1000, max_delay: [1, 1, 4][rng.below(3)] }
+  jobs = List.filled_by(rng.between(1, 6), _ => Job {
+    name: "job",
+    work: rng.between(1, [20, 500][rng.below(2)]),
+    state_bytes: 1000 * rng.between(1, [5, 100][rng.below(2)]),
+    submitted_at: rng.between(300, 1000),
+  })
+
+  machines = List.filled_by(rng.between(1, 3), _ => punctual_desk(edit rng, duration))
+  var simulation = Simulation.new(Office { duration, link, jobs, machines }, :learned, seed)
+  var full_stays = 0
+  while not simulation.is_over() {
+    _ = simulation.step()
+    for desktop in simulation.desktops {
+      offer = desktop.guest?.orders.offer else continue
+      if offer.expected_until != simulation.now { continue }
+
+      expect simulation.ledger.stay_of(offer.attempt).useful > 0
+      full_stays += 1
+    }
+  }
+
+  full_stays
+}
+
+test "a guest that stays until its owner is expected has stored some work" (seed: u32) {
+  _ = check_full_stays(seed)
+}
+
+test "the punctual offices have many guests that stay until their owners are expected" {
+  var full_stays = 0
+  for seed in 0..100 { full_stays += check_full_stays(seed) }
+  expect full_stays > 500
+}

@@ -71,7 +71,7 @@ spec fn is_mail_for(id: Int, inbox: [Letter], posted: [Letter]) -> Bool {
 spec fn has_ticked(desktop: Desktop, was: Desktop, matchmaker: Matchmaker, now: Seconds) -> Bool {
   desktop.id == was.id
     and desktop.saves_elsewhere()
-    and desktop.has_time_to_load(was, now)
+    and desktop.starts_in_time(was, now)
     and desktop.keeps_refusing(was, now, now + 1)
     and drops_soundly(desktop, was, matchmaker)
     and is_leased(desktop, matchmaker)
