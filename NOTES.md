@@ -3,18 +3,18 @@
 ## Open questions about the spec
 - **What does "stored elsewhere" mean?** It's taken as "on another node than the desktop that ran the job". The newer checkpoint may be on the same peer as the older one.
 - **May a desktop keep and serve checkpoints while its owner is present?** It's taken that it may, since that's disk and network service and no guest runs. Otherwise no job could resume in office hours.
-- **What's expected of a desktop that has no history, or has outlasted all of it?** That it stays idle for as long again as it has been idle. So a first job waits about its own load time before it's placed.
-- **Should a job go where it can load but never save?** The spec rules out only stretches that are shorter than the load, so it does go. A job that takes 20 minutes to load, on a desktop that's idle for 30 at a time, then stores nothing and keeps smaller jobs that come after it waiting for good. The alternative is to ask for time to load and to save.
+- **What's expected of a desktop that has no history, or has outlasted all of it?** That it stays idle for as long again as it has been idle. So a first job waits about as long as it needs before it's placed.
 - **Is one copy of a checkpoint enough?** It's taken that it is. A job whose keeper is unplugged for good never resumes, and nor does one whose keeper drops out for some minutes during every load, since a load starts again from nothing. The alternatives are a second copy, or for the latter case a load that carries on where it stopped.
 - **Should the matchmaker tell weekdays from weekends?** It doesn't, since the file only numbers its days. So the first Monday morning takes it by surprise, which costs hours of work. The alternative is to prefer stretches that began on the same day of the week.
 
 ## Rules that must always hold
 1. No guest job works, loads or saves on my desktop while I'm at it. It's gone in the second that I return.
 2. My job's older checkpoint is kept until a newer one is completely stored elsewhere, whatever the network does.
-3. My job never goes where the expected idle stretch is shorter than the time needed to load it.
+3. My job never goes where the expected idle stretch is too short to load it, do some work and save that.
 4. My job never runs on two desktops at once.
 5. The report counts each borrowed second once, and calls work useful only if it's in a stored checkpoint.
 6. The same office and seed always give the same report.
+7. On a perfect network, with learned saves, a guest that stays until its owner is expected has stored some work, if that time hasn't moved meanwhile.
 
 ## Other rules
 - The matchmaker is always on and never unplugged. All nodes share one clock, and no node crashes or loses its disk.
@@ -24,6 +24,7 @@
 - A guest computes nothing while it loads or saves, and doesn't save when it's evicted. It moves only when it has to leave, and never to get a better desktop.
 - A desktop has one guest at a time. All are equally fast, and transfers don't slow each other.
 - Jobs choose desktops in the file's order. One that fits nowhere doesn't hold up the rest, and none is preempted.
+- A stretch with exactly what a job needs will do, with `--save-every` too. The matchmaker adds the network's longest delay for its offer, and a desktop refuses an offer that comes too late.
 - A job's load time is an estimate of the average, so an unlucky load takes longer. It allows for the network's losses and its longest delay, and for a few more round trips where losses and delays come together. Loading from the host's own shelf is as slow as a perfect network.
 - A lease lasts about 2 minutes, and longer on a lossy or slow network. A host that's cut off for longer drops its guest, and loses what wasn't saved.
 - A guest works for at least its save time between regular saves, unless `--save-every` says otherwise.

@@ -13,11 +13,11 @@
 
 It exits with 0 after a report, even if jobs are unfinished, with 2 for bad input, and with 3 if the report couldn't be written. The sample's report begins:
 
-    Finished 5 of 5 jobs in 191:29:45.
+    Finished 5 of 5 jobs in 160:32:06.
 
-    job               useful    saving   moving      lost  unsaved  stays  finished
-    bridge-stress   90:00:00   9:27:01  1:44:01   3:53:26  0:00:00     29  day 6 19:44:22
-    flood-model    120:00:00  17:34:19  5:09:47  12:57:55  0:00:00     14  day 8 23:29:44
+    job               useful    saving   moving     lost  unsaved  stays  finished
+    bridge-stress   90:00:00   9:21:48  1:30:56  3:14:28  0:00:00     25  day 6 19:31:52
+    flood-model    120:00:00  16:39:18  1:29:02  7:27:36  0:00:00      4  day 7 16:02:20
 
 *Useful* work is in a stored checkpoint. *Moving* is loading a job onto a desktop, the first time too. *Lost* work went with a guest that had to leave, and *unsaved* work was still in a guest when the run ended. A *stay* is one spell on one desktop.
 
@@ -44,6 +44,7 @@ The run starts at midnight on day 1. Numbers are whole, times may have seconds, 
 ## How the nodes behave
 - **A desktop** (src/desktop.stet) reports to the matchmaker every 10 seconds, and keeps its peers' checkpoints. Its guest (src/guest.stet) loads, and then works and saves by turns, for as long as its lease is renewed.
 - **The matchmaker** (src/matchmaker.stet) gives each waiting job the free desktop that should stay idle longest. It expects the median of that desktop's past stretches that began at about the same time of day and lasted longer than this one has so far.
+- **A job needs** twice its load time, plus some time to work: half its load time, rounded down, or the work left after its newest checkpoint if that's less. It's placed, and starts, only if the expected idle stretch covers that. The report says what a job needs if it was never placed.
 - **A guest saves** after √(2 × save time × expected idle time) of work, and once more just before its owner is expected. It sends its state in pieces, and repeats each until it's confirmed. The peer reports the complete checkpoint, and only then does the matchmaker let older ones go.
 
 NOTES.md has the smaller rules.
@@ -53,7 +54,7 @@ NOTES.md has the smaller rules.
 - No desktop has a guest in a second that its owner's schedule covers. A schedule covers just the periods that it was made from.
 - A job's newest checkpoint is complete on the node where the matchmaker says that it is. No node drops a checkpoint unless that newest one has more progress, and no desktop sends a save to itself.
 - No job is on two desktops at once.
-- A job is placed only where the expected idle stretch covers its load time, and it starts only in that stretch, with the load time still left. The expectation is the median described above, of what the matchmaker has learned of that desktop. The load time covers that job's whole state at the link's speed, with its average losses and one slowest round trip.
+- A job is placed only where the expected idle stretch covers what it needs and the offer's longest delay. It starts only in that stretch, with what it needs still left. The expectation is the median described above, of what the matchmaker has learned of that desktop. The load time covers that job's whole state at the link's speed, with its average losses and one slowest round trip.
 - In the ledger, a job's useful time equals the progress of that stored checkpoint, and each second adds one for each guest. A stay's lost and unsaved time are never negative.
 
 **Proved of one node:** the matchmaker's orders resume a job from a checkpoint of that job, no further on than its newest. A guest's load and its saves have as many pieces as its offer says. A shelf counts a checkpoint as complete only when each of its pieces has arrived, and hands out pieces only of a complete one.
@@ -66,4 +67,4 @@ NOTES.md has the smaller rules.
 - Each second goes to the right stay, under the right one of useful, saving, moving, lost and unsaved.
 - Every job finishes once the interruptions stop. The proofs only say that nothing bad happens, so a matchmaker that placed no job would pass them.
 
-A load time is an estimate. That real loads take no longer on average, give or take 5%, is tested for losses up to 60% and delays up to 30 seconds (src/simulation.tests). That a save ends however often its peers are unplugged is tested there too, on generated outages and a network with no other losses. The chart's mark for each second is tested on generated offices (src/chart.tests). When guests save, the file's other lines, the report's sums and text, the log, the chart's layout, and that a seed repeats its run are tested by examples.
+A load time is an estimate. That real loads take no longer on average, give or take 5%, is tested for losses up to 60% and delays up to 30 seconds (src/simulation.tests). That a guest with learned saves has stored some work by the time that its owner is expected is tested there too, with punctual owners and a network that loses nothing. That a save ends however often its peers are unplugged is tested on generated outages and a network with no other losses. The chart's mark for each second is tested on generated offices (src/chart.tests). When guests save, the file's other lines, the report's sums and text, the log, the chart's layout, and that a seed repeats its run are tested by examples.

@@ -3,7 +3,7 @@ part desktop_terms
 
 import ./guest { Guest }
 import ./history { History, Stretch }
-import ./policy { DesktopId }
+import ./policy { DesktopId, time_needed }
 import ./protocol {
   Activity, Departure, Letter, Offer, Orders, Output, Status, heartbeat, serve_shelf,
 }
@@ -122,8 +122,10 @@ fn Desktop.hear(edit self, now: Seconds, letter: Letter, edit output: Output) {
 
 // The matchmaker may have acted on old news, and its offer may have been held up.
 fn Desktop.is_still_good(self, now: Seconds, orders: Orders) -> Bool {
-  @idle_since == orders.offer.idle_since
-    and now + orders.offer.load_time <= orders.offer.expected_until
+  offer = orders.offer
+  needed = time_needed(offer.load_time, work_left: offer.work - orders.newest.checkpoint.progress)
+  @idle_since == offer.idle_since
+    and now + needed <= offer.expected_until
     and now < orders.lease_until
 }
 

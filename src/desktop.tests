@@ -58,10 +58,15 @@ test "an offer is refused while the owner is present, and in a later idle stretc
   expect second.status() is some(Status { last_attempt: 1, guest: none, .. })
 }
 
+// The owner is expected at 50. The job needs 4 + 2 + 4 seconds, or 4 + 1 + 4 with a second left.
 test "an offer is refused once too little of the expected stretch is left" {
+  (progress, last_chance) = each((0, 40), (9, 41))
+  var orders = first_orders
+  orders.newest.checkpoint.progress = progress
+
   var in_time = idle_from_the_start(), too_late = idle_from_the_start()
-  expect in_time.live(46, [:orders(first_orders)]).activity == :moving
-  expect too_late.live(47, [:orders(first_orders)]).activity is none
+  expect in_time.live(last_chance, [:orders(orders)]).activity == :moving
+  expect too_late.live(last_chance + 1, [:orders(orders)]).activity is none
 }
 
 test "a guest goes when its lease runs out, and a late renewal doesn't bring it back" {

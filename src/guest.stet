@@ -14,6 +14,8 @@ pub type Guest {
   phase: Phase,
   working_since: Seconds = 0,
 }
+  claim @saved_progress <= @progress
+
   // A load is of the whole state that it will work on from.
   claim if @phase is :loading(transfer) {
     transfer.checkpoint.progress == @progress

@@ -1,7 +1,7 @@
 // These tests run the real main on a simulated machine.
 import server/scenarios { CommandResult, run_command }
 
-// The guest arrives at 0:00:11, loads for 6 seconds, and is evicted at 0:06:40.
+// The guest arrives at 0:00:21, loads for 6 seconds, and is evicted at 0:06:40.
 const two_desks = """
   run 1h
   job sums 1000s 50MB
@@ -29,15 +29,15 @@ test "the report separates useful work from saving, moving and lost progress" wi
     Finished 1 of 1 job in 0:18:55.
 
     job    useful   saving   moving     lost  unsaved  stays  finished
-    sums  0:16:40  0:00:24  0:00:12  0:01:17  0:00:00      2  day 1 00:18:54
+    sums  0:16:40  0:00:24  0:00:12  0:01:07  0:00:00      2  day 1 00:18:54
 
     desktop   useful   saving   moving     lost  unsaved   unused  evictions  typical idle
-    ann      0:05:00  0:00:06  0:00:06  0:01:17  0:00:00  0:00:11          1       0:06:40
+    ann      0:05:00  0:00:06  0:00:06  0:01:07  0:00:00  0:00:21          1       0:06:40
     bo       0:11:40  0:00:18  0:00:06  0:00:00  0:00:00  0:06:51          0       unknown
 
-    Guests borrowed 0:18:33 of 0:25:35 idle.
-    That was 89.8% useful, 2.2% saving, 1.1% moving, 6.9% lost, 0.0% unsaved.
-    The network lost 0 and repeated 0 of 407 messages.
+    Guests borrowed 0:18:23 of 0:25:35 idle.
+    That was 90.7% useful, 2.2% saving, 1.1% moving, 6.1% lost, 0.0% unsaved.
+    The network lost 0 and repeated 0 of 406 messages.
 
     """
   with_tool(() => {
@@ -50,8 +50,8 @@ test "the report says why a job isn't finished" with scenarios {
   office = "run 10m\njob long 1000s 50MB\njob huge 1s 1TB\njob late 1s 1KB from 2 09:00\ndesktop a"
   with_tool(() => {
     rows = run_command("- --save-every 5m", input: office).stdout
-    expect rows.contains("long  0:05:00  0:00:06  0:00:06  0:00:00  0:04:37      1  no, 30% stored")
-    expect rows.contains("0  no, never placed (loads in 27:46:42)\n")
+    expect rows.contains("long  0:05:00  0:00:06  0:00:06  0:00:00  0:04:27      1  no, 30% stored")
+    expect rows.contains("0  no, never placed (loads in 27:46:42, needs 55:33:25 idle)\n")
     expect rows.contains("0  no, not yet submitted\n")
   })
 }
@@ -90,9 +90,9 @@ test "bad input is refused with its place" with scenarios {
 
 test "the log tells of each start, save and eviction" with scenarios {
   expected = """
-    day 1 00:00:11  sums starts on ann from 0:00:00 (expected idle 0:00:09, load 0:00:07, save every 0:05:00)
-    day 1 00:05:23  sums is saved at 0:05:00 on bo
-    day 1 00:06:40  sums leaves ann at 0:06:17: the owner came back
+    day 1 00:00:21  sums starts on ann from 0:00:00 (expected idle 0:00:19, load 0:00:07, save every 0:05:00)
+    day 1 00:05:33  sums is saved at 0:05:00 on bo
+    day 1 00:06:40  sums leaves ann at 0:06:07: the owner came back
     day 1 00:06:51  sums starts on bo from 0:05:00 (expected idle 0:06:49, load 0:00:07, save every 0:05:00)
     day 1 00:12:03  sums is saved at 0:10:00 on ann
     day 1 00:17:09  sums is saved at 0:15:00 on ann
@@ -105,14 +105,14 @@ test "the log tells of each start, save and eviction" with scenarios {
   })
 }
 
-// Loading and saving take 20 minutes each. The first load begins at 0:20, and the second at 4:00.
+// Loading and saving take 20 minutes each. The first load begins at 0:50, and the second at 4:05.
 test "the chart shows where the time went" with scenarios {
-  office = "run 7h\njob sums 9h 12GB\ndesktop ann\npresent 1 03:00-03:25"
+  office = "run 7h40m\njob sums 9h 12GB\ndesktop ann\npresent 1 03:40-04:05"
   with_tool(() => {
     lines =
       run_command("- --save-every 80m --chart", input: office).stdout.lines().map(line => "{line}")
     expect lines[0].starts_with("day 1  0h       3h       6h ")
-    expect lines[1] == "ann    .>AAAAsxx#>AAAAs????s"
+    expect lines[1] == "ann    ...>AAAAsxx#>AAAAs????s"
     expect lines.has("A  sums")
   })
 }
@@ -125,16 +125,16 @@ test "the chart shows work as lost where another desktop had done it already" wi
     loss 30%
     job sums 20h 6GB
     desktop ann
-      present 1 02:09:11-24:00
+      present 1 02:50:25-24:00
     desktop bo
       present 1 00:00-24:00
-      unplugged 1 02:08:10-04:00
+      unplugged 1 02:49:24-04:50
     desktop cy
     """
   with_tool(() => {
-    output = run_command("- --seed 3 --log --chart", input: office).stdout
-    expect output.contains("day 1 04:00:01  sums is saved at 1:06:20 on bo\n")
-    expect output.lines().has("cy     ......>>xxxAAsAAAAAAsAAAAAAAAs??????")
+    output = run_command("- --seed 13 --log --chart", input: office).stdout
+    expect output.contains("day 1 04:50:15  sums is saved at 1:18:09 on bo\n")
+    expect output.lines().has("cy     .........>xxxAAsAAAAAAAsAAAAAAAAs???")
   })
 }
 

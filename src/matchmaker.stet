@@ -4,7 +4,7 @@ part matchmaker_terms
 import ./history { History, is_expected_end }
 import ./link { Link }
 import ./office { Job }
-import ./policy { Candidate, DesktopId, SavePolicy, choose_desktop }
+import ./policy { Candidate, DesktopId, SavePolicy, choose_desktop, time_needed }
 import ./protocol { Address, Letter, Offer, Orders, Output, Status, Stored, heartbeat, serve_shelf }
 import ./shelf { Attempt, Checkpoint, JobId, Shelf }
 import ./units { Seconds }
@@ -84,6 +84,11 @@ pub fn Matchmaker.new(link: Link, policy: SavePolicy, jobs: [Job], desktops: Siz
 }
 
 pub fn JobRecord.is_finished(self) -> Bool { @newest.checkpoint.progress == @job.work }
+
+pub fn JobRecord.needs(self, link: Link) -> Seconds {
+  load_time = link.transfer_time(link.piece_count(@job.state_bytes))
+  time_needed(load_time, work_left: @job.work - @newest.checkpoint.progress)
+}
 
 pub fn Matchmaker.tick(edit self, now: Seconds, inbox: [Letter], edit output: Output) {
   proved require @is_not_ahead_of(now)
@@ -234,8 +239,7 @@ fn Matchmaker.place_waiting_jobs(edit self, now: Seconds, edit output: Output) {
     if not @is_waiting(now, @jobs[id]) { continue }
 
     // The offer has to get there before loading can begin.
-    load_time = @link.transfer_time(@link.piece_count(@jobs[id].job.state_bytes))
-    at = choose_desktop(candidates, load_time + @link.max_delay) else continue
+    at = choose_desktop(candidates, @jobs[id].needs(@link) + @link.max_delay) else continue
     @place(now, id, candidates.remove(at), edit output)
   }
 }

@@ -2,7 +2,7 @@ import ./history { Stretch }
 import ./protocol { Piece }
 import ./units { day, hour }
 
-// Loading this takes 102 seconds, and its offer takes one more.
+// This loads in 102 seconds, so it needs 255, and its offer takes one more.
 const large = Job { name: "large", work: 9 * hour, state_bytes: 1_000_000_000 }
 const small = Job { name: "small", work: hour, state_bytes: 1_000_000 }
 
@@ -57,10 +57,17 @@ test "earlier jobs get the desktops that should stay idle longest" {
   expect placed(output) == [(0, :desktop(1)), (1, :desktop(0))]
 }
 
-test "a job that couldn't load in time lets a smaller one go first" {
+test "a job that couldn't load, work and save in time lets a smaller one go first" {
   var too_short = matchmaker_for([large, small]), long_enough = matchmaker_for([large, small])
-  expect placed(too_short.after(0, [idle(0, 102)])) == [(1, :desktop(0))]
-  expect placed(long_enough.after(0, [idle(0, 103)])) == [(0, :desktop(0))]
+  expect placed(too_short.after(0, [idle(0, 255)])) == [(1, :desktop(0))]
+  expect placed(long_enough.after(0, [idle(0, 256)])) == [(0, :desktop(0))]
+}
+
+test "a job that's nearly finished needs time for just the work that's left" {
+  keeper = Status { ..busy(1), complete: [saved(large.work - 20)] }
+  var too_short = matchmaker_for([large]), long_enough = matchmaker_for([large])
+  expect placed(too_short.after(0, [idle(0, 224), keeper])).is_empty()
+  expect placed(long_enough.after(0, [idle(0, 225), keeper])) == [(0, :desktop(0))]
 }
 
 test "a job waits until it's submitted" {

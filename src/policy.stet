@@ -6,11 +6,18 @@ pub type DesktopId = Int
 // A free desktop that has been idle since `idle_since`, and should stay so for `expected` more.
 pub data Candidate { desktop: DesktopId, idle_since: Seconds, expected: Seconds }
 
+// The idle time that a job needs: enough to load it, do some work and save that.
+pub fn time_needed(load_time: Seconds, work_left: Seconds) -> Seconds {
+  require work_left >= 0
+
+  2 * load_time + min(load_time / 2, work_left)
+}
+
 // Returns the position of the candidate that should stay idle longest, or the first of equals.
-pub fn choose_desktop(candidates: [Candidate], load_time: Seconds) -> Int? {
-  claim (result is none) == candidates.all(candidate => candidate.expected < load_time)
+pub fn choose_desktop(candidates: [Candidate], needed: Seconds) -> Int? {
+  claim (result is none) == candidates.all(candidate => candidate.expected < needed)
   claim if result is some(at) {
-    0 <= at < candidates.size and candidates[at].expected >= load_time
+    0 <= at < candidates.size and candidates[at].expected >= needed
   }
 
   claim if result is some(at) {
@@ -18,7 +25,7 @@ pub fn choose_desktop(candidates: [Candidate], load_time: Seconds) -> Int? {
   }
 
   best = try candidates.find_max_by(candidate => candidate.expected)
-  if candidates[best].expected >= load_time { best } else { none }
+  if candidates[best].expected >= needed { best } else { none }
 }
 
 // `fixed` ignores the history, to show what learning is worth.

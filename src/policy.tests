@@ -1,8 +1,12 @@
 import ./units { day, hour, max_days }
 
-fn choose_among(expectations: [Seconds], load_time: Seconds) -> Int? {
+expect time_needed(1202, work_left: 10 * hour) == 3005
+expect time_needed(1202, work_left: 240) == 2644
+expect time_needed(3, work_left: 10) == 7
+
+fn choose_among(expectations: [Seconds], needed: Seconds) -> Int? {
   candidates = expectations.map(expected => Candidate { desktop: 0, idle_since: 0, expected })
-  choose_desktop(candidates, load_time)
+  choose_desktop(candidates, needed)
 }
 
 expect choose_among([], 1) is none

@@ -69,7 +69,9 @@ fn outcome(run: Simulation, id: Int, account: Account) -> Text {
   if account.stays > 0 { return "no, {milestone.progress * 100 / job.work}% stored" }
 
   link = run.office.link
-  "no, never placed (loads in {show_length(link.transfer_time(link.piece_count(job.state_bytes)))})"
+  load_time = link.transfer_time(link.piece_count(job.state_bytes))
+  needed = run.matchmaker.jobs[id].needs(link)
+  "no, never placed (loads in {show_length(load_time)}, needs {show_length(needed)} idle)"
 }
 
 fn desktop_table(run: Simulation, accounts: [Account]) -> Text {

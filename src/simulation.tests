@@ -31,22 +31,22 @@ fn Simulation.hosts(self) -> List<Int> { @ledger.stays.map((_, stay) => stay.des
 test "a lone desktop finishes a job, with the matchmaker as its keeper" {
   done = run(office_with([machine()]))
   expect done.tallies() == [Tally { useful: 1000, moving: 6, saving: 4 * 6 }]
-  expect done.ledger.milestones[0].at == 11 + 6 + 1000 + 4 * 6 - 1
+  expect done.ledger.milestones[0].at == 21 + 6 + 1000 + 4 * 6 - 1
 }
 
-// The guest works from 17 to 317, saves until 323, and works on until 400.
+// The guest works from 27 to 327, saves until 333, and works on until 400.
 test "an evicted job loses only what it hadn't saved, and resumes elsewhere" {
   done = run(office_with([machine(present: [(400, 5000)]), machine()]))
   expect done.hosts() == [0, 1]
   expect done.tallies() == [
-    Tally { useful: 300, moving: 6, saving: 6, lost: 77 },
+    Tally { useful: 300, moving: 6, saving: 6, lost: 67 },
     Tally { useful: 700, moving: 6, saving: 3 * 6 },
   ]
 }
 
-// The second save begins at 623.
+// The second save begins at 633.
 test "an eviction in the middle of a save falls back on the older checkpoint" {
-  done = run(office_with([machine(present: [(626, 5000)]), machine()]))
+  done = run(office_with([machine(present: [(636, 5000)]), machine()]))
   expect done.tallies()[0] == Tally { useful: 300, moving: 6, saving: 6 + 3, lost: 300 }
   expect done.finished_jobs == 1
 }
@@ -60,7 +60,7 @@ test "a job moves on from an unplugged host" {
 test "a job waits for an unplugged peer that has its only checkpoint" {
   done = run(office_with([machine(present: [(400, 500)]), machine(unplugged: [(350, 2000)])]))
   expect done.ledger.milestones[0].at > 2700
-  expect done.tallies().sum(tally => tally.lost) == 77
+  expect done.tallies().sum(tally => tally.lost) == 67
 }
 
 test "a job finishes over a network that loses half of everything" (seed: u8) {
@@ -83,11 +83,11 @@ test "once the stretches are learned, a guest saves just before each one ends" {
   expect run(office, :fixed(300)).ledger.milestones[0].progress == 0
 }
 
-// The last piece leaves at 370. The matchmaker hears of the eviction at 379, places the job again
-// at 380, and hears of the checkpoint at 386.
+// The last piece leaves at 400. The matchmaker hears of the eviction at 409, places the job again
+// at 410, and hears of the checkpoint at 416.
 test "a save that's reported after the job has moved on isn't wasted" {
   slow = Link { min_delay: 8, max_delay: 8 }
-  done = run(office_with([machine(present: [(371, 5000)]), machine()], slow), :fixed(308))
+  done = run(office_with([machine(present: [(401, 5000)]), machine()], slow), :fixed(308))
   expect done.ledger.stays.map((_, stay) => (stay.resumed_from, stay.departure))
     == [(0, :evicted), (0, :overtaken), (308, none)]
   expect done.tallies().all(tally => tally.lost == 0)
