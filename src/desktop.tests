@@ -1,4 +1,6 @@
-import ./protocol { Message, Piece }
+import random
+import ./policy { SavePlan }
+import ./protocol { Event, Message, Piece, Stored }
 import ./samples { first_orders }
 import ./shelf { Checkpoint }
 
@@ -83,4 +85,101 @@ test "a peer's checkpoint is kept and reported even while the owner is present" 
   _ = desktop.live(0, is_present: true)
   second = desktop.live(1, [:store(Piece { checkpoint, index: 0, count: 1 })], is_present: true)
   expect second.status() is some(status) and status.complete == [checkpoint]
+}
+
+const pieces_in_a_state = 6
+
+// Of a job's three checkpoints, two have the same progress and differ only in who made them.
+fn random_checkpoint(edit rng: random.Rng) -> Checkpoint {
+  (progress, attempt) = [(5, 1), (5, 1), (5, 1), (5, 2), (9, 2)][rng.below(5)]
+  Checkpoint { job: rng.below(2), progress, attempt }
+}
+
+// These are for a guest that never gets as far as saving.
+fn orders_to_load(checkpoint: Checkpoint, attempt: Attempt, idle_since: Seconds) -> Orders {
+  Orders {
+    ..first_orders,
+    offer: Offer {
+      ..first_orders.offer,
+      attempt,
+      job: checkpoint.job,
+      work: 9999,
+      pieces: pieces_in_a_state,
+      idle_since,
+      expected_until: 9999,
+    },
+    newest: Stored { checkpoint, holder: :matchmaker },
+    plan: SavePlan { interval: 9999, last_call: none },
+  }
+}
+
+// An offer that may be refused, a renewal that may overtake the guest, a piece that may be of
+// another checkpoint, or a peer's request for a piece.
+fn random_message(edit rng: random.Rng, desktop: Desktop, now: Seconds) -> Message {
+  checkpoint = random_checkpoint(edit rng)
+  piece = Piece { checkpoint, index: rng.below(pieces_in_a_state), count: pieces_in_a_state }
+  lease_until = now + rng.below(30)
+  guest = desktop.guest else {
+    if rng.chance(0.5) { return [Message.fetch(piece), :fetched(piece)][rng.below(2)] }
+    orders = orders_to_load(checkpoint, desktop.last_attempt + 1, desktop.idle_since else 0)
+    return :orders(Orders { ..orders, lease_until })
+  }
+
+  newest = Stored {
+    checkpoint: Checkpoint { ..checkpoint, job: guest.orders.offer.job },
+    holder: :matchmaker,
+  }
+
+  match rng.below(10) {
+    0 => :orders(Orders { ..guest.orders, newest, lease_until })
+    1 => :fetch(piece)
+    2..=5 => :fetched(piece)
+    else => :fetched(Piece { ..piece, checkpoint: guest.orders.newest.checkpoint })
+  }
+}
+
+// What an onlooker knows of the loads at one desktop. It's written from the rules in NOTES.md.
+data Loads {
+  under_way: Checkpoint? = none,
+  reached: List<Piece> = [],  // Those of the load that's under way, and of the unfinished ones.
+}
+
+fn Loads.watch(edit self, message: Message, events: [Event]) {
+  // The owner comes before the mail, and a guest that leaves for another reason has read it first.
+  if events.any(event => event is :left(_, :evicted)) { @under_way = none }
+
+  if message is :fetched(piece) and piece.checkpoint == @under_way {
+    @reached.push_unique(piece)
+    if @reached.count(each => each.checkpoint == piece.checkpoint) == piece.count {
+      @reached.retain(each => each.checkpoint != piece.checkpoint)
+      @under_way = none
+    }
+  }
+
+  for event in events {
+    @under_way = none
+    :arrived(_, orders) = event else continue
+    checkpoint = orders.newest.checkpoint
+    @reached.retain(each => each.checkpoint == checkpoint or each.checkpoint.job != checkpoint.job)
+    @under_way = checkpoint
+  }
+}
+
+test "a job works just when one whole checkpoint has come, and fetches no kept piece" (seed: u32) {
+  var rng = random.new(seed), desktop = idle_from_the_start(), loads = Loads {}
+  for now in 1..1000 {
+    message = random_message(edit rng, desktop, now)
+    second = desktop.live(now, [message], is_present: rng.chance(0.05))
+    loads.watch(message, second.output.events)
+    expect (second.activity == :moving) == (loads.under_way is not none)
+
+    // Kept pieces are no checkpoint, so the desktop neither serves nor reports them.
+    for letter in second.output.letters {
+      if letter.message is :fetch(piece) {
+        expect piece.checkpoint == loads.under_way and not loads.reached.has(piece)
+      } else {
+        expect letter.message is :status(status) and (status.complete + status.partial).is_empty()
+      }
+    }
+  }
 }

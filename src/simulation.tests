@@ -223,3 +223,23 @@ test "the punctual offices have many guests that stay until their owners are exp
   for seed in 0..100 { full_stays += check_full_stays(seed) }
   expect full_stays > 500
 }
+
+// Whenever the job's first stay ends, some of its work is on the peer. From then on the peer is
+// never plugged in for as long as a load takes, and the host's owner may look in now and then.
+test "however often a load is interrupted, the job resumes" (seed: u32) {
+  var rng = random.new(seed)
+  (trouble_from, duration) = (3000, 30_000)
+  plugged_in = rng.between(60, 190)
+  cycle = plugged_in + rng.between(1, 500)
+  outages = List.filled_by(duration / cycle, n => {
+    (trouble_from + cycle * n + plugged_in, trouble_from + cycle * (n + 1))
+  })
+
+  gap = rng.between(2000, duration)
+  visits = List.filled_by(duration / gap, n => (trouble_from + gap * n, trouble_from + gap * n + 9))
+  link = Link { bytes_per_second: 1000 * rng.between(100, 250), max_delay: rng.between(1, 5) }
+  office = office_with([machine(visits), machine([(0, duration)], outages)], link)
+  job = Job { ..office.jobs[0], work: duration }
+  done = run(Office { ..office, duration, jobs: [job] }, :fixed(300), seed)
+  expect done.ledger.stays.any((_, stay) => stay.resumed_from > 0 and stay.working > 0)
+}
