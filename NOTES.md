@@ -4,7 +4,6 @@
 - **What does "stored elsewhere" mean?** It's taken as "on another node than the desktop that ran the job". The newer checkpoint may be on the same peer as the older one.
 - **May a desktop keep and serve checkpoints while its owner is present?** It's taken that it may, since that's disk and network service and no guest runs. Otherwise no job could resume in office hours.
 - **What's expected of a desktop that has no history, or has outlasted all of it?** That it stays idle for as long again as it has been idle. So a first job waits about as long as it needs before it's placed.
-- **Is one copy of a checkpoint enough?** It's taken that it is. A job whose keeper is unplugged for good never resumes, and nor does one whose keeper drops out for some minutes during every load, since a load starts again from nothing. The alternatives are a second copy, or for the latter case a load that carries on where it stopped.
 - **Should the matchmaker tell weekdays from weekends?** It doesn't, since the file only numbers its days. So the first Monday morning takes it by surprise, which costs hours of work. The alternative is to prefer stretches that began on the same day of the week.
 
 ## Rules that must always hold
@@ -15,12 +14,15 @@
 5. The report counts each borrowed second once, and calls work useful only if it's in a stored checkpoint.
 6. The same office and seed always give the same report.
 7. On a perfect network, with learned saves, a guest that stays until its owner is expected has stored some work, if that time hasn't moved meanwhile.
+8. My job works only once every piece of one and the same checkpoint has reached its desktop, and it never has to fetch again a piece that the desktop kept of it.
 
 ## Other rules
 - The matchmaker is always on and never unplugged. All nodes share one clock, and no node crashes or loses its disk.
 - The matchmaker holds each job's original state, and a job is finished only when its final state is back there. It also keeps checkpoints for a host that has no peer in touch.
 - A host saves to the next desktop in the file that's in touch. If that keeper falls silent during a save, the save starts again at the next one after it, and in the end at the matchmaker. A keeper that comes back gets the next save.
 - There's one copy of a job's newest checkpoint. If its keeper is unplugged, the job can't resume until that's back. A guest that was loading from it leaves when its lease runs out.
+- A desktop keeps one unfinished load for each job, whatever made the guest leave. Other guests, its owner, outages and offers that it refuses don't disturb that. The pieces go when the job starts there from another checkpoint, or when the load is finished, so a guest that leaves after loading leaves nothing behind.
+- Kept pieces aren't a checkpoint. Nobody else loads from them, and they never let a checkpoint go. The matchmaker knows nothing of them, so what a job needs, where it goes and the load time in the log all count the whole state.
 - A guest computes nothing while it loads or saves, and doesn't save when it's evicted. It moves only when it has to leave, and never to get a better desktop.
 - A desktop has one guest at a time. All are equally fast, and transfers don't slow each other.
 - Jobs choose desktops in the file's order. One that fits nowhere doesn't hold up the rest, and none is preempted.

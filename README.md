@@ -43,6 +43,7 @@ The run starts at midnight on day 1. Numbers are whole, times may have seconds, 
 
 ## How the nodes behave
 - **A desktop** (src/desktop.stet) reports to the matchmaker every 10 seconds, and keeps its peers' checkpoints. Its guest (src/guest.stet) loads, and then works and saves by turns, for as long as its lease is renewed.
+- **A load carries on** where it stopped. If a guest leaves before it has loaded, its desktop keeps the pieces that had reached it. The job's next load there fetches only the rest, if it's of the very same checkpoint.
 - **The matchmaker** (src/matchmaker.stet) gives each waiting job the free desktop that should stay idle longest. It expects the median of that desktop's past stretches that began at about the same time of day and lasted longer than this one has so far.
 - **A job needs** twice its load time, plus some time to work: half its load time, rounded down, or the work left after its newest checkpoint if that's less. It's placed, and starts, only if the expected idle stretch covers that. The report says what a job needs if it was never placed.
 - **A guest saves** after √(2 × save time × expected idle time) of work, and once more just before its owner is expected. It sends its state in pieces, and repeats each until it's confirmed. The peer reports the complete checkpoint, and only then does the matchmaker let older ones go.
@@ -67,4 +68,4 @@ NOTES.md has the smaller rules.
 - Each second goes to the right stay, under the right one of useful, saving, moving, lost and unsaved.
 - Every job finishes once the interruptions stop. The proofs only say that nothing bad happens, so a matchmaker that placed no job would pass them.
 
-A load time is an estimate. That real loads take no longer on average, give or take 5%, is tested for losses up to 60% and delays up to 30 seconds (src/simulation.tests). That a guest with learned saves has stored some work by the time that its owner is expected is tested there too, with punctual owners and a network that loses nothing. That a save ends however often its peers are unplugged is tested on generated outages and a network with no other losses. The chart's mark for each second is tested on generated offices (src/chart.tests). When guests save, the file's other lines, the report's sums and text, the log, the chart's layout, and that a seed repeats its run are tested by examples.
+A load time is an estimate. That real loads take no longer on average, give or take 5%, is tested for losses up to 60% and delays up to 30 seconds (src/simulation.tests). That a guest with learned saves has stored some work by the time that its owner is expected is tested there too, with punctual owners and a network that loses nothing. That a save ends however often its peers are unplugged is tested on generated outages and a network with no other losses. So is that a job resumes however often its load is interrupted. Which pieces a desktop keeps is tested on generated mail (src/desktop.tests). The chart's mark for each second is tested on generated offices (src/chart.tests). When guests save, the file's other lines, the report's sums and text, the log, the chart's layout, and that a seed repeats its run are tested by examples.

@@ -52,6 +52,6 @@ test "each second's mark says what became of that second" (seed: u32) { _ = chec
 test "the marks are right in runs with a late report, which are rare" {
   set_time_limit(120s)
   var late_reports = 0
-  for seed in 0..400 { late_reports += Int(check_marks(seed)) }
+  for seed in 0..700 { late_reports += Int(check_marks(seed)) }
   expect late_reports > 0
 }

@@ -1,13 +1,13 @@
 // The rules that each office computer follows.
 part desktop_terms
 
-import ./guest { Guest }
+import ./guest { Guest, Load }
 import ./history { History, Stretch }
 import ./policy { DesktopId, time_needed }
 import ./protocol {
   Activity, Departure, Letter, Offer, Orders, Output, Status, heartbeat, serve_shelf,
 }
-import ./shelf { Attempt, Shelf }
+import ./shelf { Attempt, JobId, Shelf }
 import ./units { Seconds }
 
 pub type Desktop {
@@ -16,6 +16,7 @@ pub type Desktop {
   pub readonly guest: Guest? = none,
   pub readonly idle_since: Seconds? = none,
   history: History = History.new(),
+  kept_loads: Map<JobId, Load> = Map(),  // These are no checkpoints, so they stay off the shelf.
   last_attempt: Attempt = 0,
   next_report: Seconds = 0,
 }
@@ -114,7 +115,7 @@ fn Desktop.hear(edit self, now: Seconds, letter: Letter, edit output: Output) {
     @last_attempt = orders.offer.attempt
     @next_report = now
     if @is_still_good(now, orders) {
-      @guest = Guest.new(orders)
+      @guest = Guest.new(orders, @kept_loads.swap_remove(orders.offer.job))
       output.events.push(:arrived(@id, orders))
     }
   }
@@ -129,9 +130,10 @@ fn Desktop.is_still_good(self, now: Seconds, orders: Orders) -> Bool {
     and now < orders.lease_until
 }
 
-// Whatever the guest hadn't saved goes with it.
+// Whatever work the guest hadn't saved goes with it, but a load that it hadn't finished stays.
 fn Desktop.dismiss(edit self, now: Seconds, reason: Departure, edit output: Output) {
   guest = @guest.take() else return
+  if guest.unfinished_load() is some(load) { @kept_loads[guest.orders.offer.job] = load }
   output.events.push(:left(guest.orders.offer.attempt, reason))
   @next_report = now
 }

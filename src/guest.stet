@@ -7,6 +7,9 @@ import ./units { Seconds }
 type Transfer { checkpoint: Checkpoint, peer: Address, pieces: Pieces }
 type Phase = loading(Transfer) | working | saving(Transfer)
 
+// The pieces of one checkpoint that have reached a guest so far.
+pub data Load { checkpoint: Checkpoint, pieces: Pieces }
+
 pub type Guest {
   pub readonly orders: Orders,
   pub readonly progress: Seconds,
@@ -31,9 +34,17 @@ pub type Guest {
     } and transfer.pieces.arrived.size == @orders.offer.pieces
   }
 
-pub fn Guest.new(orders: Orders) -> Guest {
+// Carries on with the load that an earlier guest left, if that was of the very same checkpoint.
+pub fn Guest.new(orders: Orders, take kept: Load? = none) -> Guest {
+  // A job's state is always the same size.
+  require if kept is some(load) { load.pieces.arrived.size == orders.offer.pieces }
+
   checkpoint = orders.newest.checkpoint
-  pieces = Pieces.new(orders.offer.pieces)
+  pieces = match take kept {
+    some(load) if load.checkpoint == checkpoint => load.pieces
+    else => Pieces.new(orders.offer.pieces)
+  }
+
   Guest {
     orders,
     progress: checkpoint.progress,
@@ -53,6 +64,11 @@ pub fn Guest.activity(self) -> Activity {
     :working => :working
     :saving(_) => :saving
   }
+}
+
+pub fn Guest.unfinished_load(self) -> Load? {
+  :loading(transfer) = @phase else return none
+  Load { checkpoint: transfer.checkpoint, pieces: transfer.pieces }
 }
 
 pub fn Guest.hear(edit self, now: Seconds, letter: Letter) {
