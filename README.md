@@ -58,9 +58,9 @@ NOTES.md has the smaller rules.
 - A job is placed only where the expected idle stretch covers what it needs and the offer's longest delay. It starts only in that stretch, with what it needs still left. The expectation is the median described above, of what the matchmaker has learned of that desktop. The load time covers that job's whole state at the link's speed, with its average losses and one slowest round trip.
 - In the ledger, a job's useful time equals the progress of that stored checkpoint, and each second adds one for each guest. A stay's lost and unsaved time are never negative.
 
-**Proved of one node:** the matchmaker's orders resume a job from a checkpoint of that job, no further on than its newest. A guest's load and its saves have as many pieces as its offer says. A shelf counts a checkpoint as complete only when each of its pieces has arrived, and hands out pieces only of a complete one.
+**Proved of one node:** the matchmaker's orders resume a job from a checkpoint of that job, no further on than its newest. A guest's load and its saves have as many pieces as its offer says. It works only once every piece of one checkpoint has reached its desktop, and never asks for a piece that it has. A desktop holds each piece of a job's unfinished load until that load is finished or the job is offered there from another checkpoint. A shelf counts a checkpoint as complete only when each of its pieces has arrived, and hands out pieces only of a complete one.
 
-**Checked at run time:** the ledger stops the run if a checkpoint holds work that its attempt didn't do, or isn't an advance, or if a stay begins twice or from progress that was never stored. Its proofs rest on those checks. No proof covers a run that panics, or says that none does.
+**Checked at run time:** the ledger stops the run if a checkpoint holds work that its attempt didn't do, or isn't an advance, or if a stay begins twice or from progress that was never stored. The run also stops if a kept load has another size than its job's state, or a checkpoint is past the end of its job. The proofs rest on those checks. No proof covers a run that panics, or says that none does.
 
 **Only tested,** after every second of generated offices (src/audit.tests). Some are brief with a very poor network, and others are read from text and keep daily routines for four days. The audit keeps its own record of the owners, its own estimate and its own books, and checks the rules above again too.
 - The hours in the file become the right periods, and idle time is counted correctly.
@@ -68,4 +68,4 @@ NOTES.md has the smaller rules.
 - Each second goes to the right stay, under the right one of useful, saving, moving, lost and unsaved.
 - Every job finishes once the interruptions stop. The proofs only say that nothing bad happens, so a matchmaker that placed no job would pass them.
 
-A load time is an estimate. That real loads take no longer on average, give or take 5%, is tested for losses up to 60% and delays up to 30 seconds (src/simulation.tests). That a guest with learned saves has stored some work by the time that its owner is expected is tested there too, with punctual owners and a network that loses nothing. That a save ends however often its peers are unplugged is tested on generated outages and a network with no other losses. So is that a job resumes however often its load is interrupted. Which pieces a desktop keeps is tested on generated mail (src/desktop.tests). The chart's mark for each second is tested on generated offices (src/chart.tests). When guests save, the file's other lines, the report's sums and text, the log, the chart's layout, and that a seed repeats its run are tested by examples.
+A load time is an estimate. That real loads take no longer on average, give or take 5%, is tested for losses up to 60% and delays up to 30 seconds (src/simulation.tests). That a guest with learned saves has stored some work by the time that its owner is expected is tested there too, with punctual owners and a network that loses nothing. That a save ends however often its peers are unplugged is tested on generated outages and a network with no other losses. So is that a job resumes however often its load is interrupted. That a refused offer leaves kept pieces alone, and that they're never served or reported, is tested on generated mail (src/desktop.tests). The chart's mark for each second is tested on generated offices (src/chart.tests). When guests save, the file's other lines, the report's sums and text, the log, the chart's layout, and that a seed repeats its run are tested by examples.

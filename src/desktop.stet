@@ -1,13 +1,13 @@
 // The rules that each office computer follows.
 part desktop_terms
 
-import ./guest { Guest, Load }
+import ./guest { Guest, Load, holds_piece }
 import ./history { History, Stretch }
 import ./policy { DesktopId, time_needed }
 import ./protocol {
   Activity, Departure, Letter, Offer, Orders, Output, Status, heartbeat, serve_shelf,
 }
-import ./shelf { Attempt, JobId, Shelf }
+import ./shelf { Attempt, Checkpoint, JobId, Shelf }
 import ./units { Seconds }
 
 pub type Desktop {
@@ -24,6 +24,9 @@ pub type Desktop {
   claim if @guest is some(guest) {
     @idle_since == guest.orders.offer.idle_since and @last_attempt == guest.orders.offer.attempt
   }
+
+  // A guest takes over its job's kept load.
+  claim if @guest is some(guest) { not @kept_loads.has(guest.orders.offer.job) }
 
 pub fn Desktop.new(id: DesktopId) -> Desktop { Desktop { id, shelf: Shelf.new([]) } }
 
@@ -58,6 +61,10 @@ pub fn Desktop.tick(
     }
   }
 
+  // Whoever comes or goes, each job's unfinished load has just the pieces that have reached it.
+  claim @invents_no_piece(old self, inbox)
+  claim @loses_no_piece(old self, inbox)
+
   // A desktop gives up a checkpoint only when it's told of one with more progress.
   claim every had in old @shelf.complete {
     @shelf.complete.has(had) or any letter in inbox {
@@ -76,6 +83,9 @@ pub fn Desktop.tick(
     invariant every sent in output.letters {
       (old output).letters.has(sent) or sent.message is :stored(_) | :fetched(_)
     }
+
+    invariant @follows_orders(old self, inbox) and @starts_in_time(old self, now)
+    invariant @invents_no_piece(old self, inbox) and @loses_no_piece(old self, inbox)
 
     @hear(now, letter, edit output)
   }

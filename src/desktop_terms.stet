@@ -28,6 +28,63 @@ pub spec fn Desktop.starts_in_time(self, was: Desktop, now: Seconds) -> Bool {
   was.guest?.orders.offer == offer or offer.leaves_time(now, guest.saved_progress)
 }
 
+// The job's unfinished load on this desktop, whether its guest is still here or has left.
+spec fn Desktop.load_of(self, job: JobId) -> Load? {
+  if @guest is some(guest) and guest.orders.offer.job == job { return guest.unfinished_load() }
+  @kept_loads.get(job)
+}
+
+spec fn brings_piece(inbox: [Letter], checkpoint: Checkpoint, index: Int) -> Bool {
+  any letter in inbox {
+    letter.message is :fetched(piece) and piece.checkpoint == checkpoint and piece.index == index
+  }
+}
+
+// Whether each piece that it holds is one that it had, or one that the inbox brought.
+spec fn Desktop.invents_no_piece(self, was: Desktop, inbox: [Letter]) -> Bool {
+  every job: JobId, checkpoint: Checkpoint, index: Int {
+    if holds_piece(@load_of(job), checkpoint, index) {
+      holds_piece(was.load_of(job), checkpoint, index) or brings_piece(inbox, checkpoint, index)
+    }
+  }
+}
+
+// Whether the inbox brings all that the load lacks.
+spec fn completes(inbox: [Letter], load: Load) -> Bool {
+  every index in 0..load.pieces.arrived.size {
+    load.pieces.arrived[index] or brings_piece(inbox, load.checkpoint, index)
+  }
+}
+
+spec fn offers_another(inbox: [Letter], job: JobId, checkpoint: Checkpoint) -> Bool {
+  any letter in inbox {
+    letter.message is :orders(orders)
+      and orders.offer.job == job
+      and orders.newest.checkpoint != checkpoint
+  }
+}
+
+// Whether `load` has all that `had` had, and beyond that only what the inbox brought.
+spec fn carries_on(load: Load, had: Load, inbox: [Letter]) -> Bool {
+  load.checkpoint == had.checkpoint
+    and load.pieces.arrived.size == had.pieces.arrived.size
+    and every index in 0..had.pieces.arrived.size {
+      load.pieces.arrived[index] == had.pieces.arrived[index]
+        or (load.pieces.arrived[index] and brings_piece(inbox, had.checkpoint, index))
+    }
+}
+
+// Whether each load carries on, unless it's now finished or its job was offered another checkpoint.
+spec fn Desktop.loses_no_piece(self, was: Desktop, inbox: [Letter]) -> Bool {
+  every job: JobId {
+    if was.load_of(job) is some(had) {
+      (@load_of(job) is some(load) and carries_on(load, had, inbox))
+        or completes(inbox, had)
+        or offers_another(inbox, job, had.checkpoint)
+    }
+  }
+}
+
 // Whether it really is done with each offer that the report says it is.
 pub spec fn Desktop.stands_by(self, status: Status, now: Seconds) -> Bool {
   every offer: Offer {

@@ -10,6 +10,10 @@ type Phase = loading(Transfer) | working | saving(Transfer)
 // The pieces of one checkpoint that have reached a guest so far.
 pub data Load { checkpoint: Checkpoint, pieces: Pieces }
 
+pub spec fn holds_piece(load: Load?, checkpoint: Checkpoint, index: Int) -> Bool {
+  load is some(held) and held.checkpoint == checkpoint and held.pieces.arrived.get(index) == true
+}
+
 pub type Guest {
   pub readonly orders: Orders,
   pub readonly progress: Seconds,
@@ -38,6 +42,13 @@ pub type Guest {
 pub fn Guest.new(orders: Orders, take kept: Load? = none) -> Guest {
   // A job's state is always the same size.
   require if kept is some(load) { load.pieces.arrived.size == orders.offer.pieces }
+
+  // It begins with just the pieces that were kept of the checkpoint that it's told to load.
+  claim result.unfinished_load()?.checkpoint == orders.newest.checkpoint
+  claim every index: Int {
+    holds_piece(result.unfinished_load(), orders.newest.checkpoint, index)
+      == holds_piece(old kept, orders.newest.checkpoint, index)
+  }
 
   checkpoint = orders.newest.checkpoint
   pieces = match take kept {
@@ -125,6 +136,14 @@ pub fn Guest.reason_to_leave(self, now: Seconds) -> Departure? {
 pub fn Guest.spend_second(edit self, now: Seconds, host: Address, edit output: Output) -> Activity {
   claim @progress == old @progress + if result is :working { 1 } else { 0 }
   claim @orders == old @orders
+
+  // Time alone ends no load, and it never asks for a piece that it has.
+  claim (result is :moving) == (old @phase is :loading(_))
+  claim every letter in output.letters {
+    if not (old output).letters.has(letter) and letter.message is :fetch(piece) {
+      not holds_piece((old self).unfinished_load(), piece.checkpoint, piece.index)
+    }
+  }
 
   if @phase is :working and @is_save_due(now) { @begin_save() }
 
