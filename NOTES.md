@@ -1,10 +1,7 @@
 # Notes
 
 ## Open questions about the spec
-- **What does "stored elsewhere" mean?** It's taken as "on another node than the desktop that ran the job". The newer checkpoint may be on the same peer as the older one.
-- **May a desktop keep and serve checkpoints while its owner is present?** It's taken that it may, since that's disk and network service and no guest runs. Otherwise no job could resume in office hours.
-- **What's expected of a desktop that has no history, or has outlasted all of it?** That it stays idle for as long again as it has been idle. So a first job waits about as long as it needs before it's placed.
-- **Should the matchmaker tell weekdays from weekends?** It doesn't, since the file only numbers its days. So the first Monday morning takes it by surprise, which costs hours of work. The alternative is to prefer stretches that began on the same day of the week.
+None.
 
 ## Rules that must always hold
 1. No guest job works, loads or saves on my desktop while I'm at it. It's gone in the second that I return.
@@ -19,6 +16,10 @@
 ## Other rules
 - The matchmaker is always on and never unplugged. All nodes share one clock, and no node crashes or loses its disk.
 - The matchmaker holds each job's original state, and a job is finished only when its final state is back there. It also keeps checkpoints for a host that has no peer in touch.
+- "Stored elsewhere" means on another node than the desktop that ran the job. The newer checkpoint may be on the same peer as the older one.
+- A desktop keeps and serves checkpoints while its owner is present.
+- A desktop that has no history, or has outlasted all of it, is expected to stay idle for as long again. So a first job waits about as long as it needs before it's placed.
+- Weekdays aren't told from weekends.
 - A host saves to the next desktop in the file that's in touch. If that keeper falls silent during a save, the save starts again at the next one after it, and in the end at the matchmaker. A keeper that comes back gets the next save.
 - There's one copy of a job's newest checkpoint. If its keeper is unplugged, the job can't resume until that's back. A guest that was loading from it leaves when its lease runs out.
 - A desktop keeps one unfinished load for each job, whatever made the guest leave. Other guests, its owner, outages and offers that it refuses don't disturb that. The pieces go when the job starts there from another checkpoint, or when the load is finished, so a guest that leaves after loading leaves nothing behind.

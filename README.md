@@ -50,6 +50,10 @@ The run starts at midnight on day 1. Numbers are whole, times may have seconds, 
 
 NOTES.md has the smaller rules.
 
+## Limits
+- **There's one copy of a checkpoint.** A job can't resume while its keeper is unplugged, and never does if that's for good. A keeper that only drops out now and then slows the load down.
+- **Weekdays aren't told from weekends.** So the first Monday morning takes the matchmaker by surprise, which can cost hours of work.
+
 ## What's proved and what's tested
 **Proved of the whole room,** for every office and every second, whichever messages the network loses, repeats or delays. These are claims on `Simulation` and its `step`, in src/simulation.stet.
 - No desktop has a guest in a second that its owner's schedule covers. A schedule covers just the periods that it was made from.
