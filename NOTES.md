@@ -1,29 +1,35 @@
 # Notes
 
 ## Open questions about the spec
-None.
+1. Should a load go back to an earlier keeper that's in touch again? For now it doesn't: it moves only when the keeper that it's using falls silent.
+2. Should a keeper be replaced if it falls silent after it has reported its whole copy, while the save is still going? For now it is, like any other, and its report still counts. So it can be one of the checkpoint's keepers though it's unplugged, and if no desktop is left to replace it, the save starts again at the matchmaker.
 
 ## Rules that must always hold
 1. No guest job works, loads or saves on my desktop while I'm at it. It's gone in the second that I return.
-2. My job's older checkpoint is kept until a newer one is completely stored elsewhere, whatever the network does.
+2. With `copies N`, my job's newest checkpoint is always complete on N different desktops, none of them the one that made it, or else on the matchmaker. No older copy goes until that's true of a newer one, whatever the network does.
 3. My job never goes where the expected idle stretch is too short to load it, do some work and save that.
 4. My job never runs on two desktops at once.
-5. The report counts each borrowed second once, and calls work useful only if it's in a stored checkpoint.
+5. The report counts each borrowed second once, and calls work useful only if it's in a checkpoint that counts.
 6. The same office and seed always give the same report.
 7. On a perfect network, with learned saves, a guest that stays until its owner is expected has stored some work, if that time hasn't moved meanwhile.
-8. My job works only once every piece of one and the same checkpoint has reached its desktop, and it never has to fetch again a piece that the desktop kept of it.
+8. My job works only once every piece of one and the same checkpoint has reached its desktop, even if it changes keepers during the load. It never has to fetch again a piece that the desktop kept of it.
+9. While fewer than N desktops are unplugged, no job is stranded.
 
 ## Other rules
 - The matchmaker is always on and never unplugged. All nodes share one clock, and no node crashes or loses its disk.
-- The matchmaker holds each job's original state, and a job is finished only when its final state is back there. It also keeps checkpoints for a host that has no peer in touch.
-- "Stored elsewhere" means on another node than the desktop that ran the job. The newer checkpoint may be on the same peer as the older one.
+- The matchmaker holds each job's original state, and a job is finished only when its final state is back there. It also keeps checkpoints for a host that has fewer than N peers in touch.
+- "Stored elsewhere" means on another node than the desktop that ran the job. The newer checkpoint may be on the same peers as the older one.
 - A desktop keeps and serves checkpoints while its owner is present.
 - A desktop that has no history, or has outlasted all of it, is expected to stay idle for as long again. So a first job waits about as long as it needs before it's placed.
 - Weekdays aren't told from weekends.
-- A host saves to the next desktop in the file that's in touch. If that keeper falls silent during a save, the save starts again at the next one after it, and in the end at the matchmaker. A keeper that comes back gets the next save.
-- There's one copy of a job's newest checkpoint. If its keeper is unplugged, the job can't resume until that's back. A guest that was loading from it leaves when its lease runs out.
+- A host saves to the next N desktops in the file that are in touch, wrapping round, or to the matchmaker alone if there are fewer. Each second it sends one piece to each keeper that hasn't confirmed them all, and that's one second of saving. It goes back to work when every keeper has, or when it hears that the checkpoint counts.
+- If a keeper falls silent during a save, only that copy starts again, at the next desktop in touch after the save's last keeper. If there's none before the host comes round, the save starts again at the matchmaker alone. A keeper that comes back gets the next save.
+- A checkpoint counts once N desktops have each reported all of that very checkpoint, or the matchmaker has all of it. Those nodes are its keepers from then on, and a copy that's completed later adds none. The log names them in the file's order.
+- A job can be placed while any keeper of its newest checkpoint is in touch. It loads from its own desktop if that's a keeper, and else from the first keeper in the file that's in touch.
+- If that keeper falls silent, the guest's next orders move the load to the first one then in touch, and it fetches only the rest. A piece that was on its way from the earlier keeper still counts. The guest's lease is left to run out only while all the keepers are silent.
+- A job is stranded in each second that it's on no desktop while every keeper of its newest checkpoint is unplugged, by the office's hours. A guest that's waiting to load is on a desktop, and the matchmaker is never unplugged.
 - A desktop keeps one unfinished load for each job, whatever made the guest leave. Other guests, its owner, outages and offers that it refuses don't disturb that. The pieces go when the job starts there from another checkpoint, or when the load is finished, so a guest that leaves after loading leaves nothing behind.
-- Kept pieces aren't a checkpoint. Nobody else loads from them, and they never let a checkpoint go. The matchmaker knows nothing of them, so what a job needs, where it goes and the load time in the log all count the whole state.
+- Kept pieces serve for the same checkpoint from any of its keepers, but they aren't a checkpoint. Nobody else loads from them, and they never let a checkpoint go. The matchmaker knows nothing of them, so what a job needs, where it goes and the load time in the log all count the whole state.
 - A guest computes nothing while it loads or saves, and doesn't save when it's evicted. It moves only when it has to leave, and never to get a better desktop.
 - A desktop has one guest at a time. All are equally fast, and transfers don't slow each other.
 - Jobs choose desktops in the file's order. One that fits nowhere doesn't hold up the rest, and none is preempted.
