@@ -9,6 +9,7 @@ import ./office_file
 import ./policy { SavePolicy }
 import ./report { report }
 import ./simulation { Simulation }
+import ./stranding { Stranding }
 import ./units
 
 // Simulates guest jobs on an office's idle desktops, and reports what the borrowed time went on.
@@ -34,9 +35,11 @@ fn run_office(
   print: fn([u8]) fails io.Error,
 ) {
   var run = Simulation.new(office, policy, options.seed), chart = Chart.new()
+  var stranding = Stranding.new(office.jobs.size)
   while not run.is_over() {
     time = run.now
     events = run.step()
+    stranding.watch(run, events)
     if options.chart { chart.watch(run) }
     if not options.log { continue }
 
@@ -45,7 +48,7 @@ fn run_office(
 
   if options.log { print("\n") }
   if options.chart { print("{chart.draw(run)}\n") }
-  print(report(run))
+  print(report(run, stranding))
 }
 
 fn refuse(message: Str) -> u8 { io.report(2, "borrow: {system.unquoted_line(message)}") }

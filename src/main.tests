@@ -290,6 +290,7 @@ test "a job resumes though its keeper drops out during every load" with scenario
 
     Guests borrowed 88:19:00 of 92:30:39 idle.
     That was 67.9% useful, 18.4% saving, 3.8% moving, 9.8% lost, 0.0% unsaved.
+    big was stranded for 0:06:06 by unplugged keepers.
     The network lost 3,049 and repeated 0 of 238,984 messages.
 
     """
@@ -331,6 +332,7 @@ test "a load carries on after its lease ran out, though another guest came betwe
 
     Guests borrowed 4:03:50 of 4:50:25 idle.
     That was 75.9% useful, 8.2% saving, 9.8% moving, 6.1% lost, 0.0% unsaved.
+    big was stranded for 0:26:06 by unplugged keepers.
     The network lost 415 and repeated 0 of 10,120 messages.
 
     """
@@ -411,4 +413,65 @@ test "a load of a newer checkpoint fetches everything" with scenarios {
 
     """
   expect_output("- --log --save-every 2h", office, expected)
+}
+
+test "the report says how long a laptop kept a job's only checkpoint away" with scenarios {
+  office = """
+    run 7d
+    job model 40h 2GB
+    desktop ann
+      present 1-7 09:00-17:00
+    desktop laptop
+      present 1-7 00:00-24:00
+      unplugged 1 09:00-24:00
+      unplugged 2-7 00:00-24:00
+    desktop cy
+      present 1-7 08:00-18:00
+    """
+  expected = """
+    Finished 0 of 1 job in 168:00:00.
+
+    job     useful   saving   moving     lost  unsaved  stays  finished
+    model  7:04:46  0:43:15  0:03:21  1:00:07  0:00:00      1  no, 17% stored
+
+    desktop   useful   saving   moving     lost  unsaved     unused  evictions  typical idle
+    ann      7:04:46  0:43:15  0:03:21  1:00:07  0:00:00  103:08:31          1      16:00:00
+    laptop   0:00:00  0:00:00  0:00:00  0:00:00  0:00:00    0:00:00          0       unknown
+    cy       0:00:00  0:00:00  0:00:00  0:00:00  0:00:00   98:00:00          0      14:00:00
+
+    Guests borrowed 8:51:29 of 210:00:00 idle.
+    That was 79.9% useful, 8.1% saving, 0.6% moving, 11.3% lost, 0.0% unsaved.
+    model was stranded for 159:00:00 by unplugged keepers.
+    The network lost 57,241 and repeated 0 of 190,240 messages.
+
+    """
+  expect_output("-", office, expected)
+}
+
+// Each job saves once, to the next desktop, and is then evicted for good.
+test "stranded jobs are listed in the file's order, and with no control codes" with scenarios {
+  office = """
+    run 1h
+    job su\u{1b}ms 9h 1MB
+    job taxes 9h 1MB
+    desktop ann
+      present 1 00:09-24:00
+    desktop bob
+      present 1 00:00-24:00
+      unplugged 1 00:40-24:00
+    desktop cy
+      present 1 00:09-24:00
+    desktop di
+      present 1 00:00-24:00
+      unplugged 1 00:08-00:20 00:30-00:31
+    """
+  expected = """
+    unsaved.
+    su\u{fffd}ms was stranded for 0:20:00 by unplugged keepers.
+    taxes was stranded for 0:12:00 by unplugged keepers.
+    The network
+    """
+  with_tool(() => {
+    expect run_command("- --save-every 5m", input: office).stdout.contains(expected)
+  })
 }

@@ -48,3 +48,12 @@ pub fn Schedule.covers(self, time: Seconds) -> Bool {
   next = @periods.partition_point(period => period.to <= time)
   @periods.get(next) is some(period) and period.from <= time
 }
+
+// The first second after `time` in which a period begins or has ended, or `limit` if that's sooner.
+pub fn Schedule.next_change(self, time: Seconds, limit: Seconds) -> Seconds {
+  claim result <= limit and (result > time or result == limit)
+  claim every later in time..result { is_within(later, @periods) == is_within(time, @periods) }
+
+  period = @periods.get(@periods.partition_point(each => each.to <= time)) else return limit
+  min(if time < period.from { period.from } else { period.to }, limit)
+}

@@ -1,7 +1,9 @@
 // Says how far each job got, and what the borrowed time went on.
+import printf
 import unicode
 import ./ledger { Stay, Tally }
 import ./simulation { Simulation }
+import ./stranding { Stranding }
 import ./units { Seconds, show_length, show_time }
 
 // The sum of several stays.
@@ -9,7 +11,7 @@ type Account { tally: Tally = Tally {}, stays: Int = 0, evictions: Int = 0 }
 
 const tally_titles: List<Text> = ["useful", "saving", "moving", "lost", "unsaved"]
 
-pub fn report(run: Simulation) -> Text {
+pub fn report(run: Simulation, stranding: Stranding) -> Text {
   var by_job = List.filled(run.office.jobs.size, Account {})
   var by_desktop = List.filled(run.desktops.size, Account {}), all = Account {}
   for _, stay in run.ledger.stays {
@@ -19,9 +21,8 @@ pub fn report(run: Simulation) -> Text {
     all.add(stay, tally)
   }
 
-  [headline(run), job_table(run, by_job), desktop_table(run, by_desktop), summary(run, all)].join(
-    "\n"
-  )
+  tables = [job_table(run, by_job), desktop_table(run, by_desktop)].join("\n")
+  "{headline(run)}\n{tables}\n{summary(run, all, stranding)}"
 }
 
 fn Account.add(edit self, stay: Stay, tally: Tally) {
@@ -98,7 +99,7 @@ fn desktop_table(run: Simulation, accounts: [Account]) -> Text {
   ])
 }
 
-fn summary(run: Simulation, all: Account) -> Text {
+fn summary(run: Simulation, all: Account, stranding: Stranding) -> Text {
   borrowed = all.tally.total()
   var text = "Guests borrowed {show_length(borrowed)} of {show_length(run.idle_time.sum())} idle.\n"
   if borrowed > 0 {
@@ -107,6 +108,14 @@ fn summary(run: Simulation, all: Account) -> Text {
     })
 
     text.add("That was {shares.join(", ")}.\n")
+  }
+
+  for id, job in run.office.jobs {
+    stranded = stranding.time_of(run, id)
+    if stranded == 0 { continue }
+
+    name = printf.replace_control_chars(job.name)
+    text.add("{name} was stranded for {show_length(stranded)} by unplugged keepers.\n")
   }
 
   traffic = run.network.traffic

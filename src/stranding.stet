@@ -1,0 +1,71 @@
+// An onlooker's account of how long each job was stranded: on no desktop, while the keeper of its
+// newest checkpoint was unplugged.
+import ./office { Office }
+import ./protocol { Address, Event }
+import ./shelf { JobId }
+import ./simulation { Simulation }
+import ./units { Seconds }
+
+// How a job has stood since its latest event, and how long it had been stranded before that.
+type Spell {
+  since: Seconds = 0,
+  is_hosted: Bool = false,
+  keeper: Address = :matchmaker,
+  stranded_before: Seconds = 0,
+}
+
+// There's a spell for each job. Only an event costs time, however many jobs are waiting.
+pub type Stranding { spells: List<Spell> }
+
+pub fn Stranding.new(jobs: Size) -> Stranding { Stranding { spells: List.filled(jobs, Spell {}) } }
+
+// Call this after each step, with its events.
+pub fn Stranding.watch(edit self, run: Simulation, events: [Event]) {
+  for event in events {
+    match event {
+      :arrived(_, orders) => {
+        @begin_spell(run, orders.offer.job)
+        @spells[orders.offer.job].is_hosted = true
+      }
+      :left(attempt, _) => {
+        job = run.ledger.stay_of(attempt).job
+        @begin_spell(run, job)
+        @spells[job].is_hosted = false
+      }
+      :adopted(stored) => {
+        @begin_spell(run, stored.checkpoint.job)
+        @spells[stored.checkpoint.job].keeper = stored.holder
+      }
+    }
+  }
+}
+
+// How long the job has been stranded so far, in all.
+pub fn Stranding.time_of(self, run: Simulation, job: JobId) -> Seconds {
+  @spells[job].stranded_until(run.now, run.office)
+}
+
+// The second that has just been run is the new spell's first.
+fn Stranding.begin_spell(edit self, run: Simulation, job: JobId) {
+  edit spell = @spells[job]
+  spell.stranded_before = spell.stranded_until(run.now - 1, run.office)
+  spell.since = run.now - 1
+}
+
+fn Spell.stranded_until(self, end: Seconds, office: Office) -> Seconds {
+  @stranded_before + if @is_hosted { 0 } else { time_unplugged(@keeper, @since, end, office) }
+}
+
+fn time_unplugged(keeper: Address, from: Seconds, to: Seconds, office: Office) -> Seconds {
+  :desktop(id) = keeper else return 0
+  outages = office.machines[id].unplugged
+
+  var total = 0, time = from
+  while time < to {
+    next = outages.next_change(time, to)
+    if outages.covers(time) { total += next - time }
+    time = next
+  }
+
+  total
+}
