@@ -113,7 +113,7 @@ pub spec fn Desktop.saves_elsewhere(self) -> Bool {
 
 pub spec fn name_other_keepers(inbox: [Letter], host: DesktopId) -> Bool {
   every letter in inbox {
-    if letter.message is :orders(orders) { orders.keeper != :desktop(host) }
+    if letter.message is :orders(orders) { not orders.keepers.has(:desktop(host)) }
   }
 }
 

@@ -5,7 +5,9 @@ import ./shelf { Checkpoint }
 import ./units { Seconds }
 
 type Transfer { checkpoint: Checkpoint, peer: Address, pieces: Pieces }
-type Phase = loading(Transfer) | working | saving(Transfer)
+
+// A save has a transfer for each of its keepers.
+type Phase = loading(Transfer) | working | saving(List<Transfer>)
 
 // The pieces of one checkpoint that have reached a guest so far.
 pub data Load { checkpoint: Checkpoint, pieces: Pieces }
@@ -29,13 +31,15 @@ pub type Guest {
       and transfer.pieces.arrived.size == @orders.offer.pieces
   }
 
-  // A save is of the whole state as it is now.
-  claim if @phase is :saving(transfer) {
-    transfer.checkpoint == Checkpoint {
-      job: @orders.offer.job,
-      progress: @progress,
-      attempt: @orders.offer.attempt,
-    } and transfer.pieces.arrived.size == @orders.offer.pieces
+  // Each copy of a save is of the whole state as it is now.
+  claim if @phase is :saving(copies) {
+    every transfer in copies {
+      transfer.checkpoint == Checkpoint {
+        job: @orders.offer.job,
+        progress: @progress,
+        attempt: @orders.offer.attempt,
+      } and transfer.pieces.arrived.size == @orders.offer.pieces
+    }
   }
 
 // Carries on with the load that an earlier guest left, if that was of the very same checkpoint.
@@ -66,7 +70,10 @@ pub fn Guest.new(orders: Orders, take kept: Load? = none) -> Guest {
 
 // Whether neither the save that's under way nor the next one would go to this node.
 pub spec fn Guest.avoids(self, host: Address) -> Bool {
-  @orders.keeper != host and not (@phase is :saving(transfer) and transfer.peer == host)
+  not @orders.keepers.has(host)
+    and if @phase is :saving(copies) {
+      every transfer in copies { transfer.peer != host }
+    }
 }
 
 pub fn Guest.activity(self) -> Activity {
@@ -99,10 +106,15 @@ pub fn Guest.hear(edit self, now: Seconds, letter: Letter) {
   match letter.message {
     :orders(orders) => @follow(now, orders)
     :fetched(piece) => if edit @phase is :loading(transfer) {
-      if transfer.confirm(letter.from, piece) { @get_to_work(now) }
+      if transfer.peer == letter.from { transfer.confirm(piece) }
+      if transfer.pieces.is_complete() { @get_to_work(now) }
     }
-    :stored(piece) => if edit @phase is :saving(transfer) {
-      if transfer.confirm(letter.from, piece) { @get_to_work(now) }
+    :stored(piece) => if edit @phase is :saving(copies) {
+      for edit transfer in copies {
+        if transfer.peer == letter.from { transfer.confirm(piece) }
+      }
+
+      if copies.all(transfer => transfer.pieces.is_complete()) { @get_to_work(now) }
     }
     :status(_) | :superseded(_) | :store(_) | :fetch(_) => {}
   }
@@ -113,11 +125,12 @@ fn Guest.follow(edit self, now: Seconds, orders: Orders) {
   if orders.offer != @orders.offer or orders.lease_until <= @orders.lease_until { return }
 
   @orders = orders
-  :saving(transfer) = @phase else return
+  if @phase is not :saving(_) { return }
+
   if orders.newest.checkpoint.progress == @progress {
     @get_to_work(now)  // The save got through, and only its confirmations didn't.
-  } else if transfer.peer != @destination() {
-    @begin_save()
+  } else {
+    @direct_save()
   }
 }
 
@@ -145,12 +158,15 @@ pub fn Guest.spend_second(edit self, now: Seconds, host: Address, edit output: O
     }
   }
 
-  if @phase is :working and @is_save_due(now) { @begin_save() }
+  if @phase is :working and @is_save_due(now) { @direct_save() }
 
   match edit @phase {
     :loading(transfer) => output.send(host, transfer.peer, :fetch(transfer.next_piece()))
     :working => @progress += 1
-    :saving(transfer) => output.send(host, transfer.peer, :store(transfer.next_piece()))
+    :saving(copies) => for edit transfer in copies {
+      if transfer.pieces.is_complete() { continue }
+      output.send(host, transfer.peer, :store(transfer.next_piece()))
+    }
   }
 
   @activity()
@@ -164,14 +180,24 @@ fn Guest.is_save_due(self, now: Seconds) -> Bool {
 }
 
 // The finished state is the user's result, so it goes back to the matchmaker.
-fn Guest.destination(self) -> Address {
-  if @progress == @orders.offer.work { :matchmaker } else { @orders.keeper }
+fn Guest.destinations(self) -> List<Address> {
+  if @progress == @orders.offer.work { [:matchmaker] } else { @orders.keepers }
 }
 
-fn Guest.begin_save(edit self) {
+// Saves to just the destinations. A copy that's already going to one of them carries on.
+fn Guest.direct_save(edit self) {
   offer = @orders.offer
   checkpoint = Checkpoint { job: offer.job, progress: @progress, attempt: offer.attempt }
-  @phase = :saving(Transfer { checkpoint, peer: @destination(), pieces: Pieces.new(offer.pieces) })
+  peers = @destinations()
+  if @phase is not :saving(_) { @phase = :saving([]) }
+
+  if edit @phase is :saving(copies) {
+    copies.retain(transfer => peers.has(transfer.peer))
+    for peer in peers {
+      if copies.any(transfer => transfer.peer == peer) { continue }
+      copies.push(Transfer { checkpoint, peer, pieces: Pieces.new(offer.pieces) })
+    }
+  }
 }
 
 fn Guest.get_to_work(edit self, now: Seconds) {
@@ -180,10 +206,9 @@ fn Guest.get_to_work(edit self, now: Seconds) {
   @working_since = now
 }
 
-// Returns true if the transfer is now complete. An answer to another transfer doesn't count.
-fn Transfer.confirm(edit self, from: Address, piece: Piece) -> Bool {
-  if from == @peer and piece.checkpoint == @checkpoint { @pieces.mark(piece.index) }
-  @pieces.is_complete()
+// An answer about another checkpoint doesn't count.
+fn Transfer.confirm(edit self, piece: Piece) {
+  if piece.checkpoint == @checkpoint { @pieces.mark(piece.index) }
 }
 
 fn Transfer.next_piece(edit self) -> Piece {

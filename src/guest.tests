@@ -67,7 +67,12 @@ test "a save starts again at a new keeper, and the old one's answers don't count
   var rig = rig_for(first_orders)
   expect rig.run(7) == "mmwwwws"
 
-  rig.tell(:matchmaker, :orders(Orders { ..first_orders, keeper: :desktop(2), lease_until: 101 }))
+  rig.tell(:matchmaker, :orders(Orders {
+    ..first_orders,
+    keepers: [:desktop(2)],
+    lease_until: 101,
+  }))
+
   for index in 0..2 {
     rig.tell(:desktop(1), :stored(Piece { checkpoint: saved_at(4).checkpoint, index, count: 2 }))
   }
@@ -98,4 +103,62 @@ test "a guest gives way to a checkpoint that's ahead of it" {
   var rig = rig_for(first_orders)
   rig.tell(:matchmaker, :orders(Orders { ..first_orders, newest: saved_at(4), lease_until: 101 }))
   expect rig.guest.reason_to_leave(0) == :overtaken
+}
+
+// Has this keeper confirm these pieces of the first save.
+fn Rig.confirm(edit self, keeper: Int, indexes: [Size]) {
+  for index in indexes {
+    piece = Piece { checkpoint: saved_at(4).checkpoint, index, count: 2 }
+    @tell(:desktop(keeper), :stored(piece))
+  }
+}
+
+// Where each piece went in the next second, and which piece it was.
+fn Rig.next_pieces(edit self) -> List<(Address, Int)> {
+  @sent.clear()
+  _ = @run(1, is_answered: false)
+  @sent.filter_map(letter => {
+    (:store(piece) | :fetch(piece)) = letter.message else return none
+    (letter.to, Int(piece.index))
+  })
+}
+
+const two_keepers = Orders { ..first_orders, keepers: [:desktop(1), :desktop(2)] }
+
+test "two keepers take no longer than one, and the result goes to the matchmaker alone" {
+  var rig = rig_for(two_keepers)
+  expect rig.run(99) == "mmwwwwsswwwwsswwss"
+
+  one_save: List<Address> = [:desktop(1), :desktop(2), :desktop(1), :desktop(2)]
+  expect rig.sent[2..].map(letter => letter.to) == one_save + one_save + [:matchmaker, :matchmaker]
+}
+
+test "each keeper is sent what it hasn't confirmed, until they all have" {
+  var rig = rig_for(two_keepers)
+  expect rig.run(6) == "mmwwww"
+  expect rig.next_pieces() == [(:desktop(1), 0), (:desktop(2), 0)]
+
+  rig.confirm(1, [0, 1])
+  rig.confirm(2, [1])
+  expect rig.next_pieces() == [(:desktop(2), 0)]
+
+  rig.confirm(2, [0])
+  expect rig.run(1) == "w"
+}
+
+test "only the copy whose keeper is replaced starts again" {
+  var rig = rig_for(two_keepers)
+  expect rig.run(7) == "mmwwwws"
+
+  keepers: List<Address> = [:desktop(2), :desktop(3)]
+  rig.tell(:matchmaker, :orders(Orders { ..first_orders, keepers, lease_until: 101 }))
+  expect rig.next_pieces() == [(:desktop(2), 1), (:desktop(3), 0)]
+
+  rig.tell(:matchmaker, :orders(Orders {
+    ..first_orders,
+    keepers: [:matchmaker],
+    lease_until: 102,
+  }))
+
+  expect rig.next_pieces() == [(:matchmaker, 0)]
 }

@@ -3,7 +3,7 @@ part matchmaker_terms
 
 import ./history { History, is_expected_end }
 import ./link { Link }
-import ./office { Job }
+import ./office { Copies, Job }
 import ./policy { Candidate, DesktopId, SavePolicy, choose_desktop, time_needed }
 import ./protocol { Address, Letter, Offer, Orders, Output, Status, Stored, heartbeat, serve_shelf }
 import ./shelf { Attempt, Checkpoint, JobId, Shelf }
@@ -22,10 +22,11 @@ pub type DesktopRecord {
   pub readonly placement: Placement? = none,
 }
 
-pub data Placement { offer: Offer, keeper: Address, lease_until: Seconds }
+pub data Placement { offer: Offer, keepers: List<Address>, lease_until: Seconds }
 
 pub type Matchmaker {
   pub readonly link: Link,
+  pub readonly copies: Copies,
   policy: SavePolicy,
   pub readonly shelf: Shelf,
   pub readonly jobs: List<JobRecord>,
@@ -62,8 +63,15 @@ pub type Matchmaker {
     }
   }
 
-pub fn Matchmaker.new(link: Link, policy: SavePolicy, jobs: [Job], desktops: Size) -> Matchmaker {
-  claim result.link == link and result.desktops.size == desktops and result.jobs.size == jobs.size
+pub fn Matchmaker.new(
+  link: Link,
+  copies: Copies,
+  policy: SavePolicy,
+  jobs: [Job],
+  desktops: Size,
+) -> Matchmaker {
+  claim result.link == link and result.copies == copies
+  claim result.desktops.size == desktops and result.jobs.size == jobs.size
   claim every id in 0..jobs.size { result.jobs[id].job == jobs[id] }
   claim every desktop in result.desktops { desktop.placement is none }
   claim every record in result.jobs {
@@ -73,6 +81,7 @@ pub fn Matchmaker.new(link: Link, policy: SavePolicy, jobs: [Job], desktops: Siz
   originals = List.filled_by(jobs.size, id => Checkpoint.original(id))
   Matchmaker {
     link,
+    copies,
     policy,
     shelf: Shelf.new(originals),
     jobs: originals.map(checkpoint => JobRecord {
@@ -196,7 +205,7 @@ fn Matchmaker.review_placement(edit self, now: Seconds, status: Status, edit out
   // If it's waiting to load from a silent peer, let the lease run out and free the desktop.
   has_loaded = has_heard_offer and status.guest != :moving
   if has_loaded or @is_in_touch(now, @jobs[offer.job].newest.holder) {
-    saving_to: Address? = if status.guest == :saving { placement.keeper } else { none }
+    saving_to: List<Address> = if status.guest == :saving { placement.keepers } else { [] }
     @send_orders(now, status.desktop, offer, saving_to, edit output)
   }
 }
@@ -293,7 +302,7 @@ fn Matchmaker.place(edit self, now: Seconds, id: JobId, host: Candidate, edit ou
     expected_until: now + host.expected,
   }
 
-  @send_orders(now, host.desktop, offer, none, edit output)
+  @send_orders(now, host.desktop, offer, [], edit output)
 }
 
 // Grants or renews a lease, with a plan of saves for what's now expected of the host.
@@ -302,20 +311,20 @@ fn Matchmaker.send_orders(
   now: Seconds,
   host: DesktopId,
   offer: Offer,
-  saving_to: Address?,
+  saving_to: [Address],
   edit output: Output,
 ) {
   proved require @may_lease(host, offer)
 
   lease_until = now + patience(@link)
-  keeper = @choose_keeper(now, host, saving_to)
-  @desktops[host].placement = Placement { offer, keeper, lease_until }
+  keepers = @choose_keepers(now, host, saving_to)
+  @desktops[host].placement = Placement { offer, keepers, lease_until }
 
   expected = @desktops[host].history.expected_remaining(offer.idle_since, now)
   orders = Orders {
     offer,
     newest: @jobs[offer.job].newest,
-    keeper,
+    keepers,
     plan: @policy.plan(now, expected, save_time: offer.load_time),
     lease_until,
   }
@@ -323,21 +332,28 @@ fn Matchmaker.send_orders(
   output.send(:matchmaker, :desktop(host), :orders(orders))
 }
 
-// Each host saves to the next desktop that's in touch, which spreads the checkpoints round the
-// room. A change of keeper starts a save again, so one that's under way moves only if its keeper is
-// silent, and never back to an earlier one. At worst it ends on the matchmaker.
-fn Matchmaker.choose_keeper(self, now: Seconds, host: DesktopId, saving_to: Address?) -> Address {
+// Each host saves to the next desktops that are in touch, which spreads the checkpoints round the
+// room. `saving_to` has the keepers of any save that's under way, in order from the host. A change
+// of keeper starts a copy again, so one moves only if its keeper is silent, and only to a desktop
+// after the last of them. At worst the save ends on the matchmaker.
+fn Matchmaker.choose_keepers(
+  self,
+  now: Seconds,
+  host: DesktopId,
+  saving_to: [Address],
+) -> List<Address> {
   require 0 <= host < @desktops.size
-  claim result != :desktop(host)
+  claim not result.has(:desktop(host))
 
-  var may_choose = saving_to is none
+  var keepers = List<Address>(), may_add = saving_to.is_empty()
   for step in 1..@desktops.size {
     peer = Address.desktop((host + step) % @desktops.size)
-    if peer == saving_to { may_choose = true }
-    if may_choose and @is_in_touch(now, peer) { return peer }
+    if (may_add or saving_to.has(peer)) and @is_in_touch(now, peer) { keepers.push(peer) }
+    if keepers.size == @copies { return keepers }
+    if peer == saving_to.last() { may_add = true }
   }
 
-  :matchmaker
+  [:matchmaker]
 }
 
 fn Matchmaker.is_in_touch(self, now: Seconds, node: Address) -> Bool {

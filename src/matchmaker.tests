@@ -6,7 +6,7 @@ import ./units { day, hour }
 const large = Job { name: "large", work: 9 * hour, state_bytes: 1_000_000_000 }
 const small = Job { name: "small", work: hour, state_bytes: 1_000_000 }
 
-fn matchmaker_for(jobs: [Job]) -> Matchmaker { Matchmaker.new(Link {}, :learned, jobs, 3) }
+fn matchmaker_for(jobs: [Job]) -> Matchmaker { Matchmaker.new(Link {}, 1, :learned, jobs, 3) }
 
 // A desktop that was left at the start of day 2. The day before, it stayed idle for `usually`.
 fn idle(desktop: DesktopId, usually: Seconds) -> Status {
@@ -96,19 +96,20 @@ test "a silent host's job moves only when its lease has run out" {
 
 test "a guest saves to a peer that's in touch, or else to the matchmaker" {
   var matchmaker = matchmaker_for([large])
-  expect orders_in(matchmaker.after(0, [idle(2, hour), busy(0), busy(1)]))[0].keeper == :desktop(0)
-  expect orders_in(matchmaker.after(125, [busy(1), hosting(2)]))[0].keeper == :desktop(1)
-  expect orders_in(matchmaker.after(255, [hosting(2)]))[0].keeper == :matchmaker
+  expect orders_in(matchmaker.after(0, [idle(2, hour), busy(0), busy(1)]))[0].keepers
+    == [:desktop(0)]
+  expect orders_in(matchmaker.after(125, [busy(1), hosting(2)]))[0].keepers == [:desktop(1)]
+  expect orders_in(matchmaker.after(255, [hosting(2)]))[0].keepers == [:matchmaker]
 }
 
 test "a keeper that's back in touch gets the next save, and not the one that's under way" {
   var matchmaker = matchmaker_for([large])
   saving = Status { ..hosting(2), guest: :saving }
-  expect orders_in(matchmaker.after(0, [idle(2, hour), busy(1)]))[0].keeper == :desktop(1)
-  expect orders_in(matchmaker.after(100, [busy(0), saving]))[0].keeper == :desktop(1)
-  expect orders_in(matchmaker.after(130, [busy(0), saving]))[0].keeper == :matchmaker
-  expect orders_in(matchmaker.after(140, [busy(1), saving]))[0].keeper == :matchmaker
-  expect orders_in(matchmaker.after(150, [hosting(2)]))[0].keeper == :desktop(0)
+  expect orders_in(matchmaker.after(0, [idle(2, hour), busy(1)]))[0].keepers == [:desktop(1)]
+  expect orders_in(matchmaker.after(100, [busy(0), saving]))[0].keepers == [:desktop(1)]
+  expect orders_in(matchmaker.after(130, [busy(0), saving]))[0].keepers == [:matchmaker]
+  expect orders_in(matchmaker.after(140, [busy(1), saving]))[0].keepers == [:matchmaker]
+  expect orders_in(matchmaker.after(150, [hosting(2)]))[0].keepers == [:desktop(0)]
 }
 
 test "an old checkpoint is let go for a complete one, and not for a partial one" {
@@ -146,4 +147,44 @@ test "the matchmaker drops nothing on another node's word" {
   letter = Letter { from: :desktop(0), to: :matchmaker, message: :superseded(saved(10)) }
   matchmaker.tick(1, [letter], edit output)
   expect matchmaker.shelf.complete == [Checkpoint.original(0)]
+}
+
+// A room of six desktops, which keeps two copies of each checkpoint.
+fn two_copies() -> Matchmaker { Matchmaker.new(Link {}, 2, :learned, [large], 6) }
+
+fn desktops(ids: [DesktopId]) -> List<Address> { ids.map(id => Address.desktop(id)) }
+
+// Hears from these peers and then from the host, and returns where the host is told to save.
+fn Matchmaker.keepers_after(
+  edit self,
+  elapsed: Seconds,
+  peers: [DesktopId],
+  host: Status,
+) -> List<Address> {
+  orders_in(@after(elapsed, peers.map(busy) + [host]))[0].keepers
+}
+
+test "a save goes to the next desktops in touch, or to the matchmaker alone if they're too few" {
+  var matchmaker = two_copies()
+  expect matchmaker.keepers_after(0, [0, 1, 2, 5], idle(3, hour)) == desktops([5, 0])
+  expect matchmaker.keepers_after(125, [1, 2], hosting(3)) == desktops([1, 2])
+  expect matchmaker.keepers_after(255, [2], hosting(3)) == [:matchmaker]
+}
+
+test "a silent keeper's copy moves past the save's last keeper, and in the end to the matchmaker" {
+  var matchmaker = two_copies()
+  saving = Status { ..hosting(3), guest: :saving }
+  expect matchmaker.keepers_after(0, [4, 0], idle(3, hour)) == desktops([4, 0])
+  expect matchmaker.keepers_after(125, [5, 0, 1, 2], saving) == desktops([0, 1])
+  expect matchmaker.keepers_after(255, [4, 5, 0, 2], saving) == desktops([0, 2])
+  expect matchmaker.keepers_after(385, [4, 5, 1, 2], saving) == [:matchmaker]
+  expect matchmaker.keepers_after(395, [4, 5, 0, 1, 2], saving) == [:matchmaker]
+  expect matchmaker.keepers_after(405, [], hosting(3)) == desktops([4, 5])
+}
+
+test "two keepers that fall silent together are both replaced" {
+  var matchmaker = two_copies()
+  saving = Status { ..hosting(0), guest: :saving }
+  expect matchmaker.keepers_after(0, [1, 3], idle(0, hour)) == desktops([1, 3])
+  expect matchmaker.keepers_after(125, [2, 4, 5], saving) == desktops([4, 5])
 }

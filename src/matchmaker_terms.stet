@@ -28,9 +28,10 @@ pub spec fn Matchmaker.has_fair_job(self, id: DesktopId, was: Matchmaker, now: S
       and is_fair(offer, now, record, @link, desktop.history))
 }
 
-// Whether the link, the jobs and the number of desktops are as they were.
+// Whether the link, the jobs and the numbers of copies and desktops are as they were.
 pub spec fn Matchmaker.has_same_office(self, was: Matchmaker) -> Bool {
   @link == was.link
+    and @copies == was.copies
     and @desktops.size == was.desktops.size
     and @jobs.size == was.jobs.size
     and every id in 0..@jobs.size { @jobs[id].job == was.jobs[id].job }
@@ -71,7 +72,7 @@ pub spec fn Matchmaker.drops_soundly(self, was: Matchmaker) -> Bool {
 pub spec fn Matchmaker.may_send(self, letter: Letter) -> Bool {
   match letter.message {
     :superseded(newest) => @has_reached(newest.job, newest.progress)
-    :orders(orders) => orders.keeper != letter.to
+    :orders(orders) => not orders.keepers.has(letter.to)
       and orders.newest.checkpoint.job == orders.offer.job
       and @has_reached(orders.offer.job, orders.newest.checkpoint.progress)
     :stored(_) | :fetched(_) => true

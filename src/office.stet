@@ -2,7 +2,16 @@
 import ./link { Link }
 import ./units { ByteCount, Length, Seconds }
 
-pub data Office { duration: Length, link: Link, jobs: List<Job>, machines: List<Machine> }
+// How many desktops have to keep each checkpoint.
+pub type Copies = Int where 1 <= it <= 9
+
+pub data Office {
+  duration: Length,
+  link: Link,
+  copies: Copies = 1,
+  jobs: List<Job>,
+  machines: List<Machine>,
+}
 
 pub data Job { name: Text, work: Length, state_bytes: ByteCount, submitted_at: Seconds = 0 }
 

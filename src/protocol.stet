@@ -74,7 +74,7 @@ pub spec fn Status.vouches_for(self, stored: Stored) -> Bool {
 pub data Orders {
   offer: Offer,
   newest: Stored,
-  keeper: Address,  // Where to save.
+  keepers: List<Address>,  // Where to save, to all of them at once.
   plan: SavePlan,
   lease_until: Seconds,  // From this second on, the job may be placed somewhere else.
 }

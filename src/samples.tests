@@ -18,7 +18,7 @@ pub const first_orders = Orders {
     checkpoint: Checkpoint { job: 0, progress: 0, attempt: 0 },
     holder: :matchmaker,
   },
-  keeper: :desktop(1),
+  keepers: [:desktop(1)],
   plan: SavePlan { interval: 4, last_call: none },
   lease_until: 100,
 }

@@ -25,6 +25,7 @@ pub type Simulation {
   // Each node is working from the office that the user described.
   claim @desktops.size == @office.machines.size and @inboxes.size == @desktops.size
   claim @matchmaker.desktops.size == @desktops.size and @matchmaker.link == @office.link
+  claim @matchmaker.copies == @office.copies
   claim @matchmaker.jobs.size == @office.jobs.size
     and every id, job in @office.jobs { @matchmaker.jobs[id].job == job }
   claim every id, desktop in @desktops { desktop.id == id }
@@ -69,7 +70,7 @@ pub fn Simulation.new(office: Office, policy: SavePolicy, seed: Int) -> Simulati
   Simulation {
     office,
     network: Network.new(office.link, office.machines.map(machine => machine.unplugged), seed),
-    matchmaker: Matchmaker.new(office.link, policy, office.jobs, count),
+    matchmaker: Matchmaker.new(office.link, office.copies, policy, office.jobs, count),
     desktops: List.filled_by(count, id => Desktop.new(id)),
     ledger: Ledger.new(office.jobs.size),
     idle_time: List.filled(count, 0),
