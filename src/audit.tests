@@ -55,7 +55,7 @@ fn check_guests(world: Simulation, owners: [Owner]) {
 fn check_checkpoints(world: Simulation, before: [(Checkpoint, Address)]) {
   copies = complete_copies(world)
   for record in world.matchmaker.jobs {
-    expect copies.has((record.newest.checkpoint, record.newest.holder))
+    expect record.newest.keepers.all(keeper => copies.has((record.newest.checkpoint, keeper)))
   }
 
   for (checkpoint, holder) in copies {
@@ -171,8 +171,8 @@ fn Books.watch(edit self, world: Simulation, events: [Event]) {
   }
 
   for event in events {
-    :adopted(stored) = event else continue
-    Checkpoint { job, progress, attempt } = stored.checkpoint
+    :adopted(counted) = event else continue
+    Checkpoint { job, progress, attempt } = counted.checkpoint
     @advances.push(Advance { job, attempt, from: @stored_progress(job), to: progress })
   }
 }

@@ -75,14 +75,14 @@ spec fn follow(milestones: [Milestone], before: [Milestone], events: [Event]) ->
     progress = milestones[job].progress
     progress >= before[job].progress
       and (every event in events {
-        if event is :adopted(stored) and stored.checkpoint.job == job {
-          stored.checkpoint.progress <= progress
+        if event is :adopted(counted) and counted.checkpoint.job == job {
+          counted.checkpoint.progress <= progress
         }
       })
       and (progress == before[job].progress or any event in events {
-        event is :adopted(stored)
-          and stored.checkpoint.job == job
-          and stored.checkpoint.progress == progress
+        event is :adopted(counted)
+          and counted.checkpoint.job == job
+          and counted.checkpoint.progress == progress
       })
   }
 }
@@ -113,8 +113,8 @@ fn Ledger.record(edit self, now: Seconds, event: Event) {
   claim @milestones.size == (old @milestones).size
   claim every job in 0..@milestones.size {
     @milestones[job].progress
-      == if event is :adopted(stored) and stored.checkpoint.job == job {
-        stored.checkpoint.progress
+      == if event is :adopted(counted) and counted.checkpoint.job == job {
+        counted.checkpoint.progress
       } else {
         (old @milestones)[job].progress
       }
@@ -127,7 +127,7 @@ fn Ledger.record(edit self, now: Seconds, event: Event) {
       )
     }
     :left(attempt, departure) => @stay(attempt).departure = departure
-    :adopted(stored) => @credit(now, stored.checkpoint)
+    :adopted(counted) => @credit(now, counted.checkpoint)
   }
 }
 

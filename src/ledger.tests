@@ -1,4 +1,4 @@
-import ./protocol { Stored }
+import ./protocol { Counted }
 import ./samples { first_orders }
 import ./shelf { Checkpoint }
 
@@ -11,7 +11,7 @@ fn Ledger.work(edit self, attempt: Attempt, seconds: Seconds) {
 
 fn Ledger.adopt(edit self, attempt: Attempt, progress: Seconds) {
   checkpoint = Checkpoint { job: 0, progress, attempt }
-  @record(0, :adopted(Stored { checkpoint, holder: :matchmaker }))
+  @record(0, :adopted(Counted { checkpoint, keepers: [:matchmaker] }))
 }
 
 fn Ledger.tally_of(self, attempt: Attempt) -> Tally { @tally(@stay(attempt)) }

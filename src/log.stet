@@ -25,11 +25,13 @@ fn describe(run: Simulation, time: Seconds, event: Event) -> Text {
       "{jobs[stay.job].name} leaves {name_of(run, :desktop(stay.desktop))} at {reached}: "
         + departure.text
     }
-    :adopted(stored) => {
-      job = jobs[stored.checkpoint.job]
-      progress = stored.checkpoint.progress
+    :adopted(counted) => {
+      job = jobs[counted.checkpoint.job]
+      progress = counted.checkpoint.progress
       if progress == job.work { return "{job.name} has its result" }
-      "{job.name} is saved at {show_length(progress)} on {name_of(run, stored.holder)}"
+
+      keepers = counted.keepers.map(keeper => name_of(run, keeper)).join(", ")
+      "{job.name} is saved at {show_length(progress)} on {keepers}"
     }
   }
 }

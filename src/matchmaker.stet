@@ -5,7 +5,10 @@ import ./history { History, is_expected_end }
 import ./link { Link }
 import ./office { Copies, Job }
 import ./policy { Candidate, DesktopId, SavePolicy, choose_desktop, time_needed }
-import ./protocol { Address, Letter, Offer, Orders, Output, Status, Stored, heartbeat, serve_shelf }
+import ./protocol {
+  Address, Counted, Letter, Offer, Orders, Output, Status, Stored, are_desktops_in_order, heartbeat,
+  serve_shelf,
+}
 import ./shelf { Attempt, Checkpoint, JobId, Shelf }
 import ./units { Seconds }
 
@@ -13,12 +16,13 @@ import ./units { Seconds }
 // there and back.
 const heartbeats_of_patience = 12
 
-pub type JobRecord { pub readonly job: Job, pub readonly newest: Stored, is_placed: Bool = false }
+pub type JobRecord { pub readonly job: Job, pub readonly newest: Counted, is_placed: Bool = false }
 
 pub type DesktopRecord {
   pub readonly history: History,
   pub readonly reported_at: Seconds? = none,
   idle_since: Seconds? = none,
+  pub readonly complete: List<Checkpoint> = [],  // The checkpoints in its latest report.
   pub readonly placement: Placement? = none,
 }
 
@@ -36,8 +40,12 @@ pub type Matchmaker {
   // If it says that a job's newest checkpoint is on its own shelf, all of that checkpoint is there.
   claim every id, record in @jobs {
     record.newest.checkpoint.job == id
-      and (record.newest.holder != :matchmaker or @shelf.complete.has(record.newest.checkpoint))
+      and (not record.newest.keepers.has(:matchmaker)
+        or @shelf.complete.has(record.newest.checkpoint))
   }
+
+  // Otherwise it names as many different desktops as the office asks for.
+  claim every record in @jobs { record.newest.has_copies(@copies) }
 
   // A job is leased to one desktop at most.
   claim every desktop in @desktops {
@@ -73,9 +81,12 @@ pub fn Matchmaker.new(
   claim result.link == link and result.copies == copies
   claim result.desktops.size == desktops and result.jobs.size == jobs.size
   claim every id in 0..jobs.size { result.jobs[id].job == jobs[id] }
-  claim every desktop in result.desktops { desktop.placement is none }
+  claim every desktop in result.desktops {
+    desktop.placement is none and desktop.complete.is_empty()
+  }
+
   claim every record in result.jobs {
-    record.newest.holder is :matchmaker and record.newest.checkpoint.progress == 0
+    record.newest.keepers == [:matchmaker] and record.newest.checkpoint.progress == 0
   }
 
   originals = List.filled_by(jobs.size, id => Checkpoint.original(id))
@@ -86,7 +97,7 @@ pub fn Matchmaker.new(
     shelf: Shelf.new(originals),
     jobs: originals.map(checkpoint => JobRecord {
       job: jobs[checkpoint.job],
-      newest: Stored { checkpoint, holder: :matchmaker },
+      newest: Counted { checkpoint, keepers: [:matchmaker] },
     }),
     desktops: List.filled(desktops, DesktopRecord { history: History.new() }),
   }
@@ -106,8 +117,8 @@ pub fn Matchmaker.tick(edit self, now: Seconds, inbox: [Letter], edit output: Ou
   // A job goes only where the desktop's own history promises enough time for the job's own size.
   claim every id in 0..@desktops.size { @has_fair_job(id, old self, now) }
 
-  // It drops a checkpoint, or tells a desktop to, only for a newer one that's completely stored.
-  claim @adopts_soundly(old self, inbox)
+  // It drops a checkpoint, or tells a desktop to, only for a newer one that counts.
+  claim @hears_soundly(old self, inbox) and @adopts_soundly(old self, inbox)
   claim @drops_soundly(old self)
   claim @sends_soundly(old output, output)
   claim @tells_of_adoptions(old self, old output, output)
@@ -121,6 +132,7 @@ pub fn Matchmaker.tick(edit self, now: Seconds, inbox: [Letter], edit output: Ou
     invariant @has_same_office(old self) and @is_not_ahead_of(now)
     invariant @keeps_leases(old self, now, inbox)
       and @grants_soundly(old output, output, now, inbox)
+    invariant @hears_soundly(old self, inbox)
     invariant @adopts_soundly(old self, inbox) and @drops_soundly(old self)
     invariant @tells_of_adoptions(old self, old output, output)
     invariant @sends_soundly(old output, output)
@@ -134,7 +146,7 @@ pub fn Matchmaker.tick(edit self, now: Seconds, inbox: [Letter], edit output: Ou
     if letter.message is :superseded(_) { continue }
 
     if serve_shelf(edit @shelf, letter, edit output) is some(checkpoint) {
-      @adopt(Stored { checkpoint, holder: :matchmaker }, edit output)
+      @adopt(Counted { checkpoint, keepers: [:matchmaker] }, edit output)
     }
 
     if letter.message is :status(status) { @hear_status(now, status, edit output) }
@@ -152,6 +164,7 @@ fn Matchmaker.hear_status(edit self, now: Seconds, status: Status, edit output: 
 
   desktop.reported_at = status.sent_at
   desktop.idle_since = status.idle_since
+  desktop.complete = status.complete
   for stretch in status.stretches { desktop.history.learn(stretch) }
 
   @review_shelf(status, edit output)
@@ -160,25 +173,44 @@ fn Matchmaker.hear_status(edit self, now: Seconds, status: Status, edit output: 
 
 fn Matchmaker.review_shelf(edit self, status: Status, edit output: Output) {
   claim @has_same_office(old self) and @drops_soundly(old self)
-  claim @adopts_from(old self, status) and @tells_of_adoptions(old self, old output, output)
+  claim @adopts_reported(old self) and @tells_of_adoptions(old self, old output, output)
   claim every letter in output.letters {
     (old output).letters.has(letter) or letter.message is :superseded(_)
   }
 
   claim @sends_soundly(old output, output)
 
-  holder = Address.desktop(status.desktop)
-  for checkpoint in status.complete { @adopt(Stored { checkpoint, holder }, edit output) }
+  for checkpoint in status.complete {
+    if not checkpoint.supersedes(@jobs[checkpoint.job].newest.checkpoint) { continue }
 
+    keepers = @holders_of(checkpoint)
+    if keepers.size >= @copies { @adopt(Counted { checkpoint, keepers }, edit output) }
+  }
+
+  holder = Address.desktop(status.desktop)
   for checkpoint in status.complete + status.partial {
     newest = @jobs[checkpoint.job].newest.checkpoint
     if newest.supersedes(checkpoint) { output.send(:matchmaker, holder, :superseded(newest)) }
   }
 }
 
-// Makes a completely stored checkpoint the one that its job resumes from, if it's the newest.
-fn Matchmaker.adopt(edit self, stored: Stored, edit output: Output) {
-  proved require stored.holder != :matchmaker or @shelf.complete.has(stored.checkpoint)
+// The desktops that have reported all of this very checkpoint, even those that are now silent.
+fn Matchmaker.holders_of(self, checkpoint: Checkpoint) -> List<Address> {
+  claim are_desktops_in_order(result)
+  claim every holder in result { @has_heard_of(checkpoint, holder) }
+
+  var holders = List<Address>()
+  for id, desktop in @desktops {
+    if desktop.complete.has(checkpoint) { holders.push(:desktop(id)) }
+  }
+
+  holders
+}
+
+// Makes a checkpoint that counts the one that its job resumes from, if it's the newest.
+fn Matchmaker.adopt(edit self, counted: Counted, edit output: Output) {
+  proved require counted.has_copies(@copies)
+  proved require not counted.keepers.has(:matchmaker) or @shelf.complete.has(counted.checkpoint)
 
   // No job ever goes back to less progress.
   claim @jobs.size == (old @jobs).size
@@ -186,12 +218,12 @@ fn Matchmaker.adopt(edit self, stored: Stored, edit output: Output) {
     @jobs[id].newest.checkpoint.progress >= (old @jobs)[id].newest.checkpoint.progress
   }
 
-  edit record = @jobs[stored.checkpoint.job]
-  if not stored.checkpoint.supersedes(record.newest.checkpoint) { return }
+  edit record = @jobs[counted.checkpoint.job]
+  if not counted.checkpoint.supersedes(record.newest.checkpoint) { return }
 
-  record.newest = stored
-  @shelf.discard_older_than(stored.checkpoint)
-  output.events.push(:adopted(stored))
+  record.newest = counted
+  @shelf.discard_older_than(counted.checkpoint)
+  output.events.push(:adopted(counted))
 }
 
 fn Matchmaker.review_placement(edit self, now: Seconds, status: Status, edit output: Output) {
@@ -204,7 +236,7 @@ fn Matchmaker.review_placement(edit self, now: Seconds, status: Status, edit out
 
   // If it's waiting to load from a silent peer, let the lease run out and free the desktop.
   has_loaded = has_heard_offer and status.guest != :moving
-  if has_loaded or @is_in_touch(now, @jobs[offer.job].newest.holder) {
+  if has_loaded or @is_in_touch(now, @jobs[offer.job].newest.keepers[0]) {
     saving_to: List<Address> = if status.guest == :saving { placement.keepers } else { [] }
     @send_orders(now, status.desktop, offer, saving_to, edit output)
   }
@@ -257,7 +289,7 @@ fn Matchmaker.is_waiting(self, now: Seconds, record: JobRecord) -> Bool {
   not record.is_placed
     and not record.is_finished()
     and now >= record.job.submitted_at
-    and @is_in_touch(now, record.newest.holder)
+    and @is_in_touch(now, record.newest.keepers[0])
 }
 
 fn Matchmaker.free_desktops(self, now: Seconds) -> List<Candidate> {
@@ -321,9 +353,10 @@ fn Matchmaker.send_orders(
   @desktops[host].placement = Placement { offer, keepers, lease_until }
 
   expected = @desktops[host].history.expected_remaining(offer.idle_since, now)
+  newest = @jobs[offer.job].newest
   orders = Orders {
     offer,
-    newest: @jobs[offer.job].newest,
+    newest: Stored { checkpoint: newest.checkpoint, holder: newest.keepers[0] },
     keepers,
     plan: @policy.plan(now, expected, save_time: offer.load_time),
     lease_until,

@@ -188,3 +188,32 @@ test "two keepers that fall silent together are both replaced" {
   expect matchmaker.keepers_after(0, [1, 3], idle(0, hour)) == desktops([1, 3])
   expect matchmaker.keepers_after(125, [2, 4, 5], saving) == desktops([4, 5])
 }
+
+fn keeping(desktop: DesktopId, checkpoints: [Checkpoint]) -> Status {
+  Status { ..busy(desktop), complete: copy checkpoints }
+}
+
+test "a checkpoint counts once two desktops have reported it, and only then may older ones go" {
+  var matchmaker = two_copies()
+  _ = matchmaker.after(1, [keeping(1, [saved(10)]), keeping(2, [saved(10)])])
+
+  // One desktop is one copy however often it reports, and another attempt's checkpoint is no copy.
+  both = keeping(2, [saved(10), saved(20)])
+  namesake = keeping(3, [Checkpoint { ..saved(20), attempt: 2 }])
+  for elapsed in [2, 3] {
+    expect matchmaker.after(elapsed, [both, namesake, Status { ..busy(0), partial: [saved(20)] }])
+      == Output {}
+  }
+
+  expect matchmaker.after(4, [keeping(0, [saved(20)]), both]) == Output {
+    letters: [Letter { from: :matchmaker, to: :desktop(2), message: :superseded(saved(20)) }],
+    events: [:adopted(Counted { checkpoint: saved(20), keepers: desktops([0, 2]) })],
+  }
+}
+
+test "a silent desktop's report still counts, and one that comes too late adds no keeper" {
+  var matchmaker = two_copies()
+  _ = matchmaker.after(1, [keeping(4, [saved(10)])])
+  _ = matchmaker.after(501, [keeping(2, [saved(10)]), keeping(1, [saved(10)])])
+  expect matchmaker.jobs[0].newest == Counted { checkpoint: saved(10), keepers: desktops([2, 4]) }
+}

@@ -42,22 +42,42 @@ pub spec fn Matchmaker.has_reached(self, job: JobId, progress: Seconds) -> Bool 
   @jobs.get(job) is some(record) and record.newest.checkpoint.progress >= progress
 }
 
+// Whether the holder is a desktop, and its latest report had the whole checkpoint.
+pub spec fn Matchmaker.has_heard_of(self, checkpoint: Checkpoint, holder: Address) -> Bool {
+  holder is :desktop(id) and @desktops.get(id) is some(desktop) and desktop.complete.has(checkpoint)
+}
+
 // Whether the holder is a desktop, and one of these letters reports that it has the whole
 // checkpoint.
-pub spec fn is_reported(stored: Stored, letters: [Letter]) -> Bool {
+pub spec fn is_reported(checkpoint: Checkpoint, holder: Address, letters: [Letter]) -> Bool {
   any letter in letters {
-    letter.message is :status(status) and status.vouches_for(stored)
+    letter.message is :status(status)
+      and holder == :desktop(status.desktop)
+      and status.complete.has(checkpoint)
+  }
+}
+
+// Whether it knows of a copy on a desktop only from that desktop's own reports.
+pub spec fn Matchmaker.hears_soundly(self, was: Matchmaker, inbox: [Letter]) -> Bool {
+  every id, desktop in @desktops {
+    every checkpoint in desktop.complete {
+      was.has_heard_of(checkpoint, :desktop(id)) or is_reported(checkpoint, :desktop(id), inbox)
+    }
   }
 }
 
 // Whether each job's newest checkpoint is the one that it was, or else is further on and is
-// complete, either on the matchmaker's own shelf or by its holder's report.
+// complete, either on the matchmaker's own shelf or by each keeper's report.
 pub spec fn Matchmaker.adopts_soundly(self, was: Matchmaker, inbox: [Letter]) -> Bool {
   @jobs.size == was.jobs.size and every id in 0..@jobs.size {
     newest = @jobs[id].newest
     newest == was.jobs[id].newest
       or (newest.checkpoint.progress > was.jobs[id].newest.checkpoint.progress
-        and (newest.holder is :matchmaker or is_reported(newest, inbox)))
+        and every keeper in newest.keepers {
+          keeper is :matchmaker
+            or was.has_heard_of(newest.checkpoint, keeper)
+            or is_reported(newest.checkpoint, keeper, inbox)
+        })
   }
 }
 
@@ -95,21 +115,21 @@ pub spec fn Matchmaker.tells_of_adoptions(
     and (every event in before.events { after.events.has(event) })
     and (every event in after.events {
       before.events.has(event)
-        or (event is :adopted(stored)
-          and @has_reached(stored.checkpoint.job, stored.checkpoint.progress))
+        or (event is :adopted(counted)
+          and @has_reached(counted.checkpoint.job, counted.checkpoint.progress))
     })
     and every id in 0..@jobs.size {
       @jobs[id].newest == was.jobs[id].newest or after.events.has(:adopted(@jobs[id].newest))
     }
 }
 
-// This is `adopts_soundly` for one report.
-spec fn Matchmaker.adopts_from(self, was: Matchmaker, status: Status) -> Bool {
+// This is `adopts_soundly` for the reports that it had already heard.
+spec fn Matchmaker.adopts_reported(self, was: Matchmaker) -> Bool {
   @jobs.size == was.jobs.size and every id in 0..@jobs.size {
     newest = @jobs[id].newest
     newest == was.jobs[id].newest
       or (newest.checkpoint.progress > was.jobs[id].newest.checkpoint.progress
-        and status.vouches_for(newest))
+        and every keeper in newest.keepers { was.has_heard_of(newest.checkpoint, keeper) })
   }
 }
 

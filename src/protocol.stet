@@ -16,7 +16,7 @@ pub data Letter { from: Address, to: Address, message: Message }
 pub type Message =
   | status(Status)
   | orders(Orders)
-  | superseded(Checkpoint)  // This one is completely stored, so older ones may go.
+  | superseded(Checkpoint)  // This one counts, so older ones may go.
   | store(Piece)
   | stored(Piece)
   | fetch(Piece)
@@ -63,11 +63,23 @@ pub spec fn Status.ends(self, offer: Offer) -> Bool {
     or (@last_attempt == offer.attempt and @guest is none)
 }
 
+// One complete copy of a checkpoint.
 pub data Stored { checkpoint: Checkpoint, holder: Address }
 
-// Whether this is the holder's own report, and says that it has the whole checkpoint.
-pub spec fn Status.vouches_for(self, stored: Stored) -> Bool {
-  stored.holder == :desktop(@desktop) and @complete.has(stored.checkpoint)
+// A checkpoint that counts, and the nodes that made it count, in the file's order.
+pub data Counted { checkpoint: Checkpoint, keepers: List<Address> }
+
+// Whether its keepers are the matchmaker alone, or else at least this many different desktops.
+pub spec fn Counted.has_copies(self, copies: Int) -> Bool {
+  @keepers == [:matchmaker] or (@keepers.size >= copies and are_desktops_in_order(@keepers))
+}
+
+pub spec fn are_desktops_in_order(nodes: [Address]) -> Bool {
+  (every node in nodes { node is :desktop(_) }) and every later in 0..nodes.size {
+    every earlier in 0..later {
+      nodes[earlier] is :desktop(a) and nodes[later] is :desktop(b) and a < b
+    }
+  }
 }
 
 // The first orders of an attempt offer the job, and later ones renew its lease.
@@ -90,7 +102,7 @@ pub table Departure | text: Str {
 pub type Event =
   | arrived(DesktopId, Orders)
   | left(Attempt, Departure)
-  | adopted(Stored)  // The job now resumes from this checkpoint.
+  | adopted(Counted)  // The job now resumes from this checkpoint.
 
 pub data Output { letters: List<Letter> = [], events: List<Event> = [] }
 
@@ -100,7 +112,7 @@ pub fn Output.send(edit self, from: Address, to: Address, take message: Message)
 
 // Every node answers for its shelf in this way. Returns the checkpoint that the letter completed.
 pub fn serve_shelf(edit shelf: Shelf, letter: Letter, edit output: Output) -> Checkpoint? {
-  // A checkpoint goes only on word that one with more progress is completely stored.
+  // A checkpoint goes only on word that one with more progress counts.
   claim every had in old shelf.complete {
     shelf.complete.has(had)
       or (letter.message is :superseded(newest)

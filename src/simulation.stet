@@ -7,8 +7,8 @@ import ./matchmaker { Matchmaker }
 import ./network { Network }
 import ./office { Office, is_within }
 import ./policy { SavePolicy }
-import ./protocol { Activity, Event, Letter, Output, Stored }
-import ./shelf { Attempt }
+import ./protocol { Activity, Address, Counted, Event, Letter, Output }
+import ./shelf { Attempt, Checkpoint }
 import ./units { Seconds }
 
 pub type Simulation {
@@ -35,8 +35,10 @@ pub type Simulation {
     desktop.guest is none or not is_within(@now - 1, @office.machines[id].present.periods)
   }
 
-  // Each job's newest checkpoint is complete, on the node where the matchmaker says that it is.
+  // Each job's newest checkpoint is complete on each of its keepers, and those are as many
+  // different desktops as the office asks for, or else the matchmaker.
   claim every record in @matchmaker.jobs { is_stored(record.newest, @matchmaker, @desktops) }
+  claim every record in @matchmaker.jobs { record.newest.has_copies(@office.copies) }
 
   // No desktop has ever saved a checkpoint to itself.
   claim every letter in @network.posted { not is_save_to_self(letter) }
@@ -61,6 +63,7 @@ pub type Simulation {
   claim every desktop in @desktops {
     desktop.saves_elsewhere() and is_leased(desktop, @matchmaker)
   }
+  claim is_well_informed(@matchmaker, @desktops)
   claim are_harmless(@network.posted, @matchmaker, @desktops, @now)
 
 pub fn Simulation.new(office: Office, policy: SavePolicy, seed: Int) -> Simulation {
@@ -178,6 +181,6 @@ pub fn Simulation.step(edit self) -> List<Event> {
 }
 
 fn is_finish(event: Event, office: Office) -> Bool {
-  event is :adopted(stored)
-    and stored.checkpoint.progress == office.jobs[stored.checkpoint.job].work
+  event is :adopted(counted)
+    and counted.checkpoint.progress == office.jobs[counted.checkpoint.job].work
 }

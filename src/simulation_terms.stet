@@ -1,12 +1,24 @@
 // The terms for claims about all the nodes together.
 part of simulation
 
-// Whether the holder really has the whole checkpoint.
-spec fn is_stored(stored: Stored, matchmaker: Matchmaker, desktops: [Desktop]) -> Bool {
-  match stored.holder {
-    :matchmaker => matchmaker.shelf.complete.has(stored.checkpoint)
-    :desktop(id) =>
-      desktops.get(id) is some(desktop) and desktop.shelf.complete.has(stored.checkpoint)
+// Whether each keeper really has the whole checkpoint.
+spec fn is_stored(counted: Counted, matchmaker: Matchmaker, desktops: [Desktop]) -> Bool {
+  every keeper in counted.keepers {
+    match keeper {
+      :matchmaker => matchmaker.shelf.complete.has(counted.checkpoint)
+      :desktop(id) =>
+        desktops.get(id) is some(desktop) and desktop.shelf.complete.has(counted.checkpoint)
+    }
+  }
+}
+
+// Whether each copy that the matchmaker has heard of is still there, unless a newer one counts.
+spec fn is_well_informed(matchmaker: Matchmaker, desktops: [Desktop]) -> Bool {
+  every id, record in matchmaker.desktops {
+    every listed in record.complete {
+      (desktops.get(id) is some(desktop) and desktop.shelf.complete.has(listed))
+        or matchmaker.has_reached(listed.job, listed.progress + 1)
+    }
   }
 }
 

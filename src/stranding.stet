@@ -1,4 +1,4 @@
-// An onlooker's account of how long each job was stranded: on no desktop, while the keeper of its
+// An onlooker's account of how long each job was stranded: on no desktop, while every keeper of its
 // newest checkpoint was unplugged.
 import ./office { Office }
 import ./protocol { Address, Event }
@@ -10,7 +10,7 @@ import ./units { Seconds }
 type Spell {
   since: Seconds = 0,
   is_hosted: Bool = false,
-  keeper: Address = :matchmaker,
+  keepers: List<Address> = [:matchmaker],
   stranded_before: Seconds = 0,
 }
 
@@ -32,9 +32,9 @@ pub fn Stranding.watch(edit self, run: Simulation, events: [Event]) {
         @begin_spell(run, job)
         @spells[job].is_hosted = false
       }
-      :adopted(stored) => {
-        @begin_spell(run, stored.checkpoint.job)
-        @spells[stored.checkpoint.job].keeper = stored.holder
+      :adopted(counted) => {
+        @begin_spell(run, counted.checkpoint.job)
+        @spells[counted.checkpoint.job].keepers = counted.keepers
       }
     }
   }
@@ -53,17 +53,22 @@ fn Stranding.begin_spell(edit self, run: Simulation, job: JobId) {
 }
 
 fn Spell.stranded_until(self, end: Seconds, office: Office) -> Seconds {
-  @stranded_before + if @is_hosted { 0 } else { time_unplugged(@keeper, @since, end, office) }
+  @stranded_before + if @is_hosted { 0 } else { time_unplugged(@keepers, @since, end, office) }
 }
 
-fn time_unplugged(keeper: Address, from: Seconds, to: Seconds, office: Office) -> Seconds {
-  :desktop(id) = keeper else return 0
-  outages = office.machines[id].unplugged
-
+// How long the keepers were all unplugged at once.
+fn time_unplugged(keepers: [Address], from: Seconds, to: Seconds, office: Office) -> Seconds {
   var total = 0, time = from
   while time < to {
-    next = outages.next_change(time, to)
-    if outages.covers(time) { total += next - time }
+    var next = to, are_all_unplugged = true
+    for keeper in keepers {
+      :desktop(id) = keeper else return 0
+      outages = office.machines[id].unplugged
+      next = outages.next_change(time, next)
+      if not outages.covers(time) { are_all_unplugged = false }
+    }
+
+    if are_all_unplugged { total += next - time }
     time = next
   }
 

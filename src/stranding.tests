@@ -4,8 +4,10 @@ import ./trials { troubled_office }
 // The ticket's words, for the second that has just been run.
 fn is_stranded(run: Simulation, job: JobId) -> Bool {
   run.desktops.all(desktop => desktop.guest?.orders.offer.job != job)
-    and run.matchmaker.jobs[job].newest.holder is :desktop(id)
-    and run.office.machines[id].unplugged.periods.any(outage => outage.from < run.now <= outage.to)
+    and run.matchmaker.jobs[job].newest.keepers.all(keeper => {
+      :desktop(id) = keeper else return false
+      run.office.machines[id].unplugged.periods.any(outage => outage.from < run.now <= outage.to)
+    })
 }
 
 // Returns how long the jobs were stranded in all.
