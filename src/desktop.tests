@@ -1,6 +1,6 @@
 import random
 import ./policy { SavePlan }
-import ./protocol { Event, Message, Piece, Stored }
+import ./protocol { Address, Event, Message, Piece, Stored }
 import ./samples { first_orders }
 import ./shelf { Checkpoint }
 
@@ -11,8 +11,9 @@ fn Desktop.live(
   now: Seconds,
   heard: [Message] = [],
   is_present: Bool = false,
+  from: Address = :matchmaker,
 ) -> Second {
-  inbox = heard.map(message => Letter { from: :matchmaker, to: :desktop(0), message })
+  inbox = heard.map(message => Letter { from, to: :desktop(0), message })
   var output = Output {}
   activity = @tick(now, is_present, inbox, edit output)
   Second { activity, output }
@@ -95,40 +96,44 @@ fn random_checkpoint(edit rng: random.Rng) -> Checkpoint {
   Checkpoint { job: rng.below(2), progress, attempt }
 }
 
+fn random_keeper(edit rng: random.Rng) -> Address { :desktop(rng.between(1, 3)) }
+
 // These are for a guest that never gets as far as saving.
-fn orders_to_load(checkpoint: Checkpoint, attempt: Attempt, idle_since: Seconds) -> Orders {
+fn orders_to_load(newest: Stored, attempt: Attempt, idle_since: Seconds) -> Orders {
   Orders {
     ..first_orders,
     offer: Offer {
       ..first_orders.offer,
       attempt,
-      job: checkpoint.job,
+      job: newest.checkpoint.job,
       work: 9999,
       pieces: pieces_in_a_state,
       idle_since,
       expected_until: 9999,
     },
-    newest: Stored { checkpoint, holder: :matchmaker },
+    newest,
     plan: SavePlan { interval: 9999, last_call: none },
   }
 }
 
-// An offer that may be refused, a renewal that may overtake the guest, a piece that may be of
-// another checkpoint, or a peer's request for a piece.
+// An offer that may be refused, a renewal that may overtake the guest or name another keeper, a
+// piece that may be of another checkpoint, or a peer's request for a piece.
 fn random_message(edit rng: random.Rng, desktop: Desktop, now: Seconds) -> Message {
   checkpoint = random_checkpoint(edit rng)
   piece = Piece { checkpoint, index: rng.below(pieces_in_a_state), count: pieces_in_a_state }
   lease_until = now + rng.below(30)
+  holder = random_keeper(edit rng)
   guest = desktop.guest else {
     if rng.chance(0.5) { return [Message.fetch(piece), :fetched(piece)][rng.below(2)] }
-    orders = orders_to_load(checkpoint, desktop.last_attempt + 1, desktop.idle_since else 0)
+    orders = orders_to_load(
+      Stored { checkpoint, holder },
+      desktop.last_attempt + 1,
+      desktop.idle_since else 0,
+    )
     return :orders(Orders { ..orders, lease_until })
   }
 
-  newest = Stored {
-    checkpoint: Checkpoint { ..checkpoint, job: guest.orders.offer.job },
-    holder: :matchmaker,
-  }
+  newest = Stored { checkpoint: Checkpoint { ..checkpoint, job: guest.orders.offer.job }, holder }
 
   match rng.below(10) {
     0 => :orders(Orders { ..guest.orders, newest, lease_until })
@@ -169,7 +174,8 @@ test "a job works just when one whole checkpoint has come, and fetches no kept p
   var rng = random.new(seed), desktop = idle_from_the_start(), loads = Loads {}
   for now in 1..1000 {
     message = random_message(edit rng, desktop, now)
-    second = desktop.live(now, [message], is_present: rng.chance(0.05))
+    from = if message is :orders(_) { Address.matchmaker } else { random_keeper(edit rng) }
+    second = desktop.live(now, [message], is_present: rng.chance(0.05), from: from)
     loads.watch(message, second.output.events)
     expect (second.activity == :moving) == (loads.under_way is not none)
 
@@ -177,6 +183,10 @@ test "a job works just when one whole checkpoint has come, and fetches no kept p
     for letter in second.output.letters {
       if letter.message is :fetch(piece) {
         expect piece.checkpoint == loads.under_way and not loads.reached.has(piece)
+
+        // It asks the keeper that its latest orders name, if they're for this checkpoint.
+        named = desktop.guest?.orders.newest else panic("only a guest fetches")
+        expect named.checkpoint != piece.checkpoint or letter.to == named.holder
       } else {
         expect letter.message is :status(status) and (status.complete + status.partial).is_empty()
       }

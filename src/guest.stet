@@ -106,7 +106,7 @@ pub fn Guest.hear(edit self, now: Seconds, letter: Letter) {
   match letter.message {
     :orders(orders) => @follow(now, orders)
     :fetched(piece) => if edit @phase is :loading(transfer) {
-      if transfer.peer == letter.from { transfer.confirm(piece) }
+      transfer.confirm(piece)  // A piece is the same whichever keeper sent it.
       if transfer.pieces.is_complete() { @get_to_work(now) }
     }
     :stored(piece) => if edit @phase is :saving(copies) {
@@ -125,6 +125,10 @@ fn Guest.follow(edit self, now: Seconds, orders: Orders) {
   if orders.offer != @orders.offer or orders.lease_until <= @orders.lease_until { return }
 
   @orders = orders
+  if edit @phase is :loading(transfer) and transfer.checkpoint == orders.newest.checkpoint {
+    transfer.peer = orders.newest.holder
+  }
+
   if @phase is not :saving(_) { return }
 
   if orders.newest.checkpoint.progress == @progress {

@@ -162,3 +162,23 @@ test "only the copy whose keeper is replaced starts again" {
 
   expect rig.next_pieces() == [(:matchmaker, 0)]
 }
+
+// The load is of 3 pieces. The first has come from desktop 1, and the second is on its way.
+test "a load that's moved to another keeper fetches only the rest" {
+  var orders = Orders { ..first_orders, newest: saved_at(7) }
+  orders.offer.pieces = 3
+  var rig = rig_for(orders)
+  expect rig.run(1) + rig.run(1, is_answered: false) == "mm"
+
+  orders.newest.holder = :desktop(2)
+  rig.tell(:matchmaker, :orders(Orders { ..orders, lease_until: 101 }))
+  expect rig.next_pieces() == [(:desktop(2), 2)]
+
+  late = Piece { checkpoint: saved_at(7).checkpoint, index: 1, count: 3 }
+  rig.tell(:desktop(1), :fetched(late))
+  expect rig.next_pieces() == [(:desktop(2), 2)]
+
+  // The new keeper's piece of another checkpoint doesn't finish the load.
+  rig.tell(:desktop(2), :fetched(Piece { ..late, checkpoint: saved_at(4).checkpoint, index: 2 }))
+  expect rig.run(2) == "mw"
+}

@@ -26,7 +26,7 @@ pub type DesktopRecord {
   pub readonly placement: Placement? = none,
 }
 
-pub data Placement { offer: Offer, keepers: List<Address>, lease_until: Seconds }
+pub data Placement { offer: Offer, source: Address, keepers: List<Address>, lease_until: Seconds }
 
 pub type Matchmaker {
   pub readonly link: Link,
@@ -234,11 +234,12 @@ fn Matchmaker.review_placement(edit self, now: Seconds, status: Status, edit out
     return @release(status.desktop)
   }
 
-  // If it's waiting to load from a silent peer, let the lease run out and free the desktop.
+  // If it's waiting to load and every keeper is silent, let the lease run out and free the desktop.
   has_loaded = has_heard_offer and status.guest != :moving
-  if has_loaded or @is_in_touch(now, @jobs[offer.job].newest.keepers[0]) {
+  if has_loaded or @can_reach(now, @jobs[offer.job].newest) {
+    loading_from: Address? = if status.guest == :moving { placement.source } else { none }
     saving_to: List<Address> = if status.guest == :saving { placement.keepers } else { [] }
-    @send_orders(now, status.desktop, offer, saving_to, edit output)
+    @send_orders(now, status.desktop, offer, loading_from, saving_to, edit output)
   }
 }
 
@@ -289,7 +290,7 @@ fn Matchmaker.is_waiting(self, now: Seconds, record: JobRecord) -> Bool {
   not record.is_placed
     and not record.is_finished()
     and now >= record.job.submitted_at
-    and @is_in_touch(now, record.newest.keepers[0])
+    and @can_reach(now, record.newest)
 }
 
 fn Matchmaker.free_desktops(self, now: Seconds) -> List<Candidate> {
@@ -334,7 +335,7 @@ fn Matchmaker.place(edit self, now: Seconds, id: JobId, host: Candidate, edit ou
     expected_until: now + host.expected,
   }
 
-  @send_orders(now, host.desktop, offer, [], edit output)
+  @send_orders(now, host.desktop, offer, none, [], edit output)
 }
 
 // Grants or renews a lease, with a plan of saves for what's now expected of the host.
@@ -343,26 +344,48 @@ fn Matchmaker.send_orders(
   now: Seconds,
   host: DesktopId,
   offer: Offer,
+  loading_from: Address?,
   saving_to: [Address],
   edit output: Output,
 ) {
   proved require @may_lease(host, offer)
 
   lease_until = now + patience(@link)
+  newest = @jobs[offer.job].newest
+  source = @choose_source(now, host, newest, loading_from)
   keepers = @choose_keepers(now, host, saving_to)
-  @desktops[host].placement = Placement { offer, keepers, lease_until }
+  @desktops[host].placement = Placement { offer, source, keepers, lease_until }
 
   expected = @desktops[host].history.expected_remaining(offer.idle_since, now)
-  newest = @jobs[offer.job].newest
   orders = Orders {
     offer,
-    newest: Stored { checkpoint: newest.checkpoint, holder: newest.keepers[0] },
+    newest: Stored { checkpoint: newest.checkpoint, holder: source },
     keepers,
     plan: @policy.plan(now, expected, save_time: offer.load_time),
     lease_until,
   }
 
   output.send(:matchmaker, :desktop(host), :orders(orders))
+}
+
+// A load that's under way moves only if its keeper is silent.
+fn Matchmaker.choose_source(
+  self,
+  now: Seconds,
+  host: DesktopId,
+  newest: Counted,
+  loading_from: Address?,
+) -> Address {
+  claim newest.keepers.has(result)
+
+  keepers = newest.keepers
+  if keepers.has(:desktop(host)) { return :desktop(host) }
+  if loading_from is some(source) and keepers.has(source) and @is_in_touch(now, source) {
+    return source
+  }
+
+  // While they're all silent, orders go only to a guest that has already loaded.
+  keepers.first_where(keeper => @is_in_touch(now, keeper)) else keepers[0]
 }
 
 // Each host saves to the next desktops that are in touch, which spreads the checkpoints round the
@@ -387,6 +410,10 @@ fn Matchmaker.choose_keepers(
   }
 
   [:matchmaker]
+}
+
+fn Matchmaker.can_reach(self, now: Seconds, counted: Counted) -> Bool {
+  counted.keepers.any(keeper => @is_in_touch(now, keeper))
 }
 
 fn Matchmaker.is_in_touch(self, now: Seconds, node: Address) -> Bool {

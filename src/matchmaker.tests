@@ -217,3 +217,41 @@ test "a silent desktop's report still counts, and one that comes too late adds n
   _ = matchmaker.after(501, [keeping(2, [saved(10)]), keeping(1, [saved(10)])])
   expect matchmaker.jobs[0].newest == Counted { checkpoint: saved(10), keepers: desktops([2, 4]) }
 }
+
+// Hears from these keepers of a checkpoint and then from the host. Returns where the host is told
+// to load it from, if it gets any orders.
+fn Matchmaker.source_after(
+  edit self,
+  elapsed: Seconds,
+  keepers: [DesktopId],
+  host: Status,
+) -> Address? {
+  output = @after(elapsed, keepers.map(id => keeping(id, [saved(10)])) + [host])
+  orders_in(output).first()?.newest.holder
+}
+
+test "a job loads from its own desktop if that's a keeper, and else from the first in the file" {
+  var at_keeper = two_copies(), elsewhere = two_copies()
+  expect at_keeper.source_after(0, [1], Status { ..idle(4, hour), complete: [saved(10)] })
+    == :desktop(4)
+  expect elsewhere.source_after(0, [4, 1], idle(3, hour)) == :desktop(1)
+}
+
+test "a job is placed as soon as any keeper is in touch" {
+  var matchmaker = two_copies()
+  expect matchmaker.source_after(0, [1, 4], busy(3)) is none
+  expect matchmaker.source_after(130, [], idle(3, hour)) is none
+  expect matchmaker.source_after(140, [4], idle(3, hour)) == :desktop(4)
+}
+
+test "a load moves only from a silent keeper, and its lease stands until they're all silent" {
+  var matchmaker = two_copies()
+  loading = Status { ..hosting(3), guest: :moving }
+  expect matchmaker.source_after(0, [1, 4], idle(3, hour)) == :desktop(1)
+  expect matchmaker.source_after(120, [4], loading) == :desktop(1)
+  expect matchmaker.source_after(130, [4], loading) == :desktop(4)
+  expect matchmaker.source_after(140, [1, 4], loading) == :desktop(4)
+  expect matchmaker.source_after(240, [1], loading) == :desktop(4)
+  expect matchmaker.source_after(270, [], loading) == :desktop(1)
+  expect matchmaker.source_after(370, [], loading) is none
+}

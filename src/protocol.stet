@@ -85,7 +85,7 @@ pub spec fn are_desktops_in_order(nodes: [Address]) -> Bool {
 // The first orders of an attempt offer the job, and later ones renew its lease.
 pub data Orders {
   offer: Offer,
-  newest: Stored,
+  newest: Stored,          // Its holder is the keeper to load from.
   keepers: List<Address>,  // Where to save, to all of them at once.
   plan: SavePlan,
   lease_until: Seconds,  // From this second on, the job may be placed somewhere else.
