@@ -1,6 +1,6 @@
 // Reads an office from its text. README.md describes the lines.
 import ./link { Link, LossPercent, Percent }
-import ./office { Job, Machine, Office, Period, Schedule }
+import ./office { Copies, Job, Machine, Office, Period, Schedule }
 import ./units {
   ByteCount, Length, Seconds, day, max_days, parse_length, parse_size, parse_time_of_day,
 }
@@ -19,6 +19,7 @@ type MachineDraft { name: Text, present: List<Routine> = [], unplugged: List<Rou
 type Draft {
   duration: Length? = none,
   link: Link = Link {},
+  copies: Copies = 1,
   jobs: List<Job> = [],
   machines: List<MachineDraft> = [],
   given: Set<Text> = Set(),  // Each setting, job and desktop so far.
@@ -40,7 +41,7 @@ fn Draft.add_line(edit self, words: [Str]) {
   keyword = words.first() else return
   rest = words[1..]
   match keyword {
-    "run" | "speed" | "loss" | "duplicates" | "delay" => @add_setting(keyword, rest)
+    "run" | "speed" | "loss" | "duplicates" | "delay" | "copies" => @add_setting(keyword, rest)
     "job" => @add_job(rest)
     "desktop" => {
       [name] = rest else fail expected("desktop NAME")
@@ -51,7 +52,7 @@ fn Draft.add_line(edit self, words: [Str]) {
     "unplugged" => @last_machine(keyword).unplugged.append(parse_routines(keyword, rest))
     else => fail misread(
       keyword,
-      "run, speed, loss, duplicates, delay, job, desktop, present or unplugged",
+      "run, speed, loss, duplicates, delay, copies, job, desktop, present or unplugged",
     )
   }
 }
@@ -66,6 +67,7 @@ fn Draft.add_setting(edit self, keyword: Str, words: [Str]) {
     "loss" =>
       @link.loss = LossPercent.of(percent_of(value)) else fail misread(value, "a loss below 100%")
     "duplicates" => @link.duplicates = percent_of(value)
+    "copies" => @copies = copies_of(value)
     else => {
       (low, high) = value.cut('-')
       min_delay = length_of(low)
@@ -116,7 +118,7 @@ fn Draft.finish(self) -> Office {
     unplugged: schedule_of(draft.unplugged, duration),
   })
 
-  Office { duration, link: @link, jobs: @jobs, machines }
+  Office { duration, link: @link, copies: @copies, jobs: @jobs, machines }
 }
 
 // Reads words such as "1-5,8-12", "09:00-12:30" and "13:15-17:30".
@@ -178,6 +180,11 @@ fn time_of(word: Str) -> Seconds {
 fn day_of(word: Str) -> DayNumber {
   if word.parse_digits(10) is some(number) and DayNumber.of(number) is some(valid) { return valid }
   fail misread(word, "a day from 1 to {max_days}")
+}
+
+fn copies_of(word: Str) -> Copies {
+  if word.parse_digits(10) is some(number) and Copies.of(number) is some(valid) { return valid }
+  fail misread(word, "a number of copies from 1 to 9")
 }
 
 fn percent_of(word: Str) -> Percent {

@@ -7,6 +7,7 @@ const every_kind_of_line = """
   loss 5%   # Another.
   duplicates 1%
   delay 2s-1m
+  copies 9
 
   job bridge 1h30m 800MB
   job flood 45s 1KB from 2 17:00
@@ -24,7 +25,7 @@ fn hours(spans: [(Seconds, Seconds)]) -> Schedule {
 
 test "every kind of line is read" {
   office = parse(every_kind_of_line)
-  expect office.duration == 2 * day
+  expect office.duration == 2 * day and office.copies == 9
   expect office.link
     == Link { bytes_per_second: 2_000_000, loss: 5, duplicates: 1, min_delay: 2, max_delay: 60 }
   expect office.jobs == [
@@ -47,6 +48,8 @@ test "the network is perfect unless it's described" {
 expect parse("run 1h\ndelay 4s\njob a 1s 1KB\ndesktop b").link
   == Link { min_delay: 4, max_delay: 4 }
 
+expect parse("run 1h\njob a 1s 1KB\ndesktop b").copies == 1
+
 fn complaint(text: Str) -> Text {
   _ = parse(text) catch mistake {
     return if mistake.line is some(line) { "{line}: {mistake.message}" } else { mistake.message }
@@ -68,6 +71,11 @@ test complaint {
   "loss 100%"                          => "1: expected a loss below 100%, but found '100%'"
   "loss 0.5%"                          => "1: expected a whole percentage such as 5%, but found '0.5%'"
   "delay 3s-1s"                        => "1: expected the shorter delay first, but found '3s-1s'"
+  "copies 0"                           => "1: expected a number of copies from 1 to 9, but found '0'"
+  "copies -1"                          => "1: expected a number of copies from 1 to 9, but found '-1'"
+  "copies two"                         => "1: expected a number of copies from 1 to 9, but found 'two'"
+  "copies 2 3"                         => "1: expected one value after copies"
+  "copies 1\ncopies 1"                 => "2: copies is given twice"
   "job a 0h 1MB"                       => "1: expected a length such as 2h30m, from 1s to 10000d, but found '0h'"
   "job a 1h 0MB"                       => "1: expected a size such as 800MB, from 1KB to 1000TB, but found '0MB'"
   "job a 1h 1MB from 0 09:00"          => "1: expected a day from 1 to 10000, but found '0'"
