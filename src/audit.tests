@@ -3,7 +3,7 @@
 import random
 import ./history { Stretch }
 import ./ledger { Tally }
-import ./office { Office, Period }
+import ./office { Copies, Office, Period }
 import ./policy { SavePolicy }
 import ./protocol { Address, Departure, Event, Offer }
 import ./shelf { Checkpoint }
@@ -39,6 +39,12 @@ fn complete_copies(world: Simulation) -> List<(Checkpoint, Address)> {
   copies
 }
 
+// This goes by the shelves alone, whatever the matchmaker has heard.
+fn is_safe(checkpoint: Checkpoint, copies: [(Checkpoint, Address)], office: Office) -> Bool {
+  copies.has((checkpoint, :matchmaker))
+    or copies.count(((kept, _)) => kept == checkpoint) >= office.copies
+}
+
 fn check_guests(world: Simulation, owners: [Owner]) {
   var running = Set<Int>()
   for id, desktop in world.desktops {
@@ -55,7 +61,10 @@ fn check_guests(world: Simulation, owners: [Owner]) {
 fn check_checkpoints(world: Simulation, before: [(Checkpoint, Address)]) {
   copies = complete_copies(world)
   for record in world.matchmaker.jobs {
-    expect record.newest.keepers.all(keeper => copies.has((record.newest.checkpoint, keeper)))
+    keepers = record.newest.keepers
+    expect keepers.all(keeper => copies.has((record.newest.checkpoint, keeper)))
+    expect keepers == [:matchmaker]
+      or (not keepers.has(:matchmaker) and Set.of(keepers).size == world.office.copies)
   }
 
   for (checkpoint, holder) in copies {
@@ -66,8 +75,9 @@ fn check_checkpoints(world: Simulation, before: [(Checkpoint, Address)]) {
   }
 
   for (gone, holder) in before {
-    expect copies.has((gone, holder))
-      or copies.any(((kept, _)) => kept.job == gone.job and kept.progress > gone.progress)
+    expect copies.has((gone, holder)) or copies.any(((kept, _)) => {
+      kept.job == gone.job and kept.progress > gone.progress and is_safe(kept, copies, world.office)
+    })
   }
 }
 
@@ -238,9 +248,9 @@ fn audit(trial: Trial, policy: SavePolicy, seed: Int) -> Outcome {
   Outcome { world, owners, offers }
 }
 
-fn audit_troubled(seed: Int) -> Simulation {
+fn audit_troubled(seed: Int, copies: Copies = 1) -> Simulation {
   var rng = random.new(seed)
-  var trial = troubled_office(edit rng)
+  var trial = troubled_office(edit rng, copies)
   policy: SavePolicy = if rng.chance(0.5) { :learned } else { :fixed(rng.between(1, 100)) }
   if policy is :fixed(interval) { trial.office.duration += saving_time(trial.office, interval) }
   audit(trial, policy, seed).world
@@ -272,6 +282,38 @@ fn audit_daily(seed: Int, lateness: Int) -> Outcome {
 test "the rules hold in every second, and every job finishes once things calm down" (seed: u32) {
   set_time_limit(120s)
   _ = audit_troubled(seed)
+}
+
+test "the rules hold with several copies, and every job still finishes" (seed: u32) {
+  set_time_limit(120s)
+  _ = audit_troubled(seed, copies: [2, 2, 3, 9][seed % 4])
+}
+
+// A guest that's seen loading from two keepers in turn has had its load moved.
+test "the audited offices with two copies move loads, and leave copies on other nodes than keepers" {
+  set_time_limit(120s)
+  var moved_loads = 0, spare_copies = 0
+  for seed in 0..200 {
+    var rng = random.new(seed), sources = Map<Int, Address>()
+    var world = Simulation.new(troubled_office(edit rng, 2).office, :learned, seed)
+    while not world.is_over() {
+      _ = world.step()
+      for desktop in world.desktops {
+        guest = desktop.guest else continue
+        named = guest.orders.newest
+        if guest.unfinished_load()?.checkpoint != named.checkpoint { continue }
+        earlier = sources.put(guest.orders.offer.attempt, named.holder) else continue
+        moved_loads += Int(earlier != named.holder)
+      }
+
+      spare_copies += complete_copies(world).count(((checkpoint, holder)) => {
+        newest = world.matchmaker.jobs[checkpoint.job].newest
+        checkpoint == newest.checkpoint and not newest.keepers.has(holder)
+      })
+    }
+  }
+
+  expect moved_loads > 5 and spare_copies > 0
 }
 
 test "jobs that save after each second of work finish, though the network loses 60%" {

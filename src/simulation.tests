@@ -1,7 +1,7 @@
 import random
 import ./ledger { Tally }
 import ./link { Link }
-import ./office { Job, Machine, Period, Schedule }
+import ./office { Copies, Job, Machine, Period, Schedule }
 
 fn schedule(spans: [(Int, Int)]) -> Schedule {
   Schedule.of(spans.map(((from, to)) => Period { from, to }))
@@ -137,12 +137,12 @@ fn unsteady_peer(edit rng: random.Rng, duration: Int) -> Machine {
   machine(present: [(0, duration)], unplugged: outages)
 }
 
-test "however its peers are unplugged, a save takes at most one try for each keeper" (seed: u32) {
+fn check_saves_end(seed: Int, copies: Copies) {
   var rng = random.new(seed)
   duration = 20_000
-  peers = List.filled_by(rng.between(1, 3), _ => unsteady_peer(edit rng, duration))
+  peers = List.filled_by(rng.between(copies, copies + 2), _ => unsteady_peer(edit rng, duration))
   link = Link { bytes_per_second: 1000 * rng.between(80, 500), max_delay: rng.between(1, 5) }
-  office = Office { ..office_with([machine()] + peers, link), duration }
+  office = Office { ..office_with([machine()] + peers, link), duration, copies }
 
   // It takes up to 3 minutes to give a keeper up. The matchmaker is the last one.
   one_try = link.transfer_time(link.piece_count(office.jobs[0].state_bytes)) + 180
@@ -155,10 +155,18 @@ test "however its peers are unplugged, a save takes at most one try for each kee
       0
     }
 
-    expect saving_for <= (peers.size + 1) * one_try
+    expect saving_for <= (peers.size - copies + 2) * one_try
   }
 
   expect simulation.finished_jobs == 1
+}
+
+test "however its peers are unplugged, a save takes at most one try for each keeper" (seed: u32) {
+  check_saves_end(seed, 1)
+}
+
+test "a save of several copies takes at most one more try for each spare keeper" (seed: u32) {
+  check_saves_end(seed, 2 + seed % 3)
 }
 
 // Breaks of 60 and 300 seconds come by turns, and the job takes 102 to load. The desktop is
@@ -241,5 +249,20 @@ test "however often a load is interrupted, the job resumes" (seed: u32) {
   office = office_with([machine(visits), machine([(0, duration)], outages)], link)
   job = Job { ..office.jobs[0], work: duration }
   done = run(Office { ..office, duration, jobs: [job] }, :fixed(300), seed)
+  expect done.ledger.stays.any((_, stay) => stay.resumed_from > 0 and stay.working > 0)
+}
+
+// The job is saved to desktops 1 and 2. After its eviction they're plugged in by turns, each for
+// less time than the load of 500 pieces takes.
+test "a load finishes in one stay, though its keepers are never plugged in together" {
+  turns = List.filled_by(20, n => (3000 + 300 * n, 3000 + 300 * (n + 1)))
+  keepers = List.filled_by(2, keeper => {
+    machine([(0, 9000)], turns.filter(((from, _)) => from / 300 % 2 == keeper))
+  })
+
+  office = office_with([machine([(3000, 3009)])] + keepers, Link { bytes_per_second: 100_000 })
+  job = Job { ..office.jobs[0], work: 9000 }
+  done = run(Office { ..office, duration: 6000, copies: 2, jobs: [job] })
+  expect done.ledger.stays.map((_, stay) => stay.departure) == [:evicted, none]
   expect done.ledger.stays.any((_, stay) => stay.resumed_from > 0 and stay.working > 0)
 }

@@ -1,7 +1,7 @@
 // Made-up offices for the audit.
 import random
 import ./link { Link }
-import ./office { Job, Machine, Office, Period, Schedule }
+import ./office { Copies, Job, Machine, Office, Period, Schedule }
 import ./office_file
 import ./units { day, hour, minute, show_length }
 
@@ -18,8 +18,9 @@ fn random_periods(edit rng: random.Rng, most_periods: Int, longest: Int) -> List
   })
 }
 
-// Owners come and go every few seconds, and the network is often very poor.
-pub fn troubled_office(edit rng: random.Rng) -> Trial {
+// Owners come and go every few seconds, and the network is often very poor. The smallest rooms
+// have one peer too few for their copies.
+pub fn troubled_office(edit rng: random.Rng, copies: Copies = 1) -> Trial {
   link = Link {
     bytes_per_second: 1000,
     loss: [0, 10, 30, 60][rng.below(4)],
@@ -35,14 +36,14 @@ pub fn troubled_office(edit rng: random.Rng) -> Trial {
   })
 
   var machines = List<Machine>(), visits = List<List<Period>>()
-  for _ in 0..rng.between(1, 4) {
+  for _ in 0..rng.between(copies, copies + 3) {
     present = random_periods(edit rng, 20, [2, 60][rng.below(2)])
     unplugged = Schedule.of(random_periods(edit rng, 2, 400))
     machines.push(Machine { name: "desk", present: Schedule.of(present), unplugged })
     visits.push(present)
   }
 
-  Trial { office: Office { duration: 50_000, link, jobs, machines }, visits }
+  Trial { office: Office { duration: 50_000, link, copies, jobs, machines }, visits }
 }
 
 // In a daily office, owners and outages come on each of this many days, and then no more.

@@ -12,9 +12,14 @@ awk 'BEGIN {
   }
 }' > office
 
-"$PROGRAM" office > report
-grep -q '^Finished 300 of 300 jobs' report || { head -1 report; exit 1; }
+for copies in 1 9; do
+  { echo "copies $copies"; cat office; } | "$PROGRAM" - > report
+  grep -q '^Finished 300 of 300 jobs' report || { head -1 report; exit 1; }
 
-# Each job's useful time is just the work that it asked for.
-awk '/^job[0-9]/ { rows++; if ($2 != 1 + substr($1, 4) % 20 ":00:00") { print; wrong++ } }
-  END { exit wrong || rows != 300 }' report
+  # Each job's useful time is just the work that it asked for.
+  awk '/^job[0-9]+  / { rows++; if ($2 != 1 + substr($1, 4) % 20 ":00:00") { print; wrong++ } }
+    END { exit wrong || rows != 300 }' report
+done
+
+# Fewer than nine desktops are ever unplugged at once.
+if grep stranded report; then exit 1; fi
