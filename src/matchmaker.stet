@@ -6,8 +6,8 @@ import ./link { Link }
 import ./office { Copies, Job }
 import ./policy { Candidate, DesktopId, SavePolicy, choose_desktop, time_needed }
 import ./protocol {
-  Address, Counted, Letter, Offer, Orders, Output, Status, Stored, are_desktops_in_order, heartbeat,
-  serve_shelf,
+  Activity, Address, Counted, Letter, Offer, Orders, Output, Status, Stored, are_desktops_in_order,
+  heartbeat, serve_shelf,
 }
 import ./shelf { Attempt, Checkpoint, JobId, Shelf }
 import ./units { Seconds }
@@ -227,8 +227,7 @@ fn Matchmaker.adopt(edit self, counted: Counted, edit output: Output) {
 }
 
 fn Matchmaker.review_placement(edit self, now: Seconds, status: Status, edit output: Output) {
-  placement = @desktops[status.desktop].placement else return
-  offer = placement.offer
+  offer = @desktops[status.desktop].placement?.offer else return
   has_heard_offer = status.last_attempt == offer.attempt
   if status.idle_since != offer.idle_since or (has_heard_offer and status.guest is none) {
     return @release(status.desktop)
@@ -237,9 +236,7 @@ fn Matchmaker.review_placement(edit self, now: Seconds, status: Status, edit out
   // If it's waiting to load and every keeper is silent, let the lease run out and free the desktop.
   has_loaded = has_heard_offer and status.guest != :moving
   if has_loaded or @can_reach(now, @jobs[offer.job].newest) {
-    loading_from: Address? = if status.guest == :moving { placement.source } else { none }
-    saving_to: List<Address> = if status.guest == :saving { placement.keepers } else { [] }
-    @send_orders(now, status.desktop, offer, loading_from, saving_to, edit output)
+    @send_orders(now, status.desktop, offer, status.guest, edit output)
   }
 }
 
@@ -335,20 +332,24 @@ fn Matchmaker.place(edit self, now: Seconds, id: JobId, host: Candidate, edit ou
     expected_until: now + host.expected,
   }
 
-  @send_orders(now, host.desktop, offer, none, [], edit output)
+  @send_orders(now, host.desktop, offer, none, edit output)
 }
 
-// Grants or renews a lease, with a plan of saves for what's now expected of the host.
+// Grants or renews a lease, with a plan of saves for what's now expected of the host. `activity` is
+// what the host has reported of its guest.
 fn Matchmaker.send_orders(
   edit self,
   now: Seconds,
   host: DesktopId,
   offer: Offer,
-  loading_from: Address?,
-  saving_to: [Address],
+  activity: Activity?,
   edit output: Output,
 ) {
   proved require @may_lease(host, offer)
+
+  earlier = @desktops[host].placement
+  loading_from = if activity == :moving { earlier?.source } else { none }
+  saving_to: [Address] = if activity == :saving and earlier is some(was) { was.keepers } else { [] }
 
   lease_until = now + patience(@link)
   newest = @jobs[offer.job].newest
