@@ -103,6 +103,19 @@ pub fn Guest.hear(edit self, now: Seconds, letter: Letter) {
     }
   }
 
+  // Saving ends only when every keeper has confirmed every piece, or on word that the work counts.
+  claim if old @phase is :saving(had) and @phase is not :saving(_) {
+    (letter.message is :orders(orders) and orders.newest.checkpoint.progress == @progress)
+      or (letter.message is :stored(piece) and every transfer in had {
+        every at in 0..transfer.pieces.arrived.size {
+          transfer.pieces.arrived[at]
+            or (letter.from == transfer.peer
+              and at == piece.index
+              and piece.checkpoint == transfer.checkpoint)
+        }
+      })
+  }
+
   match letter.message {
     :orders(orders) => @follow(now, orders)
     :fetched(piece) => if edit @phase is :loading(transfer) {
@@ -110,8 +123,8 @@ pub fn Guest.hear(edit self, now: Seconds, letter: Letter) {
       if transfer.pieces.is_complete() { @get_to_work(now) }
     }
     :stored(piece) => if edit @phase is :saving(copies) {
-      for edit transfer in copies {
-        if transfer.peer == letter.from { transfer.confirm(piece) }
+      if edit copies.first_where(each => each.peer == letter.from) is some(transfer) {
+        transfer.confirm(piece)
       }
 
       if copies.all(transfer => transfer.pieces.is_complete()) { @get_to_work(now) }

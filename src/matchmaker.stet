@@ -401,6 +401,7 @@ fn Matchmaker.choose_keepers(
 ) -> List<Address> {
   require 0 <= host < @desktops.size
   claim not result.has(:desktop(host))
+  claim result == [:matchmaker] or result.size == @copies
 
   var keepers = List<Address>(), may_add = saving_to.is_empty()
   for step in 1..@desktops.size {

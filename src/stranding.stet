@@ -1,7 +1,7 @@
 // An onlooker's account of how long each job was stranded: on no desktop, while every keeper of its
 // newest checkpoint was unplugged.
-import ./office { Office }
-import ./protocol { Address, Event }
+import ./office { Machine, Office, is_within }
+import ./protocol { Address, Event, are_desktops_in_order }
 import ./shelf { JobId }
 import ./simulation { Simulation }
 import ./units { Seconds }
@@ -73,4 +73,35 @@ fn time_unplugged(keepers: [Address], from: Seconds, to: Seconds, office: Office
   }
 
   total
+}
+
+spec fn is_cut_off(machine: Machine, time: Seconds) -> Bool {
+  is_within(time, machine.unplugged.periods)
+}
+
+spec fn are_unplugged(keepers: [Address], machines: [Machine], time: Seconds) -> Bool {
+  every keeper in keepers {
+    keeper is :desktop(id) and machines.get(id) is some(machine) and is_cut_off(machine, time)
+  }
+}
+
+// While fewer desktops are unplugged than the office keeps copies, no job is stranded.
+pub proof fn few_outages_strand_no_job(run: Simulation, time: Seconds) {
+  require run.office.machines.count(machine => is_cut_off(machine, time)) < run.office.copies
+  claim every record in run.matchmaker.jobs {
+    not are_unplugged(record.newest.keepers, run.office.machines, time)
+  } by {
+    each_keeper_is_an_outage(record.newest.keepers, run.office.machines, time)
+  }
+}
+
+proof fn each_keeper_is_an_outage(keepers: [Address], machines: [Machine], time: Seconds) {
+  decreases keepers.size
+  claim if are_desktops_in_order(keepers) and are_unplugged(keepers, machines, time) {
+    machines.count(machine => is_cut_off(machine, time)) >= keepers.size
+  }
+
+  if keepers.last() is some(:desktop(id)) and 0 <= id < machines.size {
+    each_keeper_is_an_outage(keepers[..keepers.size - 1], machines[..id], time)
+  }
 }
