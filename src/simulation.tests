@@ -194,7 +194,7 @@ fn punctual_desk(edit rng: random.Rng, duration: Int) -> Machine {
 
 // Returns how many guests stayed until their owners were expected. The network loses nothing, and
 // the jobs range from those that fit any stretch to those that fit none.
-fn check_full_stays(seed: Int) -> Int {
+fn check_full_stays(seed: Int, copies: Copies = 1) -> Int {
   var rng = random.new(seed)
   duration = 3000
   link = Link { bytes_per_second: 1000, max_delay: [1, 1, 4][rng.below(3)] }
@@ -205,9 +205,9 @@ fn check_full_stays(seed: Int) -> Int {
     submitted_at: rng.between(300, 1000),
   })
 
-  machines = List.filled_by(rng.between(1, 3), _ => punctual_desk(edit rng, duration))
-  var simulation = Simulation.new(Office { duration, link, jobs, machines }, :learned, seed)
-  var full_stays = 0
+  machines = List.filled_by(rng.between(copies, copies + 2), _ => punctual_desk(edit rng, duration))
+  office = Office { duration, link, copies, jobs, machines }
+  var simulation = Simulation.new(office, :learned, seed), full_stays = 0
   while not simulation.is_over() {
     _ = simulation.step()
     for desktop in simulation.desktops {
@@ -223,7 +223,7 @@ fn check_full_stays(seed: Int) -> Int {
 }
 
 test "a guest that stays until its owner is expected has stored some work" (seed: u32) {
-  _ = check_full_stays(seed)
+  _ = check_full_stays(seed, each(1, 3))
 }
 
 test "the punctual offices have many guests that stay until their owners are expected" {
