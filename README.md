@@ -1,6 +1,6 @@
 # Borrowing idle desktops
 
-`borrow` simulates office computers that run long guest jobs while their owners are away. A matchmaker learns each desktop's idle stretches, places the jobs, and sets how often they save to a peer over an unreliable network. A returning owner evicts the guest at once. The report says how much of the borrowed time was useful, and how much went on saving, moving and lost progress.
+`borrow` simulates office computers that run long guest jobs while their owners are away. A matchmaker learns each desktop's idle stretches, places the jobs, and sets how often they save to peers over an unreliable network. A returning owner evicts the guest at once. The report says how much of the borrowed time was useful, and how much went on saving, moving and lost progress.
 
 ## Running it
 
@@ -19,7 +19,11 @@ It exits with 0 after a report, even if jobs are unfinished, with 2 for bad inpu
     bridge-stress   90:00:00   9:21:48  1:30:56  3:14:28  0:00:00     25  day 6 19:31:52
     flood-model    120:00:00  16:39:18  1:29:02  7:27:36  0:00:00      4  day 7 16:02:20
 
-*Useful* work is in a stored checkpoint. *Moving* is loading a job onto a desktop, the first time too. *Lost* work went with a guest that had to leave, and *unsaved* work was still in a guest when the run ended. A *stay* is one spell on one desktop.
+*Useful* work is in a checkpoint that counts. *Moving* is loading a job onto a desktop, the first time too. *Lost* work went with a guest that had to leave, and *unsaved* work was still in a guest when the run ended. A *stay* is one spell on one desktop.
+
+A job is *stranded* while it's on no desktop and every keeper of its newest checkpoint is unplugged. Each job that was gets a line near the end:
+
+    big was stranded for 0:26:06 by unplugged keepers.
 
 ## Describing an office
 Give a file like this, or `-` for standard input. Only `run`, one `job` and one `desktop` are required.
@@ -29,6 +33,7 @@ Give a file like this, or `-` for standard input. Only `run`, one `job` and one 
     loss 5%                   # of messages, up to 99%; none by default
     duplicates 1%             # none by default
     delay 1s-3s               # 1s by default
+    copies 2                  # of each checkpoint, up to 9; 1 by default
 
     job bridge 40h 2GB        # a name, the work it needs, and the size of its saved state
     job taxes 2h30m 50MB from 3 10:00    # submitted on day 3
@@ -44,32 +49,36 @@ The run starts at midnight on day 1. Numbers are whole, times may have seconds, 
 ## How the nodes behave
 - **A desktop** (src/desktop.stet) reports to the matchmaker every 10 seconds, and keeps its peers' checkpoints. Its guest (src/guest.stet) loads, and then works and saves by turns, for as long as its lease is renewed.
 - **A load carries on** where it stopped. If a guest leaves before it has loaded, its desktop keeps the pieces that had reached it. The job's next load there fetches only the rest, if it's of the very same checkpoint.
+- **A job resumes from any keeper** of its newest checkpoint: its own desktop if that's one, and else the first in the file that's in touch. If that falls silent, the guest stays and fetches the rest from another.
 - **The matchmaker** (src/matchmaker.stet) gives each waiting job the free desktop that should stay idle longest. It expects the median of that desktop's past stretches that began at about the same time of day and lasted longer than this one has so far.
 - **A job needs** twice its load time, plus some time to work: half its load time, rounded down, or the work left after its newest checkpoint if that's less. It's placed, and starts, only if the expected idle stretch covers that. The report says what a job needs if it was never placed.
-- **A guest saves** after √(2 × save time × expected idle time) of work, and once more just before its owner is expected. It sends its state in pieces, and repeats each until it's confirmed. The peer reports the complete checkpoint, and only then does the matchmaker let older ones go.
+- **A guest saves** after √(2 × save time × expected idle time) of work, and once more just before its owner is expected. With `copies N`, it sends its state in pieces to the next N desktops that are in touch, all at once, and repeats each piece until it's confirmed. If fewer are in touch, it saves to the matchmaker alone.
+- **A checkpoint counts** once N desktops have reported all of it, or the matchmaker has it. Those are its *keepers*, and only then does the matchmaker let older ones go.
 
 NOTES.md has the smaller rules.
 
 ## Limits
-- **There's one copy of a checkpoint.** A job can't resume while its keeper is unplugged, and never does if that's for good. A keeper that only drops out now and then slows the load down.
+- **Only a save makes copies.** A keeper that leaves afterwards isn't replaced until the job's next save. So a job can't resume while all of its keepers are unplugged, and never does if that's for good.
 - **Weekdays aren't told from weekends.** So the first Monday morning takes the matchmaker by surprise, which can cost hours of work.
 
 ## What's proved and what's tested
-**Proved of the whole room,** for every office and every second, whichever messages the network loses, repeats or delays. These are claims on `Simulation` and its `step`, in src/simulation.stet.
+**Proved of the whole room,** for every office and every second, whichever messages the network loses, repeats or delays. These are claims on `Simulation` and its `step`, in src/simulation.stet, and one in src/stranding.stet.
 - No desktop has a guest in a second that its owner's schedule covers. A schedule covers just the periods that it was made from.
-- A job's newest checkpoint is complete on the node where the matchmaker says that it is. No node drops a checkpoint unless that newest one has more progress, and no desktop sends a save to itself.
+- A job's newest checkpoint is complete on each of its keepers, which are at least N different desktops or else the matchmaker. No node drops a checkpoint unless that newest one has more progress, and no desktop sends a save to itself.
+- While fewer than N desktops are unplugged, each job's newest checkpoint has a keeper that isn't. Adding up a job's stranded time is only tested.
 - No job is on two desktops at once.
 - A job is placed only where the expected idle stretch covers what it needs and the offer's longest delay. It starts only in that stretch, with what it needs still left. The expectation is the median described above, of what the matchmaker has learned of that desktop. The load time covers that job's whole state at the link's speed, with its average losses and one slowest round trip.
 - In the ledger, a job's useful time equals the progress of that stored checkpoint, and each second adds one for each guest. A stay's lost and unsaved time are never negative.
 
-**Proved of one node:** the matchmaker's orders resume a job from a checkpoint of that job, no further on than its newest. A guest's load and its saves have as many pieces as its offer says. It works only once every piece of one checkpoint has reached its desktop, and never asks for a piece that it has. A desktop holds each piece of a job's unfinished load until that load is finished or the job is offered there from another checkpoint. A shelf counts a checkpoint as complete only when each of its pieces has arrived, and hands out pieces only of a complete one.
+**Proved of one node:** the matchmaker's orders resume a job from a checkpoint of that job, no further on than its newest. A guest's load and its saves have as many pieces as its offer says. It works only once every piece of one checkpoint has reached its desktop, whichever keepers sent them, and never asks for a piece that it has. It ends a save only when each of that save's keepers has confirmed every piece, or when it hears that a checkpoint with that progress counts. A desktop holds each piece of a job's unfinished load until that load is finished or the job is offered there from another checkpoint. A shelf counts a checkpoint as complete only when each of its pieces has arrived, and hands out pieces only of a complete one.
 
 **Checked at run time:** the ledger stops the run if a checkpoint holds work that its attempt didn't do, or isn't an advance, or if a stay begins twice or from progress that was never stored. The run also stops if a kept load has another size than its job's state, or a checkpoint is past the end of its job. The proofs rest on those checks. No proof covers a run that panics, or says that none does.
 
-**Only tested,** after every second of generated offices (src/audit.tests). Some are brief with a very poor network, and others are read from text and keep daily routines for four days. The audit keeps its own record of the owners, its own estimate and its own books, and checks the rules above again too.
+**Only tested,** after every second of generated offices (src/audit.tests). Some are brief, with a very poor network and 1, 2, 3 or 9 copies. Others are read from text, and keep daily routines for four days with one copy. The audit keeps its own record of the owners, its own estimate and its own books, and checks the rules above again too.
 - The hours in the file become the right periods, and idle time is counted correctly.
 - The matchmaker knows just the stretches that had really ended by a desktop's latest report, and predicts a strict routine exactly after two days.
+- A checkpoint's keepers are just N desktops, or the matchmaker, and no copy is on the desktop that made it.
 - Each second goes to the right stay, under the right one of useful, saving, moving, lost and unsaved.
 - Every job finishes once the interruptions stop. The proofs only say that nothing bad happens, so a matchmaker that placed no job would pass them.
 
-A load time is an estimate. That real loads take no longer on average, give or take 5%, is tested for losses up to 60% and delays up to 30 seconds (src/simulation.tests). That a guest with learned saves has stored some work by the time that its owner is expected is tested there too, with punctual owners and a network that loses nothing. That a save ends however often its peers are unplugged is tested on generated outages and a network with no other losses. So is that a job resumes however often its load is interrupted, with a keeper that comes back for a minute or more at a time. That a refused offer leaves kept pieces alone, and that they're never served or reported, is tested on generated mail (src/desktop.tests). The chart's mark for each second is tested on generated offices (src/chart.tests). When guests save, the file's other lines, the report's sums and text, the log, the chart's layout, and that a seed repeats its run are tested by examples.
+A load time is an estimate. That real loads take no longer on average, give or take 5%, is tested for losses up to 60% and delays up to 30 seconds (src/simulation.tests). That a guest with learned saves has stored some work by the time that its owner is expected is tested there too, with punctual owners and a network that loses nothing. That a save ends however often its peers are unplugged is tested on generated outages and a network with no other losses, for up to 4 copies. So is that a job resumes however often its load is interrupted, with one keeper that comes back for a minute or more at a time. That a refused offer leaves kept pieces alone, and that they're never served or reported, is tested on generated mail (src/desktop.tests). The chart's mark for each second is tested on generated offices (src/chart.tests), and so is each job's stranded time (src/stranding.tests). When guests save, which keepers they save to and load from, the file's other lines, the report's sums and text, the log, the chart's layout, and that a seed repeats its run are tested by examples.
