@@ -1,8 +1,7 @@
 # Notes
 
 ## Open questions about the spec
-1. Should a load go back to an earlier keeper that's in touch again? For now it doesn't: it moves only when the keeper that it's using falls silent.
-2. Should a keeper be replaced if it falls silent after it has reported its whole copy, while the save is still going? For now it is, like any other, and its report still counts. So it can be one of the checkpoint's keepers though it's unplugged, and if no desktop is left to replace it, the save starts again at the matchmaker.
+1. Where does a vault save its own guest? The ticket's order starts with the vaults, and doesn't leave out the host. For now the host is skipped, since rule 2 below allows no copy on the desktop that made it. So a lone vault's guest saves to the desktops after it.
 
 ## Rules that must always hold
 1. No guest job works, loads or saves on my desktop while I'm at it. It's gone in the second that I return.
@@ -14,6 +13,7 @@
 7. On a perfect network, with learned saves, a guest that stays until its owner is expected has stored some work, if that time hasn't moved meanwhile.
 8. My job works only once every piece of one and the same checkpoint has reached its desktop, even if it changes keepers during the load. It never has to fetch again a piece that the desktop kept of it.
 9. While fewer than N desktops are unplugged, no job is stranded.
+10. A save ends, however often a vault or any other keeper comes and goes.
 
 ## Other rules
 - The matchmaker is always on and never unplugged. All nodes share one clock, and no node crashes or loses its disk.
@@ -22,11 +22,12 @@
 - A desktop keeps and serves checkpoints while its owner is present.
 - A desktop that has no history, or has outlasted all of it, is expected to stay idle for as long again. So a first job waits about as long as it needs before it's placed.
 - Weekdays aren't told from weekends.
-- A host saves to the next N desktops in the file that are in touch, wrapping round, or to the matchmaker alone if there are fewer. Each second it sends one piece to each keeper that hasn't confirmed them all, and that's one second of saving. It goes back to work when every keeper has, or when it hears that the checkpoint counts.
-- If a keeper falls silent during a save, only that copy starts again, at the next desktop in touch after the save's last keeper. If there's none before the host comes round, the save starts again at the matchmaker alone. A keeper that comes back gets the next save.
+- A host's *save order* is the vaults, in the file's order, and then the remaining desktops, from after the host and wrapping round. It saves to the first N of those that are in touch, or to the matchmaker alone if there are fewer. Each second it sends one piece to each keeper that hasn't confirmed them all, and that's one second of saving. It goes back to work when every keeper has, or when it hears that the checkpoint counts.
+- If a keeper falls silent during a save, only that copy starts again, at the next desktop in touch after the save's last keeper in the save order. If the order runs out, the save starts again at the matchmaker alone. A vault or other keeper that comes back gets the next save, and doesn't take over the one that's under way.
+- A keeper that falls silent after it has reported its whole copy is replaced like any other while the save is still going, and its report still counts. So it can be one of the checkpoint's keepers though it's unplugged.
 - A checkpoint counts once N desktops have each reported all of that very checkpoint, or the matchmaker has all of it. Those nodes are its keepers from then on, and a copy that's completed later adds none. The log names them in the file's order.
 - A job can be placed while any keeper of its newest checkpoint is in touch. It loads from its own desktop if that's a keeper, and else from the first keeper in the file that's in touch.
-- If that keeper falls silent, the guest's next orders move the load to the first one then in touch, and it fetches only the rest. A piece that was on its way from the earlier keeper still counts. The guest's lease is left to run out only while all the keepers are silent.
+- If that keeper falls silent, the guest's next orders move the load to the first one then in touch, and it fetches only the rest. It doesn't go back to a keeper that returns. A piece that was on its way from the earlier keeper still counts. The guest's lease is left to run out only while all the keepers are silent.
 - A job is stranded in each second that it's on no desktop while every keeper of its newest checkpoint is unplugged, by the office's hours. A guest that's waiting to load is on a desktop, and the matchmaker is never unplugged.
 - A desktop keeps one unfinished load for each job, whatever made the guest leave. Other guests, its owner, outages and offers that it refuses don't disturb that. The pieces go when the job starts there from another checkpoint, or when the load is finished, so a guest that leaves after loading leaves nothing behind.
 - Kept pieces serve for the same checkpoint from any of its keepers, but they aren't a checkpoint. Nobody else loads from them, and they never let a checkpoint go. The matchmaker knows nothing of them, so what a job needs, where it goes and the load time in the log all count the whole state.
@@ -40,4 +41,5 @@
 - The matchmaker remembers a desktop's last 100 idle stretches, and "about the same time of day" is within an hour. A stretch that's under way when the run starts counts from then, and one that ends during an outage is learned after it.
 - If a save is reported after its job has moved on, it still counts. A guest that's behind it leaves, and work that both did is useful once and lost once. A job that turns out to be finished can still show one more stay, from an offer that was on its way.
 - Each mark of the chart shows the middle second of 20 minutes, so a short save may not appear. The jobs' letters begin again after Z.
+- A `vault` line that's before any desktop and also has more words is refused for the missing desktop.
 - Lengths go up to 10,000 days, and sizes from 1KB to 1000TB, so that the arithmetic fits in 64 bits.
