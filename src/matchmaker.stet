@@ -9,6 +9,7 @@ import ./protocol {
   Activity, Address, Counted, Letter, Offer, Orders, Output, Status, Stored, are_desktops_in_order,
   heartbeat, serve_shelf,
 }
+import ./save_order { SaveOrder }
 import ./shelf { Attempt, Checkpoint, JobId, Shelf }
 import ./units { Seconds }
 
@@ -31,6 +32,7 @@ pub data Placement { offer: Offer, source: Address, keepers: List<Address>, leas
 pub type Matchmaker {
   pub readonly link: Link,
   pub readonly copies: Copies,
+  pub readonly save_order: SaveOrder,
   policy: SavePolicy,
   pub readonly shelf: Shelf,
   pub readonly jobs: List<JobRecord>,
@@ -76,10 +78,10 @@ pub fn Matchmaker.new(
   copies: Copies,
   policy: SavePolicy,
   jobs: [Job],
-  desktops: Size,
+  save_order: SaveOrder,
 ) -> Matchmaker {
   claim result.link == link and result.copies == copies
-  claim result.desktops.size == desktops and result.jobs.size == jobs.size
+  claim result.desktops.size == save_order.is_vault.size and result.jobs.size == jobs.size
   claim every id in 0..jobs.size { result.jobs[id].job == jobs[id] }
   claim every desktop in result.desktops {
     desktop.placement is none and desktop.complete.is_empty()
@@ -93,13 +95,14 @@ pub fn Matchmaker.new(
   Matchmaker {
     link,
     copies,
+    save_order,
     policy,
     shelf: Shelf.new(originals),
     jobs: originals.map(checkpoint => JobRecord {
       job: jobs[checkpoint.job],
       newest: Counted { checkpoint, keepers: [:matchmaker] },
     }),
-    desktops: List.filled(desktops, DesktopRecord { history: History.new() }),
+    desktops: List.filled(save_order.is_vault.size, DesktopRecord { history: History.new() }),
   }
 }
 
@@ -389,10 +392,10 @@ fn Matchmaker.choose_source(
   keepers.first_where(keeper => @is_in_touch(now, keeper)) else keepers[0]
 }
 
-// Each host saves to the next desktops that are in touch, which spreads the checkpoints round the
-// room. `saving_to` has the keepers of any save that's under way, in order from the host. A change
-// of keeper starts a copy again, so one moves only if its keeper is silent, and only to a desktop
-// after the last of them. At worst the save ends on the matchmaker.
+// Each host saves to the first desktops in its save order that are in touch. `saving_to` has the
+// keepers of any save that's under way, in that order. A change of keeper starts a copy again, so
+// one moves only if its keeper is silent, and only to a desktop after the last of them. At worst
+// the save ends on the matchmaker.
 fn Matchmaker.choose_keepers(
   self,
   now: Seconds,
@@ -404,8 +407,9 @@ fn Matchmaker.choose_keepers(
   claim result == [:matchmaker] or result.size == @copies
 
   var keepers = List<Address>(), may_add = saving_to.is_empty()
-  for step in 1..@desktops.size {
-    peer = Address.desktop((host + step) % @desktops.size)
+  for turn in 0..@save_order.turns() {
+    id = @save_order.peer_at(host, turn) else continue
+    peer = Address.desktop(id)
     if (may_add or saving_to.has(peer)) and @is_in_touch(now, peer) { keepers.push(peer) }
     if keepers.size == @copies { return keepers }
     if peer == saving_to.last() { may_add = true }

@@ -6,7 +6,11 @@ import ./units { day, hour }
 const large = Job { name: "large", work: 9 * hour, state_bytes: 1_000_000_000 }
 const small = Job { name: "small", work: hour, state_bytes: 1_000_000 }
 
-fn matchmaker_for(jobs: [Job]) -> Matchmaker { Matchmaker.new(Link {}, 1, :learned, jobs, 3) }
+fn room(size: Size, vaults: [DesktopId] = []) -> SaveOrder {
+  SaveOrder.new(List.filled_by(size, id => vaults.has(id)))
+}
+
+fn matchmaker_for(jobs: [Job]) -> Matchmaker { Matchmaker.new(Link {}, 1, :learned, jobs, room(3)) }
 
 // A desktop that was left at the start of day 2. The day before, it stayed idle for `usually`.
 fn idle(desktop: DesktopId, usually: Seconds) -> Status {
@@ -150,7 +154,9 @@ test "the matchmaker drops nothing on another node's word" {
 }
 
 // A room of six desktops, which keeps two copies of each checkpoint.
-fn two_copies() -> Matchmaker { Matchmaker.new(Link {}, 2, :learned, [large], 6) }
+fn two_copies(vaults: [DesktopId] = []) -> Matchmaker {
+  Matchmaker.new(Link {}, 2, :learned, [large], room(6, vaults))
+}
 
 fn desktops(ids: [DesktopId]) -> List<Address> { ids.map(id => Address.desktop(id)) }
 
@@ -187,6 +193,25 @@ test "two keepers that fall silent together are both replaced" {
   saving = Status { ..hosting(0), guest: :saving }
   expect matchmaker.keepers_after(0, [1, 3], idle(0, hour)) == desktops([1, 3])
   expect matchmaker.keepers_after(125, [2, 4, 5], saving) == desktops([4, 5])
+}
+
+test "a save goes to the vaults in touch first, and never to its host" {
+  var matchmaker = two_copies(vaults: [1, 2, 3, 5])
+  expect matchmaker.keepers_after(0, [0, 1, 2, 4, 5], idle(3, hour)) == desktops([1, 2])
+  expect matchmaker.keepers_after(125, [0, 2, 4, 5], hosting(3)) == desktops([2, 5])
+  expect matchmaker.keepers_after(255, [0, 1, 4], hosting(3)) == desktops([1, 4])
+  expect matchmaker.keepers_after(385, [5], hosting(3)) == [:matchmaker]
+}
+
+test "a vault that's back in touch gets the next save, and no copy of the one that's under way" {
+  var matchmaker = two_copies(vaults: [1, 5])
+  saving = Status { ..hosting(3), guest: :saving }
+  expect matchmaker.keepers_after(0, [0, 2, 4, 5], idle(3, hour)) == desktops([5, 4])
+  expect matchmaker.keepers_after(5, [1], saving) == desktops([5, 4])
+  expect matchmaker.keepers_after(125, [0, 1, 2, 4], saving) == desktops([4, 0])
+  expect matchmaker.keepers_after(255, [0, 1, 2, 5], saving) == desktops([0, 2])
+  expect matchmaker.keepers_after(385, [1, 2, 4, 5], saving) == [:matchmaker]
+  expect matchmaker.keepers_after(395, [], hosting(3)) == desktops([1, 5])
 }
 
 fn keeping(desktop: DesktopId, checkpoints: [Checkpoint]) -> Status {

@@ -15,7 +15,7 @@ pub data Office {
 
 pub data Job { name: Text, work: Length, state_bytes: ByteCount, submitted_at: Seconds = 0 }
 
-pub data Machine { name: Text, present: Schedule, unplugged: Schedule }
+pub data Machine { name: Text, present: Schedule, unplugged: Schedule, is_vault: Bool = false }
 
 // This includes `from`, and not `to`.
 pub data Period { from: Seconds, to: Seconds } where from < to

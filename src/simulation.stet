@@ -8,6 +8,7 @@ import ./network { Network }
 import ./office { Office, is_within }
 import ./policy { SavePolicy }
 import ./protocol { Activity, Address, Counted, Event, Letter, Output }
+import ./save_order { SaveOrder }
 import ./shelf { Attempt, Checkpoint }
 import ./units { Seconds }
 
@@ -70,10 +71,11 @@ pub fn Simulation.new(office: Office, policy: SavePolicy, seed: Int) -> Simulati
   claim identical(result.office, office) and result.now == 0 and result.ledger.borrowed() == 0
 
   count = office.machines.size
+  save_order = SaveOrder.new(office.machines.map(machine => machine.is_vault))
   Simulation {
     office,
     network: Network.new(office.link, office.machines.map(machine => machine.unplugged), seed),
-    matchmaker: Matchmaker.new(office.link, office.copies, policy, office.jobs, count),
+    matchmaker: Matchmaker.new(office.link, office.copies, policy, office.jobs, save_order),
     desktops: List.filled_by(count, id => Desktop.new(id)),
     ledger: Ledger.new(office.jobs.size),
     idle_time: List.filled(count, 0),
