@@ -14,7 +14,12 @@ type DayNumber = Int where 1 <= it <= max_days
 // The same hours on each of several days. If they run past midnight, they end after `day`.
 type Routine { first_day: DayNumber, last_day: DayNumber, hours: Period }
 
-type MachineDraft { name: Text, present: List<Routine> = [], unplugged: List<Routine> = [] }
+type MachineDraft {
+  name: Text,
+  present: List<Routine> = [],
+  unplugged: List<Routine> = [],
+  is_vault: Bool = false,
+}
 
 type Draft {
   duration: Length? = none,
@@ -50,9 +55,14 @@ fn Draft.add_line(edit self, words: [Str]) {
     }
     "present" => @last_machine(keyword).present.append(parse_routines(keyword, rest))
     "unplugged" => @last_machine(keyword).unplugged.append(parse_routines(keyword, rest))
+    "vault" => {
+      edit machine = @last_machine(keyword)
+      if not rest.is_empty() { fail expected("nothing after vault") }
+      machine.is_vault = true
+    }
     else => fail misread(
       keyword,
-      "run, speed, loss, duplicates, delay, copies, job, desktop, present or unplugged",
+      "run, speed, loss, duplicates, delay, copies, job, desktop, present, unplugged or vault",
     )
   }
 }
@@ -116,6 +126,7 @@ fn Draft.finish(self) -> Office {
     name: draft.name,
     present: schedule_of(draft.present, duration),
     unplugged: schedule_of(draft.unplugged, duration),
+    is_vault: draft.is_vault,
   })
 
   Office { duration, link: @link, copies: @copies, jobs: @jobs, machines }

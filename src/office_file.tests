@@ -17,6 +17,7 @@ const every_kind_of_line = """
     present 1 11:00-13:00
     unplugged 1,7-8 23:00-01:00
   desktop spare
+    vault
   """
 
 fn hours(spans: [(Seconds, Seconds)]) -> Schedule {
@@ -37,7 +38,7 @@ test "every kind of line is read" {
   present = hours([(9 * hour, evening), (33 * hour, 36 * hour), (37 * hour, day + evening)])
   expect office.machines == [
     Machine { name: "ann", present, unplugged: hours([(23 * hour, 25 * hour)]) },
-    Machine { name: "spare", present: hours([]), unplugged: hours([]) },
+    Machine { name: "spare", present: hours([]), unplugged: hours([]), is_vault: true },
   ]
 }
 
@@ -87,6 +88,9 @@ test complaint {
   "desktop a\npresent 1 09:00"         => "2: expected hours such as 09:00-17:30, but found '09:00'"
   "desktop a\npresent 1 09:00-25:00"   => "2: expected a time such as 09:30, but found '25:00'"
   "desktop a\npresent 1 24:00-00:00"   => "2: expected two different times, but found '24:00-00:00'"
+  "vault\ndesktop a"                   => "1: expected a desktop line before vault"
+  "vault a"                            => "1: expected a desktop line before vault"
+  "desktop a\nvault\nvault a"          => "3: expected nothing after vault"
 }
 
 expect complaint("walk 1d").starts_with("1: expected run, speed, ")
