@@ -248,11 +248,12 @@ fn audit(trial: Trial, policy: SavePolicy, seed: Int) -> Outcome {
   Outcome { world, owners, offers }
 }
 
-fn audit_troubled(seed: Int, copies: Copies = 1) -> Simulation {
+fn audit_troubled(seed: Int, copies: Copies = 1, has_vaults: Bool = false) -> Simulation {
   var rng = random.new(seed)
   var trial = troubled_office(edit rng, copies)
   policy: SavePolicy = if rng.chance(0.5) { :learned } else { :fixed(rng.between(1, 100)) }
   if policy is :fixed(interval) { trial.office.duration += saving_time(trial.office, interval) }
+  for edit machine in trial.office.machines { machine.is_vault = has_vaults and rng.chance(0.5) }
   audit(trial, policy, seed).world
 }
 
@@ -287,6 +288,11 @@ test "the rules hold in every second, and every job finishes once things calm do
 test "the rules hold with several copies, and every job still finishes" (seed: u32) {
   set_time_limit(120s)
   _ = audit_troubled(seed, copies: [2, 2, 3, 9][seed % 4])
+}
+
+test "the rules hold with vaults, which take guests too, and every job still finishes" (seed: u32) {
+  set_time_limit(120s)
+  _ = audit_troubled(seed, copies: [1, 1, 2, 3][seed % 4], has_vaults: true)
 }
 
 // A guest that's seen loading from two keepers in turn has had its load moved.

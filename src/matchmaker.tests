@@ -1,3 +1,4 @@
+import random
 import ./history { Stretch }
 import ./protocol { Piece }
 import ./units { day, hour }
@@ -212,6 +213,44 @@ test "a vault that's back in touch gets the next save, and no copy of the one th
   expect matchmaker.keepers_after(255, [0, 1, 2, 5], saving) == desktops([0, 2])
   expect matchmaker.keepers_after(385, [1, 2, 4, 5], saving) == [:matchmaker]
   expect matchmaker.keepers_after(395, [], hosting(3)) == desktops([1, 5])
+}
+
+// Where README.md says that a save goes, in any order. `under_way` is empty for a new save.
+fn plain_keepers(
+  order: [Address],
+  copies: Copies,
+  in_touch: [Address],
+  under_way: [Address],
+) -> Set<Address> {
+  if under_way.has(:matchmaker) { return Set.of([Address.matchmaker]) }
+
+  after_last = (order.find_last_where(peer => under_way.has(peer)) else -1) + 1
+  able = (under_way + order[after_last..]).filter(peer => in_touch.has(peer))
+  if able.size < copies { Set.of([Address.matchmaker]) } else { Set.of(able[..copies]) }
+}
+
+// The rounds are so far apart that a peer is silent in any that it misses.
+test "whoever is a vault and whoever falls silent, saves go where a plain model says" (seed: u32) {
+  var rng = random.new(seed)
+  everyone = List.filled_by(rng.between(1, 12), id => id)
+  host = rng.below(everyone.size)
+  copies = Copies(rng.between(1, 4))
+  vault_chance = rng.float()
+  vaults = everyone.filter(_ => rng.chance(vault_chance))
+  remaining = (everyone[host..] + everyone[..host]).filter(id => not vaults.has(id))
+  order = (vaults + remaining).filter(id => id != host)
+
+  var matchmaker = Matchmaker.new(Link {}, copies, :learned, [large], room(everyone.size, vaults))
+  _ = matchmaker.after(0, [idle(host, hour)])
+  var keepers = List<Address>()
+  for round in 0..20 {
+    peers = order.filter(_ => rng.chance(0.7))
+    is_saving = round > 0 and rng.chance(0.7)
+    under_way = if is_saving { copy keepers } else { [] }
+    status = Status { ..hosting(host), guest: if is_saving { :saving } else { :working } }
+    keepers = matchmaker.keepers_after(1 + 125 * round, peers, status)
+    expect Set.of(keepers) == plain_keepers(desktops(order), copies, desktops(peers), under_way)
+  }
 }
 
 fn keeping(desktop: DesktopId, checkpoints: [Checkpoint]) -> Status {

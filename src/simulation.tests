@@ -137,12 +137,16 @@ fn unsteady_peer(edit rng: random.Rng, duration: Int) -> Machine {
   machine(present: [(0, duration)], unplugged: outages)
 }
 
-fn check_saves_end(seed: Int, copies: Copies) {
+fn check_saves_end(seed: Int, copies: Copies, has_vaults: Bool = false) {
   var rng = random.new(seed)
   duration = 20_000
   peers = List.filled_by(rng.between(copies, copies + 2), _ => unsteady_peer(edit rng, duration))
   link = Link { bytes_per_second: 1000 * rng.between(80, 500), max_delay: rng.between(1, 5) }
-  office = Office { ..office_with([machine()] + peers, link), duration, copies }
+  machines = ([machine()] + peers).map(desk => {
+    Machine { ..desk, is_vault: has_vaults and rng.chance(0.5) }
+  })
+
+  office = Office { ..office_with(machines, link), duration, copies }
 
   // It takes up to 3 minutes to give a keeper up. The matchmaker is the last one.
   one_try = link.transfer_time(link.piece_count(office.jobs[0].state_bytes)) + 180
@@ -167,6 +171,27 @@ test "however its peers are unplugged, a save takes at most one try for each kee
 
 test "a save of several copies takes at most one more try for each spare keeper" (seed: u32) {
   check_saves_end(seed, 2 + seed % 3)
+}
+
+test "however often vaults come and go, a save takes at most one try for each keeper" (seed: u32) {
+  check_saves_end(seed, 1 + seed % 4, has_vaults: true)
+}
+
+// It's never silent for long enough to be given up, so each save has to creep through to it.
+test "a save ends though its vault is plugged in for only one second at a time" {
+  (duration, cycle) = (10_000, each(2, 10, 30, 120))
+  outages = List.filled_by(duration / cycle, n => (cycle * n + 1, cycle * (n + 1)))
+  vault = Machine { ..machine([(0, duration)], outages), is_vault: true }
+  office = Office { ..office_with([machine(), machine([(0, duration)]), vault]), duration }
+  var simulation = Simulation.new(office, :fixed(300), 1), saves = List<(Int, List<Address>)>()
+  while not simulation.is_over() {
+    for event in simulation.step() {
+      if event is :adopted(counted) { saves.push((counted.checkpoint.progress, counted.keepers)) }
+    }
+  }
+
+  expect saves
+    == [(300, [:desktop(2)]), (600, [:desktop(2)]), (900, [:desktop(2)]), (1000, [:matchmaker])]
 }
 
 // Breaks of 60 and 300 seconds come by turns, and the job takes 102 to load. The desktop is

@@ -12,14 +12,22 @@ awk 'BEGIN {
   }
 }' > office
 
-for copies in 1 9; do
-  { echo "copies $copies"; cat office; } | "$PROGRAM" - > report
+# Every fifth desktop is a vault, and half of those are unplugged now and then.
+awk '{ print } /^desktop desk[0-9]*[05]$/ { print "vault" }' office > vaults
+
+check_office() {
+  { echo "copies $2"; cat "$1"; } | "$PROGRAM" - > report
   grep -q '^Finished 300 of 300 jobs' report || { head -1 report; exit 1; }
 
   # Each job's useful time is just the work that it asked for.
   awk '/^job[0-9]+  / { rows++; if ($2 != 1 + substr($1, 4) % 20 ":00:00") { print; wrong++ } }
     END { exit wrong || rows != 300 }' report
-done
+}
 
-# Fewer than nine desktops are ever unplugged at once.
-if grep stranded report; then exit 1; fi
+check_office office 1
+for file in office vaults; do
+  check_office $file 9
+
+  # Fewer than nine desktops are ever unplugged at once.
+  if grep stranded report; then exit 1; fi
+done
