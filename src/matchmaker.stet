@@ -39,6 +39,8 @@ pub type Matchmaker {
   pub readonly desktops: List<DesktopRecord>,
   last_attempt: Attempt = 0,
 }
+  claim @save_order.is_vault.size == @desktops.size
+
   // If it says that a job's newest checkpoint is on its own shelf, all of that checkpoint is there.
   claim every id, record in @jobs {
     record.newest.checkpoint.job == id
@@ -80,7 +82,7 @@ pub fn Matchmaker.new(
   jobs: [Job],
   save_order: SaveOrder,
 ) -> Matchmaker {
-  claim result.link == link and result.copies == copies
+  claim result.link == link and result.copies == copies and result.save_order == save_order
   claim result.desktops.size == save_order.is_vault.size and result.jobs.size == jobs.size
   claim every id in 0..jobs.size { result.jobs[id].job == jobs[id] }
   claim every desktop in result.desktops {

@@ -28,10 +28,11 @@ pub spec fn Matchmaker.has_fair_job(self, id: DesktopId, was: Matchmaker, now: S
       and is_fair(offer, now, record, @link, desktop.history))
 }
 
-// Whether the link, the jobs and the numbers of copies and desktops are as they were.
+// Whether the link, the jobs, the vaults and the numbers of copies and desktops are as they were.
 pub spec fn Matchmaker.has_same_office(self, was: Matchmaker) -> Bool {
   @link == was.link
     and @copies == was.copies
+    and @save_order.is_vault == was.save_order.is_vault
     and @desktops.size == was.desktops.size
     and @jobs.size == was.jobs.size
     and every id in 0..@jobs.size { @jobs[id].job == was.jobs[id].job }

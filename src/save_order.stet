@@ -6,8 +6,22 @@ pub type SaveOrder {
   pub readonly is_vault: List<Bool>,  // One for each desktop.
   vaults: List<DesktopId>,            // So that no save has to search the room for them.
 }
+  // The list has just the vaults, in the file's order.
+  claim every id in @vaults { @is_vault.get(id) == true }
+  claim every id, is_marked in @is_vault { not is_marked or @vaults.has(id) }
+  claim every later in 0..@vaults.size {
+    every earlier in 0..later { @vaults[earlier] < @vaults[later] }
+  }
+
+// A host prefers the desktop with the lower rank.
+pub spec fn SaveOrder.rank(self, host: DesktopId, id: DesktopId) -> Int {
+  if @is_vault.get(id) == true { return id }
+  if id > host { @is_vault.size + id } else { 2 * @is_vault.size + id }
+}
 
 pub fn SaveOrder.new(is_vault: [Bool]) -> SaveOrder {
+  claim result.is_vault == is_vault
+
   var vaults = List<DesktopId>()
   for id, is_marked in is_vault {
     if is_marked { vaults.push(id) }

@@ -27,6 +27,9 @@ pub type Simulation {
   claim @desktops.size == @office.machines.size and @inboxes.size == @desktops.size
   claim @matchmaker.desktops.size == @desktops.size and @matchmaker.link == @office.link
   claim @matchmaker.copies == @office.copies
+  claim every id, machine in @office.machines {
+    @matchmaker.save_order.is_vault.get(id) == machine.is_vault
+  }
   claim @matchmaker.jobs.size == @office.jobs.size
     and every id, job in @office.jobs { @matchmaker.jobs[id].job == job }
   claim every id, desktop in @desktops { desktop.id == id }
