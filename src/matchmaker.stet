@@ -408,8 +408,27 @@ fn Matchmaker.choose_keepers(
   claim not result.has(:desktop(host))
   claim result == [:matchmaker] or result.size == @copies
 
+  // The keepers are the first in the save order that may keep the save, unless those are too few.
+  claim result == [:matchmaker] or @are_first_choices(now, host, saving_to, result)
+  claim if result == [:matchmaker] { @possible_keepers(now, host, saving_to).size < @copies }
+
   var keepers = List<Address>(), may_add = saving_to.is_empty()
   for turn in 0..@save_order.turns() {
+    invariant keepers.size < @copies and @are_in_save_order(host, keepers)
+    invariant may_add == @is_past(host, saving_to, @save_order.rank_at(host, turn))
+    invariant every keeper in keepers {
+      keeper is :desktop(kept)
+        and @may_keep(now, host, saving_to, kept)
+        and @save_order.rank(host, kept) < @save_order.rank_at(host, turn)
+    }
+
+    invariant every other in 0..@desktops.size {
+      if @may_keep(now, host, saving_to, other)
+          and @save_order.rank(host, other) < @save_order.rank_at(host, turn) {
+        keepers.has(:desktop(other))
+      }
+    }
+
     id = @save_order.peer_at(host, turn) else continue
     peer = Address.desktop(id)
     if (may_add or saving_to.has(peer)) and @is_in_touch(now, peer) { keepers.push(peer) }
@@ -417,6 +436,7 @@ fn Matchmaker.choose_keepers(
     if peer == saving_to.last() { may_add = true }
   }
 
+  proof pigeonhole(@possible_keepers(now, host, saving_to), id => Address.desktop(id), keepers)
   [:matchmaker]
 }
 

@@ -19,6 +19,11 @@ pub spec fn SaveOrder.rank(self, host: DesktopId, id: DesktopId) -> Int {
   if id > host { @is_vault.size + id } else { 2 * @is_vault.size + id }
 }
 
+// The rank of whichever desktop has this turn.
+pub spec fn SaveOrder.rank_at(self, host: DesktopId, turn: Int) -> Int {
+  @vaults.get(turn) else (@is_vault.size + host + turn - @vaults.size)
+}
+
 pub fn SaveOrder.new(is_vault: [Bool]) -> SaveOrder {
   claim result.is_vault == is_vault
 
@@ -36,6 +41,17 @@ pub fn SaveOrder.turns(self) -> Int { @vaults.size + @is_vault.size }
 // This is none at the host, even if that's a vault, and at a vault that has already had its turn.
 pub fn SaveOrder.peer_at(self, host: DesktopId, turn: Int) -> DesktopId? {
   require 0 <= host < @is_vault.size, 0 <= turn < @turns()
+
+  // The turns go through the ranks in order, and miss no desktop but the host.
+  claim if result is some(id) {
+    0 <= id < @is_vault.size and id != host and @rank(host, id) == @rank_at(host, turn)
+  }
+
+  claim every id in 0..@is_vault.size {
+    if id != host and @rank_at(host, turn) <= @rank(host, id) < @rank_at(host, turn + 1) {
+      result == id
+    }
+  }
 
   if @vaults.get(turn) is some(vault) {
     return if vault == host { none } else { vault }
