@@ -2,6 +2,7 @@
 
 ## Open questions about the spec
 1. Where does a vault save its own guest? The ticket's order starts with the vaults, and doesn't leave out the host. For now the host is skipped, since rule 2 below allows no copy on the desktop that made it. So a lone vault's guest saves to the desktops after it.
+2. Should a save be *under way* before the matchmaker has heard of it? For now it goes by the host's reports, as it always has. So a vault that comes back just as a save begins can still take it over, until orders that answer a report of that save get through. And if the guest works so briefly between two saves that no report shows it, the second keeps the first's keepers. An exact rule would change the messages, or the reports of offices with no vault.
 
 ## Rules that must always hold
 1. No guest job works, loads or saves on my desktop while I'm at it. It's gone in the second that I return.
