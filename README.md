@@ -53,7 +53,7 @@ The run starts at midnight on day 1. Numbers are whole, times may have seconds, 
 - **A desktop** (src/desktop.stet) reports to the matchmaker every 10 seconds, and keeps its peers' checkpoints. Its guest (src/guest.stet) loads, and then works and saves by turns, for as long as its lease is renewed.
 - **A load carries on** where it stopped. If a guest leaves before it has loaded, its desktop keeps the pieces that had reached it. The job's next load there fetches only the rest, if it's of the very same checkpoint.
 - **A job resumes from any keeper** of its newest checkpoint: its own desktop if that's one, and else the first in the file that's in touch. If that falls silent, the guest stays and fetches the rest from another.
-- **The matchmaker** (src/matchmaker.stet) gives each waiting job the free desktop that should stay idle longest. It expects the median of that desktop's past stretches that began at about the same time of day and lasted longer than this one has so far.
+- **The matchmaker** (src/matchmaker.stet) gives each waiting job the free desktop that should stay idle longest. It expects the median of that desktop's past stretches that began at about the same time of day and lasted longer than this one has so far. If there are none, it goes by the longer ones from any time of day, and failing that it expects as long again.
 - **A job needs** twice its load time, plus some time to work: half its load time, rounded down, or the work left after its newest checkpoint if that's less. It's placed, and starts, only if the expected idle stretch covers that. The report says what a job needs if it was never placed.
 - **A guest saves** after √(2 × save time × expected idle time) of work, and once more just before its owner is expected. With `copies N`, it sends its state in pieces to the first N desktops in its save order that are in touch, all at once, and repeats each piece until it's confirmed. If fewer are in touch, it saves to the matchmaker alone.
 - **The save order** (src/save_order.stet) is the vaults, in the file's order, and then the remaining desktops, from after the host and wrapping round. The host is never in it, even if it's a vault. If a keeper falls silent, its copy starts again at the next one in touch after the save's last keeper, or at the matchmaker if the order runs out. A vault that comes back gets the next save.
@@ -72,20 +72,34 @@ NOTES.md has the smaller rules.
 - A job's newest checkpoint is complete on each of its keepers, which are at least N different desktops or else the matchmaker. No node drops a checkpoint unless that newest one has more progress, and no desktop sends a save to itself.
 - While fewer than N desktops are unplugged, each job's newest checkpoint has a keeper that isn't. Adding up a job's stranded time is only tested.
 - No job is on two desktops at once.
-- A job is placed only where the expected idle stretch covers what it needs and the offer's longest delay. It starts only in that stretch, with what it needs still left. The expectation is the median described above, of what the matchmaker has learned of that desktop. The load time covers that job's whole state at the link's speed, with its average losses and one slowest round trip.
-- In the ledger, a job's useful time equals the progress of that stored checkpoint, and each second adds one for each guest. A stay's lost and unsaved time are never negative.
+- A job is placed only where the expected idle stretch covers what it needs, plus the network's longest delay. It starts only in that stretch, with what it needs still left.
+- The expected stretch is worked out as described above, from what the matchmaker has learned of that desktop. A load time covers the job's whole state at the network's speed, with its average losses and one slowest round trip.
+- A job's useful time equals the progress of its newest checkpoint. The borrowed time adds up to one second for each second of each guest, and lost and unsaved time are never negative.
 
-**Proved of one node:** the matchmaker's orders resume a job from a checkpoint of that job, no further on than its newest. A guest's load and its saves have as many pieces as its offer says. It works only once every piece of one checkpoint has reached its desktop, whichever keepers sent them, and never asks for a piece that it has. It ends a save only when each of that save's keepers has confirmed every piece, or when it hears that a checkpoint with that progress counts. A desktop holds each piece of a job's unfinished load until that load is finished or the job is offered there from another checkpoint. A shelf counts a checkpoint as complete only when each of its pieces has arrived, and hands out pieces only of a complete one.
+**Proved of one node:**
+- A job is told to resume from one of its own checkpoints, no further on than its newest. That it's the newest is only tested.
+- A load or a save has as many pieces as the job's whole state.
+- A guest works only once every piece of one checkpoint has reached its desktop, whichever keepers sent them. It never asks for a piece that it has.
+- A desktop holds each piece of a job's unfinished load until that load is finished, or the job is offered there from another checkpoint.
+- A node counts a checkpoint as complete only when each of its pieces has arrived, and hands out pieces only of a complete one.
+- A message ends a guest's save only if it confirms the last piece that the guest has down as missing, or says that a checkpoint with that progress counts. That every keeper really confirmed the other pieces, and that the guest doesn't give a save up by itself, are only tested.
 
-**Proved of each choice of keepers:** a new save gets the first N desktops in its host's save order that are in touch, going by the vaults that the office marks. Given the keepers of a save that's under way, the choice keeps those that are in touch, and adds only the first ones after the last of them. It's the matchmaker only if that makes fewer than N. Knowing that a save is under way, and carrying the choice out, are only tested.
+**Proved of each choice of keepers.** A desktop is *in touch* if the matchmaker has heard from it in about the last 2 minutes, or longer on a poor network.
+- A new save gets the first N desktops in its host's save order that are in touch, going by the vaults that the office marks.
+- A save that's under way keeps its keepers that are in touch. Any replacements are the first in touch after its last keeper.
+- The matchmaker is chosen only if that leaves fewer than N.
+
+Knowing that a save is under way, and carrying the choice out, are only tested. The matchmaker goes by the host's reports, which lag. So a vault that comes back just as a save begins can take it over, or miss it.
 
 **Checked at run time:** the ledger stops the run if a checkpoint holds work that its attempt didn't do, or isn't an advance, or if a stay begins twice or from progress that was never stored. The run also stops if a kept load has another size than its job's state, or a checkpoint is past the end of its job. The proofs rest on those checks. No proof covers a run that panics, or says that none does.
 
 **Only tested,** after every second of generated offices (src/audit.tests). Some are brief, with a very poor network and 1, 2, 3 or 9 copies, or vaults and up to 3 copies. Others are read from text, and keep daily routines for four days with one copy. The audit keeps its own record of the owners, its own estimate and its own books, and checks the rules above again too.
 - The hours in the file become the right periods, and idle time is counted correctly.
-- The matchmaker knows just the stretches that had really ended by a desktop's latest report, and predicts a strict routine exactly after two days.
+- The matchmaker knows just the stretches that had really ended by a desktop's latest report, and predicts a strict routine exactly after two days, if its breaks begin at least 90 minutes apart. It can confuse breaks that begin within an hour of each other.
 - A checkpoint's keepers are just N desktops, or the matchmaker, and no copy is on the desktop that made it.
 - Each second goes to the right stay, under the right one of useful, saving, moving, lost and unsaved.
 - Every job finishes once the interruptions stop. The proofs only say that nothing bad happens, so a matchmaker that placed no job would pass them.
 
-A load time is an estimate. That real loads take no longer on average, give or take 5%, is tested for losses up to 60% and delays up to 30 seconds (src/simulation.tests). That a guest with learned saves has stored some work by the time that its owner is expected is tested there too, with punctual owners and a network that loses nothing. That a save ends however often its peers are unplugged is tested on generated outages and a network with no other losses, for up to 4 copies, with and without vaults. So is that a job resumes however often its load is interrupted, with one keeper that comes back for a minute or more at a time. That a refused offer leaves kept pieces alone, and that they're never served or reported, is tested on generated mail (src/desktop.tests). The chart's mark for each second is tested on generated offices (src/chart.tests), and so is each job's stranded time (src/stranding.tests). The keepers in a guest's orders are compared with a plain model, for generated vaults and silences (src/matchmaker.tests). When guests save, which keeper they load from, the file's other lines, the report's sums and text, the log, the chart's layout, and that a seed repeats its run are tested by examples.
+A load time is an estimate. That real loads take no longer on average, give or take 5%, is tested for losses up to 60% and delays up to 30 seconds (src/simulation.tests). That a guest with learned saves has stored some work by the time that its owner is expected is tested there too, with punctual owners and a network that loses nothing. That a save ends however often its peers are unplugged is tested on generated outages and a network with no other losses, for up to 4 copies, with and without vaults. So is that a job resumes however often its load is interrupted, with one keeper that comes back for a minute or more at a time. In both tests the host stays plugged in. If it and a keeper are plugged in by turns, a save or a load can last for ever (see REVIEWS.md).
+
+That a refused offer leaves kept pieces alone, and that they're never served or reported, is tested on generated mail (src/desktop.tests). The chart's mark for each second is tested on generated offices (src/chart.tests), and so is each job's stranded time (src/stranding.tests). The keepers in a guest's orders are compared with a plain model, for generated vaults and silences (src/matchmaker.tests). When guests save, which keeper they load from, the file's other lines, the report's sums and text, the log, the chart's layout, and that a seed repeats its run are tested by examples.
