@@ -217,9 +217,9 @@ fn punctual_desk(edit rng: random.Rng, duration: Int) -> Machine {
   machine(List.filled_by(duration / cycle + 1, n => (cycle * n + away, cycle * (n + 1))))
 }
 
-// Returns how many guests stayed until their owners were expected. The network loses nothing, and
-// the jobs range from those that fit any stretch to those that fit none.
-fn check_full_stays(seed: Int, copies: Copies = 1) -> Int {
+// The network loses nothing, and the jobs range from those that fit any stretch to those that fit
+// none.
+fn punctual_office(seed: Int, copies: Copies) -> Office {
   var rng = random.new(seed)
   duration = 3000
   link = Link { bytes_per_second: 1000, max_delay: [1, 1, 4][rng.below(3)] }
@@ -231,8 +231,12 @@ fn check_full_stays(seed: Int, copies: Copies = 1) -> Int {
   })
 
   machines = List.filled_by(rng.between(copies, copies + 2), _ => punctual_desk(edit rng, duration))
-  office = Office { duration, link, copies, jobs, machines }
-  var simulation = Simulation.new(office, :learned, seed), full_stays = 0
+  Office { duration, link, copies, jobs, machines }
+}
+
+// Returns how many guests stayed until their owners were expected.
+fn check_full_stays(seed: Int, copies: Copies = 1) -> Int {
+  var simulation = Simulation.new(punctual_office(seed, copies), :learned, seed), full_stays = 0
   while not simulation.is_over() {
     _ = simulation.step()
     for desktop in simulation.desktops {
@@ -255,6 +259,40 @@ test "the punctual offices have many guests that stay until their owners are exp
   var full_stays = 0
   for seed in 0..100 { full_stays += check_full_stays(seed) }
   expect full_stays > 500
+}
+
+// Returns how many guests were still at work as their stays drew to a close, with time to finish.
+fn check_close_finishes(seed: Int, copies: Copies = 1) -> Int {
+  var simulation = Simulation.new(punctual_office(seed, copies), :learned, seed)
+  var deadlines = Map<Int, Seconds>()
+  while not simulation.is_over() {
+    _ = simulation.step()
+    for desktop in simulation.desktops {
+      guest = desktop.guest else continue
+      offer = guest.orders.offer
+      to_finish = offer.work - guest.progress + offer.load_time
+      time_left = offer.expected_until - simulation.now
+      if guest.activity() is :working and to_finish <= time_left <= offer.load_time * 5 / 4 {
+        deadlines[offer.job] = offer.expected_until
+      }
+    }
+
+    for job, deadline in deadlines {
+      expect simulation.now < deadline or simulation.matchmaker.jobs[job].is_finished()
+    }
+  }
+
+  deadlines.size
+}
+
+test "a guest that has time to finish near the end of its stay has its result by then" (seed: u32) {
+  _ = check_close_finishes(seed, each(1, 3))
+}
+
+test "the punctual offices have many guests that only just have time to finish" {
+  var close_finishes = 0
+  for seed in 0..200 { close_finishes += check_close_finishes(seed) }
+  expect close_finishes > 20
 }
 
 // Whenever the job's first stay ends, some of its work is on the peer. From then on the peer is
