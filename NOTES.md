@@ -39,6 +39,7 @@
 - A job's load time is an estimate of the average, so an unlucky load takes longer. It allows for the network's losses and its longest delay, and for a few more round trips where losses and delays come together. Loading from the host's own shelf is as slow as a perfect network.
 - A lease lasts about 2 minutes, and longer on a lossy or slow network. A host that's cut off for longer drops its guest, and loses what wasn't saved.
 - A guest works for at least its save time between regular saves, unless `--save-every` says otherwise.
+- A guest that has exactly the time to finish skips its last save too. It goes by its latest orders, so it saves after all if the expected end moves and the job no longer fits. A save that began before the last one fell due carries on.
 - The matchmaker remembers a desktop's last 100 idle stretches, and "about the same time of day" is within an hour. A stretch that's under way when the run starts counts from then, and one that ends during an outage is learned after it.
 - If a save is reported after its job has moved on, it still counts. A guest that's behind it leaves, and work that both did is useful once and lost once. A job that turns out to be finished can still show one more stay, from an offer that was on its way.
 - Each mark of the chart shows the middle second of 20 minutes, so a short save may not appear. The jobs' letters begin again after Z.

@@ -190,10 +190,16 @@ pub fn Guest.spend_second(edit self, now: Seconds, host: Address, edit output: O
 }
 
 fn Guest.is_save_due(self, now: Seconds) -> Bool {
-  plan = @orders.plan
-  @progress == @orders.offer.work
-    or @progress - @saved_progress >= plan.interval
-    or (plan.last_call is some(last_call) and @working_since < last_call <= now)
+  work_left = @orders.offer.work - @progress
+  if work_left == 0 { return true }
+
+  if @orders.plan.last_call is some(last_call) and last_call.at <= now {
+    // Any other save would take the time that the result needs.
+    if now + work_left + @orders.offer.load_time <= last_call.expected_end { return false }
+    if @working_since < last_call.at { return true }
+  }
+
+  @progress - @saved_progress >= @orders.plan.interval
 }
 
 // The finished state is the user's result, so it goes back to the matchmaker.

@@ -1,4 +1,4 @@
-import ./policy { SavePlan }
+import ./policy { LastCall, SavePlan }
 import ./protocol { Message, Stored }
 import ./samples { first_orders }
 
@@ -52,9 +52,35 @@ test "a guest resumes from its checkpoint" {
   expect rig.sent[0].to == :desktop(1)
 }
 
+// At the last call, the guest has 7 seconds of work left, and its load time is 4.
+fn orders_until(expected_end: Seconds, interval: Seconds) -> Orders {
+  Orders {
+    ..first_orders,
+    plan: SavePlan { interval, last_call: LastCall { at: 5, expected_end } },
+  }
+}
+
 test "the last call brings one extra save" {
-  var rig = rig_for(Orders { ..first_orders, plan: SavePlan { interval: 99, last_call: 5 } })
+  var rig = rig_for(orders_until(15, interval: 99))
   expect rig.run(99) == "mmwwwsswwwwwwwss"
+}
+
+test "from the last call on, a guest that can just finish makes no save but its final one" {
+  var rig = rig_for(orders_until(16, interval: each(3, 4, 99)))
+  expect rig.run(99) == "mmwwwwwwwwwwss"
+}
+
+test "a guest that can finish still saves as usual before the last call" {
+  var rig = rig_for(orders_until(99, interval: 2))
+  expect rig.run(99) == "mmwwsswwwwwwwwss"
+}
+
+test "a guest that turns out not to have time to finish saves after all" {
+  var rig = rig_for(orders_until(16, interval: 99))
+  expect rig.run(7) == "mmwwwww"
+
+  rig.tell(:matchmaker, :orders(Orders { ..orders_until(15, interval: 99), lease_until: 101 }))
+  expect rig.run(99) == "sswwwwwss"
 }
 
 test "nothing is computed until the whole state has arrived" {

@@ -32,9 +32,12 @@ pub fn choose_desktop(candidates: [Candidate], needed: Seconds) -> Int? {
 pub type SavePolicy = learned | fixed(Length)
 
 pub data SavePlan {
-  interval: Seconds,    // Save after this much work.
-  last_call: Seconds?,  // Save at this time too, to be done before the owner is expected.
+  interval: Seconds,  // Save after this much work.
+  last_call: LastCall?,
 }
+
+// One more save falls due at this time, to be done before the idle stretch is expected to end.
+pub data LastCall { at: Seconds, expected_end: Seconds }
 
 // Plans the saves of a guest whose host should stay idle for `expected` more.
 pub fn SavePolicy.plan(self, now: Seconds, expected: Seconds, save_time: Seconds) -> SavePlan {
@@ -44,7 +47,10 @@ pub fn SavePolicy.plan(self, now: Seconds, expected: Seconds, save_time: Seconds
     :fixed(interval) => SavePlan { interval, last_call: none }
     :learned => SavePlan {
       interval: save_interval(expected, save_time),
-      last_call: now + expected - save_time - save_time / 4,  // A quarter more allows for bad luck.
+      last_call: LastCall {
+        at: now + expected - save_time - save_time / 4,  // A quarter more allows for bad luck.
+        expected_end: now + expected,
+      },
     }
   }
 }

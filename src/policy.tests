@@ -28,7 +28,8 @@ test "a guest works at least as long as it takes to save" {
 }
 
 test "the last save ends before the owner is expected" {
-  expect SavePolicy.learned.plan(1000, hour, 200).last_call == 1000 + hour - 250
+  expect SavePolicy.learned.plan(1000, hour, 200).last_call
+    == LastCall { at: 1000 + hour - 250, expected_end: 1000 + hour }
 }
 
 expect SavePolicy.fixed(600).plan(0, hour, 200) == SavePlan { interval: 600, last_call: none }
