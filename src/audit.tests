@@ -11,12 +11,14 @@ import ./simulation { Simulation }
 import ./trials { Trial, daily_office, troubled_office }
 import ./units { day, hour, minute }
 
-// What an onlooker in the room has seen of one owner.
+// What an onlooker in the room has seen of one owner, and of the reports from that owner's desktop.
 data Owner {
   visits: List<Period>,
   away_since: Int? = none,
   time_away: Int = 0,
   absences: List<Stretch> = [],
+  last_report: Int? = none,
+  silences: List<Int> = [],
 }
 
 fn Owner.watch(edit self, second: Int) {
@@ -28,6 +30,25 @@ fn Owner.watch(edit self, second: Int) {
     @away_since = @away_since else second
     @time_away += 1
   }
+}
+
+// `latest` is the date of the latest report that the matchmaker has by the end of this second.
+fn Owner.watch_reports(edit self, second: Int, latest: Int?, lease: Int) {
+  if @last_report is some(last) and second - last == lease { @silences.push(last) }
+  @last_report = latest
+}
+
+// When README.md says to expect outages, going by the silences that are over.
+fn Owner.expected_outages(self) -> List<Int> {
+  repeats = @silences.filter(date => {
+    date != @last_report and @silences.any(other => 82_800 <= date - other <= 90_000)
+  })
+
+  repeats.map(date => date + 86_400)
+}
+
+fn Owner.next_outage(self, second: Int) -> Int {
+  @expected_outages().filter(outage => outage > second).min() else Int.max_value()
 }
 
 fn complete_copies(world: Simulation) -> List<(Checkpoint, Address)> {
@@ -124,7 +145,8 @@ fn check_offers(
 
     past = record.history.stretches
     expect past.all(stretch => owners[id].absences.has(stretch))
-    expect offer.expected_until == expected_return(past, offer.idle_since, second)
+    expect offer.expected_until
+      == min(expected_return(past, offer.idle_since, second), owners[id].next_outage(second))
 
     progress = world.matchmaker.jobs[offer.job].newest.checkpoint.progress
     expect offer.expected_until - second >= link.max_delay + needed(offer, progress)
@@ -225,12 +247,17 @@ data Outcome { world: Simulation, owners: List<Owner>, offers: Map<Int, (Int, Of
 fn audit(trial: Trial, policy: SavePolicy, seed: Int) -> Outcome {
   var world = Simulation.new(trial.office, policy, seed), books = Books {}, guest_seconds = 0
   var owners = trial.visits.map(visits => Owner { visits }), offers = Map<Int, (Int, Offer)>()
+  lease = trial.office.link.transfer_time(2 * minute)
   while not world.is_over() {
     second = world.now
     before = complete_copies(world)
     events = world.step()
     guest_seconds += world.desktops.count(desktop => desktop.guest is not none)
-    for edit owner in owners { owner.watch(second) }
+    for id, edit owner in owners {
+      owner.watch(second)
+      owner.watch_reports(second, world.matchmaker.desktops[id].reported_at, lease)
+    }
+
     books.watch(world, events)
 
     check_guests(world, owners)
@@ -359,6 +386,10 @@ test "after two days of a strict routine, each guest is told when the owner will
     back =
       outcome.owners[id].visits.first_where(visit => visit.from > offer.idle_since) else continue
     if back.from < 2 * day { continue }
+
+    // An outage may be expected before the owner is.
+    outages = outcome.owners[id].expected_outages()
+    if offer.expected_until < back.from and outages.has(offer.expected_until) { continue }
 
     expect offer.expected_until == back.from
     checked += 1

@@ -2,6 +2,7 @@ import random
 import ./ledger { Tally }
 import ./link { Link }
 import ./office { Copies, Job, Machine, Period, Schedule }
+import ./units { day, hour, minute }
 
 fn schedule(spans: [(Int, Int)]) -> Schedule {
   Schedule.of(spans.map(((from, to)) => Period { from, to }))
@@ -293,6 +294,35 @@ test "the punctual offices have many guests that only just have time to finish" 
   var close_finishes = 0
   for seed in 0..200 { close_finishes += check_close_finishes(seed) }
   expect close_finishes > 20
+}
+
+// The owner never comes, and the job is submitted after the second outage. The first two are the
+// matchmaker's only warning, and it can't place one more exactly than the report before it.
+test "a guest that meets a nightly outage has stored some work by then" (seed: u32) {
+  set_time_limit(120s)
+  var rng = random.new(seed)
+  (first, length) = (rng.between(1, 3 * hour), rng.between(3 * minute, hour))
+  outages = List.filled_by(4, night => (first + night * day, first + night * day + length))
+  job = Job {
+    name: "job",
+    work: 9 * day,
+    state_bytes: 1_000_000_000 * rng.between(1, 300),
+    submitted_at: first + day + rng.below(day),
+  }
+
+  office = Office { ..office_with([machine([], outages)]), duration: first + 3 * day, jobs: [job] }
+  var simulation = Simulation.new(office, :learned, seed), met = 0
+  while not simulation.is_over() {
+    _ = simulation.step()
+    if not outages[2..].any(((from, _)) => from == simulation.now) { continue }
+
+    guest = simulation.desktops[0].guest else continue
+    stay = simulation.ledger.stay_of(guest.orders.offer.attempt)
+    expect stay.useful > 0 or stay.moving + stay.working <= 10
+    met += 1
+  }
+
+  expect met > 0
 }
 
 // Whenever the job's first stay ends, some of its work is on the peer. From then on the peer is
