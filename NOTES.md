@@ -7,7 +7,7 @@
 ## Rules that must always hold
 1. No guest job works, loads or saves on my desktop while I'm at it. It's gone in the second that I return.
 2. With `copies N`, my job's newest checkpoint is always complete on N different desktops, none of them the one that made it, or else on the matchmaker. No older copy goes until that's true of a newer one, whatever the network does.
-3. My job never goes where the expected idle stretch is too short to load it, do some work and save that.
+3. My job never goes where the expected idle stretch is too short to load it, do some work and save that. So it never goes where an expected outage leaves it less time than it needs.
 4. My job never runs on two desktops at once.
 5. The report counts each borrowed second once, and calls work useful only if it's in a checkpoint that counts.
 6. The same office and seed always give the same report.
@@ -41,6 +41,9 @@
 - A guest works for at least its save time between regular saves, unless `--save-every` says otherwise.
 - A guest that has exactly the time to finish skips its last save too. It goes by its latest orders, so it saves after all if the expected end moves and the job no longer fits. A save that began before the last one fell due carries on.
 - The matchmaker remembers a desktop's last 100 idle stretches, and "about the same time of day" is within an hour. A stretch that's under way when the run starts counts from then, and one that ends during an outage is learned after it.
+- A desktop is out of touch once its latest report is a lease old, so it has had a silence even if the next one arrives in that very second. The silence is learned when it ends. A desktop that's unplugged from the start has none until it has been heard from.
+- Each silence is compared with all the earlier ones, so several outages a day can be expected. One that doesn't come isn't expected the day after.
+- An offer that's repeated after a silence is refused if the outage that's now expected leaves too little time.
 - If a save is reported after its job has moved on, it still counts. A guest that's behind it leaves, and work that both did is useful once and lost once. A job that turns out to be finished can still show one more stay, from an offer that was on its way.
 - Each mark of the chart shows the middle second of 20 minutes, so a short save may not appear. The jobs' letters begin again after Z.
 - A `vault` line that's before any desktop and also has more words is refused for the missing desktop.

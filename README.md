@@ -54,6 +54,7 @@ The run starts at midnight on day 1. Numbers are whole, times may have seconds, 
 - **A load carries on** where it stopped. If a guest leaves before it has loaded, its desktop keeps the pieces that had reached it. The job's next load there fetches only the rest, if it's of the very same checkpoint.
 - **A job resumes from any keeper** of its newest checkpoint: its own desktop if that's one, and else the first in the file that's in touch. If that falls silent, the guest stays and fetches the rest from another.
 - **The matchmaker** (src/matchmaker.stet) gives each waiting job the free desktop that should stay idle longest. It expects the median of that desktop's past stretches that began at about the same time of day and lasted longer than this one has so far. If there are none, it goes by the longer ones from any time of day, and failing that it expects as long again.
+- **A daily outage is expected** (src/silences.stet). A *silence* is a spell in which a desktop that was in touch falls out of touch, and it's dated by the last report before it. If one comes 23 to 25 hours after another, inclusive, it's expected again exactly 24 hours later. Until that second, the desktop's expected idle stretch ends then at the latest. Placement, learned saves and the log go by this, and the report's *typical idle* doesn't.
 - **A job needs** twice its load time, plus some time to work: half its load time, rounded down, or the work left after its newest checkpoint if that's less. It's placed, and starts, only if the expected idle stretch covers that. The report says what a job needs if it was never placed.
 - **A guest saves** after √(2 × save time × expected idle time) of work, and once more just before its idle stretch is expected to end. Once that last save falls due, it makes none but its final one, so long as its work left plus its load time fits in the expected idle time. With `copies N`, it sends its state in pieces to the first N desktops in its save order that are in touch, all at once, and repeats each piece until it's confirmed. If fewer are in touch, it saves to the matchmaker alone.
 - **The save order** (src/save_order.stet) is the vaults, in the file's order, and then the remaining desktops, from after the host and wrapping round. The host is never in it, even if it's a vault. If a keeper falls silent, its copy starts again at the next one in touch after the save's last keeper, or at the matchmaker if the order runs out. A vault that comes back gets the next save.
@@ -62,9 +63,11 @@ The run starts at midnight on day 1. Numbers are whole, times may have seconds, 
 NOTES.md has the smaller rules.
 
 ## Limits
-- **Only a save makes copies.** A keeper that leaves afterwards isn't replaced until the job's next save. So a job can't resume while all of its keepers are unplugged, and never does if that's for good.
+- **Only a save makes copies.** A keeper that leaves afterwards isn't replaced until the job's next save. So a job is stranded while all of its keepers are unplugged, and never resumes or starts again if that's for good.
 - **Vaults aren't used by turns.** Every job saves to the first ones in touch, so unplugging those can strand all the waiting jobs at once.
 - **Weekdays aren't told from weekends.** So the first Monday morning takes the matchmaker by surprise, which can cost hours of work.
+- **Breaks that begin within an hour of each other aren't told apart,** so a job can start in a short one that's taken for a long one.
+- **Only daily outages are foreseen,** and only after two days. Any other can cost a guest all that it hasn't saved, however regular it is.
 
 ## What's proved and what's tested
 **Proved of the whole room,** for every office and every second, whichever messages the network loses, repeats or delays. These are claims on `Simulation` and its `step`, in src/simulation.stet, and one in src/stranding.stet.
@@ -93,13 +96,14 @@ Knowing that a save is under way, and carrying the choice out, are only tested. 
 
 **Checked at run time:** the ledger stops the run if a checkpoint holds work that its attempt didn't do, or isn't an advance, or if a stay begins twice or from progress that was never stored. The run also stops if a kept load has another size than its job's state, or a checkpoint is past the end of its job. The proofs rest on those checks. No proof covers a run that panics, or says that none does.
 
-**Only tested,** after every second of generated offices (src/audit.tests). Some are brief, with a very poor network and 1, 2, 3 or 9 copies, or vaults and up to 3 copies. Others are read from text, and keep daily routines for four days with one copy. The audit keeps its own record of the owners, its own estimate and its own books, and checks the rules above again too.
+**Only tested,** after every second of generated offices (src/audit.tests). Some are brief, with a very poor network and 1, 2, 3 or 9 copies, or vaults and up to 3 copies. Others are read from text, and keep daily routines for four days with one copy. The audit keeps its own record of the owners and the silences, its own estimate and its own books, and checks the rules above again too.
 - The hours in the file become the right periods, and idle time is counted correctly.
-- The matchmaker knows just the stretches that had really ended by a desktop's latest report, and predicts a strict routine exactly after two days, if its breaks begin at least 90 minutes apart. It can confuse breaks that begin within an hour of each other.
+- The matchmaker knows just the stretches that had really ended by a desktop's latest report, and predicts a strict routine exactly after two days, if its breaks begin at least 90 minutes apart.
+- Each offer ends at the owner's expected return or at the next expected outage, whichever is sooner.
 - A checkpoint's keepers are just N desktops, or the matchmaker, and no copy is on the desktop that made it.
 - Each second goes to the right stay, under the right one of useful, saving, moving, lost and unsaved.
 - Every job finishes once the interruptions stop. The proofs only say that nothing bad happens, so a matchmaker that placed no job would pass them.
 
-A load time is an estimate. That real loads take no longer on average, give or take 5%, is tested for losses up to 60% and delays up to 30 seconds (src/simulation.tests). That a guest with learned saves has stored some work by the time that its owner is expected is tested there too, with punctual owners and a network that loses nothing. So is that it finishes, if it has time to when its last save falls due. That a save ends however often its peers are unplugged is tested on generated outages and a network with no other losses, for up to 4 copies, with and without vaults. So is that a job resumes however often its load is interrupted, with one keeper that comes back for a minute or more at a time. In both tests the host stays plugged in. If it and a keeper are plugged in by turns, a save or a load can last for ever (see REVIEWS.md).
+A load time is an estimate. That real loads take no longer on average, give or take 5%, is tested for losses up to 60% and delays up to 30 seconds (src/simulation.tests). That a guest with learned saves has stored some work by the time that its owner is expected is tested there too, with punctual owners and a network that loses nothing. So is that it finishes, if it has time to when its last save falls due, and that it has stored some work by the time of a nightly outage. That a save ends however often its peers are unplugged is tested on generated outages and a network with no other losses, for up to 4 copies, with and without vaults. So is that a job resumes however often its load is interrupted, with one keeper that comes back for a minute or more at a time. In both tests the host stays plugged in. If it and a keeper are plugged in by turns, a save or a load can last for ever (see REVIEWS.md).
 
 That a refused offer leaves kept pieces alone, and that they're never served or reported, is tested on generated mail (src/desktop.tests). The chart's mark for each second is tested on generated offices (src/chart.tests), and so is each job's stranded time (src/stranding.tests). The keepers in a guest's orders are compared with a plain model, for generated vaults and silences (src/matchmaker.tests). When guests save, which keeper they load from, the file's other lines, the report's sums and text, the log, the chart's layout, and that a seed repeats its run are tested by examples.

@@ -136,7 +136,7 @@ fn Desktop.is_still_good(self, now: Seconds, orders: Orders) -> Bool {
   offer = orders.offer
   needed = time_needed(offer.load_time, work_left: offer.work - orders.newest.checkpoint.progress)
   @idle_since == offer.idle_since
-    and now + needed <= offer.expected_until
+    and now + needed <= orders.expected_until()
     and now < orders.lease_until
 }
 

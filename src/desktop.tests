@@ -72,6 +72,13 @@ test "an offer is refused once too little of the expected stretch is left" {
   expect too_late.live(last_chance + 1, [:orders(orders)]).activity is none
 }
 
+test "an offer is refused if an expected outage leaves it less time than it needs" {
+  orders = Orders { ..first_orders, next_outage: 30 }
+  var in_time = idle_from_the_start(), too_late = idle_from_the_start()
+  expect in_time.live(20, [:orders(orders)]).activity == :moving
+  expect too_late.live(21, [:orders(orders)]).activity is none
+}
+
 test "a guest goes when its lease runs out, and a late renewal doesn't bring it back" {
   var desktop = idle_from_the_start()
   _ = desktop.live(1, [:orders(Orders { ..first_orders, lease_until: 3 })])

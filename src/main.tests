@@ -1145,3 +1145,19 @@ test "a job waits for the second at which an outage was expected, and no longer"
     """
   expect_output("- --log", office, expected)
 }
+
+// Each job is offered just after ann is unplugged for the second time, and ann is back before the
+// offer has lapsed. The first needs 0:50:05, and the second 27:46:45.
+test "an offer that's repeated after a silence goes by the outage that's now expected"
+    with scenarios {
+  room = "run 3d\ndesktop ann\nunplugged 2-3 03:00-03:03\n"
+  with_tool(() => {
+    small = run_command("- --log", input: "{room}job a 99h 12GB from 3 03:01:30").stdout
+    expect small.starts_with(
+      "day 3 03:03:02  a starts on ann from 0:00:00 (expected idle 23:56:48,"
+    )
+
+    large = run_command("-", input: "{room}job a 99h 400GB from 3 03:01:30").stdout
+    expect large.contains("no, never placed")
+  })
+}

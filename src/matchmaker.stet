@@ -11,6 +11,7 @@ import ./protocol {
 }
 import ./save_order { SaveOrder }
 import ./shelf { Attempt, Checkpoint, JobId, Shelf }
+import ./silences { Silences }
 import ./units { Seconds }
 
 // A desktop is given up for silent after the time that this many heartbeats should take to get
@@ -21,6 +22,7 @@ pub type JobRecord { pub readonly job: Job, pub readonly newest: Counted, is_pla
 
 pub type DesktopRecord {
   pub readonly history: History,
+  pub readonly silences: Silences = Silences.new(),
   pub readonly reported_at: Seconds? = none,
   idle_since: Seconds? = none,
   pub readonly complete: List<Checkpoint> = [],  // The checkpoints in its latest report.
@@ -115,6 +117,13 @@ pub fn JobRecord.needs(self, link: Link) -> Seconds {
   time_needed(load_time, work_left: @job.work - @newest.checkpoint.progress)
 }
 
+// How much longer the idle stretch should last, until the owner comes or the desktop is unplugged.
+fn DesktopRecord.expected_idle(self, idle_since: Seconds, now: Seconds) -> Seconds {
+  expected = @history.expected_remaining(idle_since, now)
+  outage = @silences.next_outage(now) else return expected
+  min(expected, outage - now)
+}
+
 pub fn Matchmaker.tick(edit self, now: Seconds, inbox: [Letter], edit output: Output) {
   proved require @is_not_ahead_of(now)
   claim @has_same_office(old self) and @is_not_ahead_of(now)
@@ -164,8 +173,12 @@ pub fn Matchmaker.tick(edit self, now: Seconds, inbox: [Letter], edit output: Ou
 }
 
 fn Matchmaker.hear_status(edit self, now: Seconds, status: Status, edit output: Output) {
+  was_in_touch = @is_in_touch(now, :desktop(status.desktop))
   edit desktop = @desktops[status.desktop]
-  if desktop.reported_at is some(latest) and status.sent_at <= latest { return }
+  if desktop.reported_at is some(latest) {
+    if status.sent_at <= latest { return }
+    if not was_in_touch { desktop.silences.learn(latest) }
+  }
 
   desktop.reported_at = status.sent_at
   desktop.idle_since = status.idle_since
@@ -305,7 +318,7 @@ fn Matchmaker.free_desktops(self, now: Seconds) -> List<Candidate> {
 
     idle_since = desktop.idle_since else continue
     if desktop.placement is none and @is_in_touch(now, :desktop(id)) {
-      expected = desktop.history.expected_remaining(idle_since, now)
+      expected = desktop.expected_idle(idle_since, now)
       candidates.push(Candidate { desktop: id, idle_since, expected })
     }
   }
@@ -362,12 +375,13 @@ fn Matchmaker.send_orders(
   keepers = @choose_keepers(now, host, saving_to)
   @desktops[host].placement = Placement { offer, source, keepers, lease_until }
 
-  expected = @desktops[host].history.expected_remaining(offer.idle_since, now)
+  expected = @desktops[host].expected_idle(offer.idle_since, now)
   orders = Orders {
     offer,
     newest: Stored { checkpoint: newest.checkpoint, holder: source },
     keepers,
     plan: @policy.plan(now, expected, save_time: offer.load_time),
+    next_outage: @desktops[host].silences.next_outage(now),
     lease_until,
   }
 

@@ -99,6 +99,12 @@ test "a silent host's job moves only when its lease has run out" {
   expect placed(matchmaker.after(130, [])) == [(0, :desktop(1))]
 }
 
+test "a desktop has a silence once it has been out of touch, dated by its last report" {
+  var matchmaker = matchmaker_for([])
+  for elapsed in [500, 621, 743, 753, 9000] { _ = matchmaker.after(elapsed, [busy(0)]) }
+  expect matchmaker.desktops[0].silences.dates == [day + 621, day + 753]
+}
+
 test "a guest saves to a peer that's in touch, or else to the matchmaker" {
   var matchmaker = matchmaker_for([large])
   expect orders_in(matchmaker.after(0, [idle(2, hour), busy(0), busy(1)]))[0].keepers

@@ -88,7 +88,14 @@ pub data Orders {
   newest: Stored,          // Its holder is the keeper to load from.
   keepers: List<Address>,  // Where to save, to all of them at once.
   plan: SavePlan,
-  lease_until: Seconds,  // From this second on, the job may be placed somewhere else.
+  next_outage: Seconds? = none,  // When the host is next expected to be unplugged.
+  lease_until: Seconds,          // From this second on, the job may be placed somewhere else.
+}
+
+// An offer is repeated as it was made, though an outage may have come to be expected since.
+pub fn Orders.expected_until(self) -> Seconds {
+  outage = @next_outage else return @offer.expected_until
+  min(@offer.expected_until, outage)
 }
 
 pub table Departure | text: Str {
