@@ -178,6 +178,57 @@ test "however often vaults come and go, a save takes at most one try for each ke
   check_saves_end(seed, 1 + seed % 4, has_vaults: true)
 }
 
+// It's plugged in for a part of each cycle, and is unplugged for the rest.
+fn flickering(cycle: Int, plugged_in: Period, duration: Int) -> Machine {
+  outages = List.filled_by(duration / cycle + 2, n => {
+    (cycle * (n - 1) + plugged_in.to, cycle * n + plugged_in.from)
+  })
+
+  machine(present: [(0, duration)], unplugged: outages)
+}
+
+// Any part of a cycle but the whole, and at least `least` seconds of it.
+fn part_of(edit rng: random.Rng, cycle: Int, least: Int) -> Period {
+  from = rng.below(cycle)
+  Period { from, to: from + rng.between(least, max(least, [5, cycle - 1][rng.below(2)])) }
+}
+
+// The host is plugged in for 20 seconds or more of each cycle, which is enough to keep its lease.
+// A peer may be steady, fall silent, or stay in touch without ever being there when the host is.
+test "a save ends, whichever desktops come and go, its host too" (seed: u32) {
+  var rng = random.new(seed)
+  (duration, cycle, copies) = (40_000, 10 * rng.between(3, 10), Copies(rng.between(1, 3)))
+  host_hours = part_of(edit rng, cycle, least: 20)
+  host = Machine { ..flickering(cycle, host_hours, duration), present: schedule([]) }
+  peers = List.filled_by(rng.between(copies, copies + 2), _ => {
+    peer = match rng.below(4) {
+      0 => machine(present: [(0, duration)])
+      1 => unsteady_peer(edit rng, duration)
+      else => flickering(cycle, part_of(edit rng, cycle, least: 1), duration)
+    }
+
+    Machine { ..peer, is_vault: rng.chance(0.3) }
+  })
+
+  link = Link { bytes_per_second: 1000 * rng.between(300, 5000) }
+  office = Office { ..office_with([host] + peers, link), duration, copies }
+
+  // Each spare keeper may be tried until it's overdue. Then the matchmaker gets a piece in all but
+  // two of the seconds that the host is plugged in.
+  pieces = link.piece_count(office.jobs[0].state_bytes)
+  one_try = 2 * (link.transfer_time(pieces) + 122)
+  last_try = (pieces.ceil_div(host_hours.to - host_hours.from - 2) + 1) * cycle
+  var simulation = Simulation.new(office, :fixed(300), seed), saving_for = 0
+  while not simulation.is_over() {
+    _ = simulation.step()
+    is_saving = simulation.desktops[0].guest?.activity() == :saving
+    saving_for = if is_saving { saving_for + 1 } else { 0 }
+    expect saving_for <= (peers.size - copies + 1) * one_try + last_try
+  }
+
+  expect simulation.ledger.milestones[0].progress > 0
+}
+
 // It's never silent for long enough to be given up, so each save has to creep through to it.
 test "a save ends though its vault is plugged in for only one second at a time" {
   (duration, cycle) = (10_000, each(2, 10, 30, 120))
