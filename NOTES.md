@@ -14,7 +14,7 @@
 7. On a perfect network, with learned saves, a guest that stays until its owner is expected has stored some work, if that time hasn't moved meanwhile.
 8. My job works only once every piece of one and the same checkpoint has reached its desktop, even if it changes keepers during the load. It never has to fetch again a piece that the desktop kept of it.
 9. While fewer than N desktops are unplugged, no job is stranded.
-10. A save ends, however often a vault or any other keeper comes and goes.
+10. A save ends, whichever desktops come and go, its host too, so long as the guest stays.
 
 ## Other rules
 - The matchmaker is always on and never unplugged. All nodes share one clock, and no node crashes or loses its disk.
@@ -25,6 +25,7 @@
 - Weekdays aren't told from weekends.
 - A host's *save order* is the vaults, in the file's order, and then the remaining desktops, from after the host and wrapping round. It saves to the first N of those that are in touch, or to the matchmaker alone if there are fewer. Each second it sends one piece to each keeper that hasn't confirmed them all, and that's one second of saving. It goes back to work when every keeper has, or when it hears that the checkpoint counts.
 - If a keeper falls silent during a save, only that copy starts again, at the next desktop in touch after the save's last keeper in the save order. If the order runs out, the save starts again at the matchmaker alone. A vault or other keeper that comes back gets the next save, and doesn't take over the one that's under way.
+- A copy that's already going to the matchmaker keeps its confirmed pieces when it becomes overdue, since starting it again could keep it from ever ending. A confirmation or a change of keeper that arrives in the very second that a copy becomes overdue is in time.
 - A keeper that falls silent after it has reported its whole copy is replaced like any other while the save is still going, and its report still counts. So it can be one of the checkpoint's keepers though it's unplugged.
 - A checkpoint counts once N desktops have each reported all of that very checkpoint, or the matchmaker has all of it. Those nodes are its keepers from then on, and a copy that's completed later adds none. The log names them in the file's order.
 - A job can be placed while any keeper of its newest checkpoint is in touch. It loads from its own desktop if that's a keeper, and else from the first keeper in the file that's in touch.

@@ -4,7 +4,12 @@ import ./protocol { Activity, Address, Departure, Letter, Orders, Output, Piece 
 import ./shelf { Checkpoint }
 import ./units { Seconds }
 
-type Transfer { checkpoint: Checkpoint, peer: Address, pieces: Pieces }
+type Transfer {
+  checkpoint: Checkpoint,
+  peer: Address,
+  pieces: Pieces,
+  started_at: Seconds? = none,  // This is none for a load.
+}
 
 // A save has a transfer for each of its keepers.
 type Phase = loading(Transfer) | working | saving(List<Transfer>)
@@ -22,6 +27,7 @@ pub type Guest {
   pub readonly saved_progress: Seconds,
   phase: Phase,
   working_since: Seconds = 0,
+  is_save_overdue: Bool = false,  // Once it is, it stays with the matchmaker.
 }
   claim @saved_progress <= @progress
 
@@ -147,7 +153,7 @@ fn Guest.follow(edit self, now: Seconds, orders: Orders) {
   if orders.newest.checkpoint.progress == @progress {
     @get_to_work(now)  // The save got through, and only its confirmations didn't.
   } else {
-    @direct_save()
+    @direct_save(now)
   }
 }
 
@@ -175,7 +181,11 @@ pub fn Guest.spend_second(edit self, now: Seconds, host: Address, edit output: O
     }
   }
 
-  if @phase is :working and @is_save_due(now) { @direct_save() }
+  if @phase is :working and @is_save_due(now) { @direct_save(now) }
+  if not @is_save_overdue and @has_overdue_copy(now) {
+    @is_save_overdue = true
+    @direct_save(now)
+  }
 
   match edit @phase {
     :loading(transfer) => output.send(host, transfer.peer, :fetch(transfer.next_piece()))
@@ -202,13 +212,22 @@ fn Guest.is_save_due(self, now: Seconds) -> Bool {
   @progress - @saved_progress >= @orders.plan.interval
 }
 
-// The finished state is the user's result, so it goes back to the matchmaker.
+fn Guest.has_overdue_copy(self, now: Seconds) -> Bool {
+  @phase is :saving(copies) and copies.any(transfer => {
+    not transfer.pieces.is_complete()
+      and transfer.started_at is some(start)
+      and now - start >= @orders.offer.overdue_after
+  })
+}
+
+// The finished state is the user's result, so it goes back to the matchmaker. So does an overdue
+// save, since a host that keeps its lease can reach the matchmaker.
 fn Guest.destinations(self) -> List<Address> {
-  if @progress == @orders.offer.work { [:matchmaker] } else { @orders.keepers }
+  if @progress == @orders.offer.work or @is_save_overdue { [:matchmaker] } else { @orders.keepers }
 }
 
 // Saves to just the destinations. A copy that's already going to one of them carries on.
-fn Guest.direct_save(edit self) {
+fn Guest.direct_save(edit self, now: Seconds) {
   offer = @orders.offer
   checkpoint = Checkpoint { job: offer.job, progress: @progress, attempt: offer.attempt }
   peers = @destinations()
@@ -218,7 +237,7 @@ fn Guest.direct_save(edit self) {
     copies.retain(transfer => peers.has(transfer.peer))
     for peer in peers {
       if copies.any(transfer => transfer.peer == peer) { continue }
-      copies.push(Transfer { checkpoint, peer, pieces: Pieces.new(offer.pieces) })
+      copies.push(Transfer { checkpoint, peer, pieces: Pieces.new(offer.pieces), started_at: now })
     }
   }
 }
@@ -227,6 +246,7 @@ fn Guest.get_to_work(edit self, now: Seconds) {
   @saved_progress = @progress
   @phase = :working
   @working_since = now
+  @is_save_overdue = false
 }
 
 // An answer about another checkpoint doesn't count.

@@ -189,6 +189,38 @@ test "only the copy whose keeper is replaced starts again" {
   expect rig.next_pieces() == [(:matchmaker, 0)]
 }
 
+test "an overdue save starts again at the matchmaker alone, and the next goes to its keepers" {
+  var rig = rig_for(two_keepers)
+  expect rig.run(6) + rig.run(19, is_answered: false) == "mmwwww" + "s".repeat(19)
+
+  rig.confirm(1, [0, 1])
+  expect rig.next_pieces() == [(:desktop(2), 1)]
+  expect rig.next_pieces() == [(:matchmaker, 0)]
+
+  rig.tell(:matchmaker, :orders(Orders { ..two_keepers, lease_until: 101 }))
+  expect rig.next_pieces() == [(:matchmaker, 1)]
+  expect rig.run(6) == "sswwww"
+  expect rig.next_pieces() == [(:desktop(1), 0), (:desktop(2), 0)]
+}
+
+test "each copy is timed from its own start, and one that's confirmed is never overdue" {
+  var rig = rig_for(two_keepers)
+  _ = rig.run(6) + rig.run(10, is_answered: false)
+  rig.confirm(2, [0, 1])
+
+  keepers: List<Address> = [:desktop(2), :desktop(3)]
+  rig.tell(:matchmaker, :orders(Orders { ..two_keepers, keepers, lease_until: 101 }))
+  _ = rig.run(19, is_answered: false)
+  expect rig.next_pieces() == [(:desktop(3), 1)]
+  expect rig.next_pieces() == [(:matchmaker, 0)]
+}
+
+test "a copy to the matchmaker keeps its confirmed pieces, however long it takes" {
+  var rig = rig_for(Orders { ..first_orders, keepers: [:matchmaker] })
+  expect rig.run(7) + rig.run(50, is_answered: false) == "mmwwww" + "s".repeat(51)
+  expect rig.run(2) == "sw"
+}
+
 // The load is of 3 pieces. The first has come from desktop 1, and the second is on its way.
 test "a load that's moved to another keeper fetches only the rest" {
   var orders = Orders { ..first_orders, newest: saved_at(7) }

@@ -340,12 +340,14 @@ fn Matchmaker.place(edit self, now: Seconds, id: JobId, host: Candidate, edit ou
   @last_attempt += 1
   @jobs[id].is_placed = true
   pieces = @link.piece_count(@jobs[id].job.state_bytes)
+  load_time = @link.transfer_time(pieces)
   offer = Offer {
     attempt: @last_attempt,
     job: id,
     work: @jobs[id].job.work,
     pieces,
-    load_time: @link.transfer_time(pieces),
+    load_time,
+    overdue_after: 2 * (load_time + patience(@link)),
     idle_since: host.idle_since,
     expected_until: now + host.expected,
   }

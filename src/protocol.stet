@@ -45,7 +45,8 @@ pub data Offer {
   work: Seconds,
   pieces: PieceCount,
   load_time: Seconds,
-  idle_since: Seconds,  // This names the idle stretch that the matchmaker had in mind.
+  overdue_after: Seconds,  // How long a load, or one copy of a save, may take.
+  idle_since: Seconds,     // This names the idle stretch that the matchmaker had in mind.
   expected_until: Seconds,
 }
 

@@ -11,6 +11,7 @@ pub const first_orders = Orders {
     work: 10,
     pieces: 2,
     load_time: 4,
+    overdue_after: 20,
     idle_since: 0,
     expected_until: 50,
   },

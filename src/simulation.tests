@@ -229,9 +229,10 @@ test "a save ends, whichever desktops come and go, its host too" (seed: u32) {
   expect simulation.ledger.milestones[0].progress > 0
 }
 
-// It's never silent for long enough to be given up, so each save has to creep through to it.
+// It never falls silent, so each save creeps through to it, unless that takes over 258 seconds.
 test "a save ends though its vault is plugged in for only one second at a time" {
   (duration, cycle) = (10_000, each(2, 10, 30, 120))
+  keeper: Address = if cycle == 120 { :matchmaker } else { :desktop(2) }
   outages = List.filled_by(duration / cycle, n => (cycle * n + 1, cycle * (n + 1)))
   vault = Machine { ..machine([(0, duration)], outages), is_vault: true }
   office = Office { ..office_with([machine(), machine([(0, duration)]), vault]), duration }
@@ -242,8 +243,7 @@ test "a save ends though its vault is plugged in for only one second at a time" 
     }
   }
 
-  expect saves
-    == [(300, [:desktop(2)]), (600, [:desktop(2)]), (900, [:desktop(2)]), (1000, [:matchmaker])]
+  expect saves == [(300, [keeper]), (600, [keeper]), (900, [keeper]), (1000, [:matchmaker])]
 }
 
 // Breaks of 60 and 300 seconds come by turns, and the job takes 102 to load. The desktop is
