@@ -410,3 +410,36 @@ test "a load finishes in one stay, though its keepers are never plugged in toget
   expect done.ledger.stays.map((_, stay) => stay.departure) == [:evicted, none]
   expect done.ledger.stays.any((_, stay) => stay.resumed_from > 0 and stay.working > 0)
 }
+
+// All is steady until the job is evicted. From then on its host and its keepers flicker, and stay
+// in touch, but for one keeper that's always there.
+test "a load ends if one keeper is steady, however its host and the others flicker" (seed: u32) {
+  var rng = random.new(seed)
+  (evicted_at, duration) = (3000, 30_000)
+  (cycle, copies) = (10 * rng.between(3, 10), Copies(rng.between(2, 4)))
+  hours = List.filled_by(copies + 1, _ => part_of(edit rng, cycle, least: 20))
+  steady = rng.between(1, copies)
+  machines = List.filled_by(copies + 1, id => {
+    outages = flickering(cycle, hours[id], duration).unplugged.periods
+    Machine {
+      ..machine(present: [if id == 0 { (evicted_at, evicted_at + 9) } else { (0, duration) }]),
+      unplugged: Schedule.of(outages.filter(outage => id != steady and outage.from >= evicted_at)),
+    }
+  })
+
+  link = Link { bytes_per_second: 1000 * rng.between(300, 5000) }
+  job = Job { ..office_with([]).jobs[0], work: duration }
+  office = Office { duration, link, copies, jobs: [job], machines }
+
+  // A move may have to wait a cycle for the host. The steady keeper may be given up too, but by
+  // then it has sent a piece in all but two of the seconds that the host was plugged in.
+  pieces = link.piece_count(job.state_bytes)
+  overdue = 2 * (link.transfer_time(pieces) + 122)
+  laps = pieces.ceil_div((overdue / cycle - 1) * (hours[0].to - hours[0].from - 2))
+  var simulation = Simulation.new(office, :fixed(300), seed)
+  while not simulation.ledger.stays.any((_, stay) => stay.resumed_from > 0 and stay.working > 0) {
+    _ = simulation.step()
+    expect not simulation.is_over()
+    expect simulation.tallies().all(tally => tally.moving <= laps * copies * (overdue + 2 * cycle))
+  }
+}
