@@ -29,7 +29,8 @@
 - A keeper that falls silent after it has reported its whole copy is replaced like any other while the save is still going, and its report still counts. So it can be one of the checkpoint's keepers though it's unplugged.
 - A checkpoint counts once N desktops have each reported all of that very checkpoint, or the matchmaker has all of it. Those nodes are its keepers from then on, and a copy that's completed later adds none. The log names them in the file's order.
 - A job can be placed while any keeper of its newest checkpoint is in touch. It loads from its own desktop if that's a keeper, and else from the first keeper in the file that's in touch.
-- If that keeper falls silent, the guest's next orders move the load to the first one then in touch, and it fetches only the rest. It doesn't go back to a keeper that returns. A piece that was on its way from the earlier keeper still counts. The guest's lease is left to run out only while all the keepers are silent.
+- If that keeper falls silent, the guest's next orders move the load to the first one then in touch, and it fetches only the rest. It's timed afresh, and doesn't go back to a keeper that returns until it's overdue. If it's overdue and its keeper is silent too, it moves as an overdue load does. A piece that was on its way from the earlier keeper still counts. The guest's lease is left to run out only while all the keepers are silent.
+- A load is timed from when the matchmaker first sent orders that named its keeper, even if those were lost. An overdue load with no other keeper in touch stays overdue, and moves as soon as there's one.
 - A job is stranded in each second that it's on no desktop while every keeper of its newest checkpoint is unplugged, by the office's hours. A guest that's waiting to load is on a desktop, and the matchmaker is never unplugged.
 - A desktop keeps one unfinished load for each job, whatever made the guest leave. Other guests, its owner, outages and offers that it refuses don't disturb that. The pieces go when the job starts there from another checkpoint, or when the load is finished, so a guest that leaves after loading leaves nothing behind.
 - Kept pieces serve for the same checkpoint from any of its keepers, but they aren't a checkpoint. Nobody else loads from them, and they never let a checkpoint go. The matchmaker knows nothing of them, so what a job needs, where it goes and the load time in the log all count the whole state.

@@ -59,6 +59,7 @@ The run starts at midnight on day 1. Numbers are whole, times may have seconds, 
 - **A guest saves** after √(2 × save time × expected idle time) of work, and once more just before its idle stretch is expected to end. Once that last save falls due, it makes none but its final one, so long as its work left plus its load time fits in the expected idle time. With `copies N`, it sends its state in pieces to the first N desktops in its save order that are in touch, all at once, and repeats each piece until it's confirmed. If fewer are in touch, it saves to the matchmaker alone.
 - **The save order** (src/save_order.stet) is the vaults, in the file's order, and then the remaining desktops, from after the host and wrapping round. The host is never in it, even if it's a vault. If a keeper falls silent, its copy starts again at the next one in touch after the save's last keeper, or at the matchmaker if the order runs out. A vault that comes back gets the next save.
 - **A transfer is overdue** after twice the sum of the job's load time and a lease, which is 6:08 for 600MB on a perfect network. In the second that an unconfirmed copy becomes overdue, the save starts again at the matchmaker alone, and stays there. Each copy is timed from its own start, and the next save picks its keepers as usual.
+- **An overdue load moves** with its next orders, to the next keeper in the file that's in touch, wrapping round, if there's another. It fetches only the rest. A load is timed from the orders that sent it to its keeper, and one from the host's own shelf stays.
 - **A checkpoint counts** once N desktops have reported all of it, or the matchmaker has it. Those are its *keepers*, and only then does the matchmaker let older ones go.
 
 NOTES.md has the smaller rules.
@@ -69,6 +70,7 @@ NOTES.md has the smaller rules.
 - **Weekdays aren't told from weekends.** So the first Monday morning takes the matchmaker by surprise, which can cost hours of work.
 - **Breaks that begin within an hour of each other aren't told apart,** so a job can start in a short one that's taken for a long one.
 - **Only daily outages are foreseen,** and only after two days. Any other can cost a guest all that it hasn't saved, however regular it is.
+- **A load can stick** if its only keeper and its host are plugged in by turns, since both stay in touch.
 
 ## What's proved and what's tested
 **Proved of the whole room,** for every office and every second, whichever messages the network loses, repeats or delays. These are claims on `Simulation` and its `step`, in src/simulation.stet, and one in src/stranding.stet.
@@ -105,6 +107,6 @@ Knowing that a save is under way, and carrying the choice out, are only tested. 
 - Each second goes to the right stay, under the right one of useful, saving, moving, lost and unsaved.
 - Every job finishes once the interruptions stop. The proofs only say that nothing bad happens, so a matchmaker that placed no job would pass them.
 
-A load time is an estimate. That real loads take no longer on average, give or take 5%, is tested for losses up to 60% and delays up to 30 seconds (src/simulation.tests). That a guest with learned saves has stored some work by the time that its owner is expected is tested there too, with punctual owners and a network that loses nothing. So is that it finishes, if it has time to when its last save falls due, and that it has stored some work by the time of a nightly outage. That a save ends however often its peers are unplugged is tested on generated outages and a network with no other losses, for up to 4 copies, with and without vaults, and for up to 3 if its host comes and goes too. So is that a job resumes however often its load is interrupted, with a steady host and one keeper that comes back for a minute or more at a time.
+A load time is an estimate. That real loads take no longer on average, give or take 5%, is tested for losses up to 60% and delays up to 30 seconds (src/simulation.tests). That a guest with learned saves has stored some work by the time that its owner is expected is tested there too, with punctual owners and a network that loses nothing. So is that it finishes, if it has time to when its last save falls due, and that it has stored some work by the time of a nightly outage. That a save ends however often its peers are unplugged is tested on generated outages and a network with no other losses, for up to 4 copies, with and without vaults, and for up to 3 if its host comes and goes too. So is that a job resumes however often its load is interrupted, with a steady host and one keeper that comes back for a minute or more at a time, and that a load ends if one of its keepers is steady and the others stay in touch.
 
 That a refused offer leaves kept pieces alone, and that they're never served or reported, is tested on generated mail (src/desktop.tests). The chart's mark for each second is tested on generated offices (src/chart.tests), and so is each job's stranded time (src/stranding.tests). The keepers in a guest's orders are compared with a plain model, for generated vaults and silences (src/matchmaker.tests). When guests save, which keeper they load from, the file's other lines, the report's sums and text, the log, the chart's layout, and that a seed repeats its run are tested by examples.

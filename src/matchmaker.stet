@@ -29,7 +29,10 @@ pub type DesktopRecord {
   pub readonly placement: Placement? = none,
 }
 
-pub data Placement { offer: Offer, source: Address, keepers: List<Address>, lease_until: Seconds }
+pub data Placement { offer: Offer, source: Source, keepers: List<Address>, lease_until: Seconds }
+
+// The keeper to load from, and when orders first named it.
+pub data Source { keeper: Address, since: Seconds }
 
 pub type Matchmaker {
   pub readonly link: Link,
@@ -373,14 +376,20 @@ fn Matchmaker.send_orders(
 
   lease_until = now + patience(@link)
   newest = @jobs[offer.job].newest
-  source = @choose_source(now, host, newest, loading_from)
+  holder = @choose_source(now, host, newest, loading_from, offer.overdue_after)
+  source = if earlier is some(was) and was.source.keeper == holder {
+    was.source
+  } else {
+    Source { keeper: holder, since: now }
+  }
+
   keepers = @choose_keepers(now, host, saving_to)
   @desktops[host].placement = Placement { offer, source, keepers, lease_until }
 
   expected = @desktops[host].expected_idle(offer.idle_since, now)
   orders = Orders {
     offer,
-    newest: Stored { checkpoint: newest.checkpoint, holder: source },
+    newest: Stored { checkpoint: newest.checkpoint, holder },
     keepers,
     plan: @policy.plan(now, expected, save_time: offer.load_time),
     next_outage: @desktops[host].silences.next_outage(now),
@@ -390,20 +399,28 @@ fn Matchmaker.send_orders(
   output.send(:matchmaker, :desktop(host), :orders(orders))
 }
 
-// A load that's under way moves only if its keeper is silent.
+// A load that's under way moves only if its keeper is silent, or if it's overdue.
 fn Matchmaker.choose_source(
   self,
   now: Seconds,
   host: DesktopId,
   newest: Counted,
-  loading_from: Address?,
+  loading_from: Source?,
+  overdue_after: Seconds,
 ) -> Address {
   claim newest.keepers.has(result)
 
   keepers = newest.keepers
   if keepers.has(:desktop(host)) { return :desktop(host) }
-  if loading_from is some(source) and keepers.has(source) and @is_in_touch(now, source) {
-    return source
+  if loading_from is some(source) and keepers.find(source.keeper) is some(at) {
+    if now - source.since >= overdue_after {
+      // If no later keeper is in touch, it wraps round to the first that is.
+      if keepers[at + 1..].first_where(keeper => @is_in_touch(now, keeper)) is some(next) {
+        return next
+      }
+    } else if @is_in_touch(now, source.keeper) {
+      return source.keeper
+    }
   }
 
   // While they're all silent, orders go only to a guest that has already loaded.

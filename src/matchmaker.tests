@@ -325,3 +325,46 @@ test "a load moves only from a silent keeper, and its lease stands until they're
   expect matchmaker.source_after(270, [], loading) == :desktop(1)
   expect matchmaker.source_after(370, [], loading) is none
 }
+
+// The job is placed on desktop 3, and is overdue after 2 * (102 + 122) seconds.
+fn three_copies_loading() -> Matchmaker {
+  var matchmaker = Matchmaker.new(Link {}, 3, :learned, [large], room(6))
+  expect matchmaker.source_after(0, [1, 2, 4], idle(3, hour)) == :desktop(1)
+  matchmaker
+}
+
+// Hears from these keepers and the loading host, every 100 seconds after `from` and then at `to`.
+fn Matchmaker.source_at(edit self, from: Seconds, to: Seconds, keepers: [DesktopId]) -> Address? {
+  loading = Status { ..hosting(3), guest: :moving }
+  for elapsed in from + 100..to by 100 { _ = @source_after(elapsed, keepers, loading) }
+  @source_after(to, keepers, loading)
+}
+
+test "an overdue load moves to the next keeper, wrapping round, and is timed afresh" {
+  var matchmaker = three_copies_loading()
+  for lap, (stays_at, moves_to) in [(1, 2), (2, 4), (4, 1)] {
+    (since, overdue) = (448 * lap, 448 * (lap + 1))
+    expect matchmaker.source_at(since, overdue - 1, [1, 2, 4]) == :desktop(stays_at)
+    expect matchmaker.source_at(overdue - 1, overdue, [1, 2, 4]) == :desktop(moves_to)
+  }
+}
+
+test "an overdue load passes over silent keepers, and moves as soon as another is in touch" {
+  var passing = three_copies_loading(), waiting = three_copies_loading()
+  expect passing.source_at(0, 448, [1, 4]) == :desktop(4)
+  expect waiting.source_at(0, 448, [1]) == :desktop(1)
+  expect waiting.source_at(448, 449, [1, 4]) == :desktop(4)
+}
+
+test "a load that has left a silent keeper is timed afresh too" {
+  var matchmaker = three_copies_loading()
+  expect matchmaker.source_at(0, 200, [2, 4]) == :desktop(2)
+  expect matchmaker.source_at(200, 647, [1, 2, 4]) == :desktop(2)
+  expect matchmaker.source_at(647, 648, [1, 2, 4]) == :desktop(4)
+}
+
+test "a load from the host's own shelf stays there" {
+  var matchmaker = two_copies()
+  _ = matchmaker.source_after(0, [4], Status { ..idle(3, hour), complete: [saved(10)] })
+  expect matchmaker.source_at(0, 999, [4]) == :desktop(3)
+}
