@@ -1282,3 +1282,44 @@ test "a load doesn't stick beside a steady second keeper" with scenarios {
     """
   expect_output("- --log", office, expected)
 }
+
+test "a vault that comes back gets the next save, though it follows at once" with scenarios {
+  office = """
+    run 12m
+    job a 3h 600MB
+    desktop ann
+    desktop bob
+      present 1 00:00-24:00
+    desktop tower
+      vault
+      present 1 00:00-24:00
+      unplugged 1 00:00-00:05
+    """
+  expected = """
+    day 1 00:02:41  a starts on ann from 0:00:00 (expected idle 0:02:39, load 0:01:02, save every 0:00:01)
+    day 1 00:04:44  a is saved at 0:00:01 on bob
+    day 1 00:05:46  a is saved at 0:00:02 on bob
+    day 1 00:06:48  a is saved at 0:00:03 on tower
+    day 1 00:07:50  a is saved at 0:00:04 on tower
+    day 1 00:08:52  a is saved at 0:00:05 on tower
+    day 1 00:09:54  a is saved at 0:00:06 on tower
+    day 1 00:10:56  a is saved at 0:00:07 on tower
+    day 1 00:11:58  a is saved at 0:00:08 on tower
+
+    Finished 0 of 1 job in 0:12:00.
+
+    job   useful   saving   moving     lost  unsaved  stays  finished
+    a    0:00:08  0:08:09  0:01:01  0:00:00  0:00:01      1  no, 0% stored
+
+    desktop   useful   saving   moving     lost  unsaved   unused  evictions  typical idle
+    ann      0:00:08  0:08:09  0:01:01  0:00:00  0:00:01  0:02:41          0       unknown
+    bob      0:00:00  0:00:00  0:00:00  0:00:00  0:00:00  0:00:00          0       unknown
+    tower    0:00:00  0:00:00  0:00:00  0:00:00  0:00:00  0:00:00          0       unknown
+
+    Guests borrowed 0:09:19 of 0:12:00 idle.
+    That was 1.4% useful, 87.5% saving, 10.9% moving, 0.0% lost, 0.2% unsaved.
+    The network lost 30 and repeated 0 of 1,388 messages.
+
+    """
+  expect_output("- --log --save-every 1s", office, expected)
+}
