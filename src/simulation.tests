@@ -246,6 +246,54 @@ test "a save ends though its vault is plugged in for only one second at a time" 
   expect saves == [(300, [keeper]), (600, [keeper]), (900, [keeper]), (1000, [:matchmaker])]
 }
 
+// The desktops that the matchmaker has a report from that's less than a lease old.
+fn Simulation.in_touch(self, second: Seconds) -> List<Int> {
+  ids = List.filled_by(@desktops.size, id => id)
+  ids.filter(id => @matchmaker.desktops[id].reported_at is some(time) and second - time < 122)
+}
+
+// The host is desktop 0. A save's first pieces show on their keepers' shelves a second later.
+test "however soon it follows another, a save begins at the first desktops in touch" (seed: u32) {
+  var rng = random.new(seed)
+  (duration, copies) = (4000, Copies(rng.between(1, 3)))
+  peers = List.filled_by(rng.between(copies, copies + 2), _ => {
+    Machine { ..unsteady_peer(edit rng, duration), is_vault: rng.chance(0.5) }
+  })
+
+  link = Link { bytes_per_second: 1000 * rng.between(500, 20_000) }
+  job = Job { ..office_with([]).jobs[0], work: duration }
+  office = Office { duration, link, copies, jobs: [job], machines: [machine()] + peers }
+  order = List.filled_by(peers.size, at => at + 1).sorted_by(id => not peers[id - 1].is_vault)
+
+  var simulation = Simulation.new(office, :fixed(rng.between(1, 15)), seed)
+  var in_touch = List<List<Int>>(), last_save = 0, checked = 0
+  while not simulation.is_over() {
+    _ = simulation.step()
+    in_touch.push(simulation.in_touch(in_touch.size))
+    guest = simulation.desktops[0].guest else continue
+    if guest.activity() is not :saving or guest.progress == last_save { continue }
+    last_save = guest.progress
+
+    // Who's in touch can change during the second in which orders are sent.
+    sent_at = guest.orders.lease_until - 122
+    if in_touch[sent_at] != in_touch[sent_at - 1] { continue }
+
+    able = order.filter(id => in_touch[sent_at].has(id))
+    keepers = if able.size < copies { [] } else { copy able[..copies] }
+    _ = simulation.step()
+    in_touch.push(simulation.in_touch(in_touch.size))
+    for id in order {
+      has_piece = simulation.desktops[id].shelf.partial.any((kept, _) => kept.progress == last_save)
+      is_plugged_in = not office.machines[id].unplugged.covers(simulation.now - 1)
+      expect has_piece == (keepers.has(id) and is_plugged_in)
+    }
+
+    checked += 1
+  }
+
+  expect checked > 0
+}
+
 // Breaks of 60 and 300 seconds come by turns, and the job takes 102 to load. The desktop is
 // unplugged through the first four, and the job is submitted before the fifth.
 test "a job isn't placed in a short break that the desktop has only had while unplugged" {
