@@ -1,8 +1,7 @@
 # Notes
 
 ## Open questions about the spec
-1. Where does a vault save its own guest? The ticket's order starts with the vaults, and doesn't leave out the host. For now the host is skipped, since rule 2 below allows no copy on the desktop that made it. So a lone vault's guest saves to the desktops after it.
-2. Should a save be *under way* before the matchmaker has heard of it? For now it goes by the host's reports, as it always has. So a vault that comes back just as a save begins can still take it over, until orders that answer a report of that save get through. And if the guest works so briefly between two saves that no report shows it, the second keeps the first's keepers. An exact rule would change the messages, or the reports of offices with no vault.
+None.
 
 ## Rules that must always hold
 1. No guest job works, loads or saves on my desktop while I'm at it. It's gone in the second that I return.
@@ -25,6 +24,7 @@
 - Weekdays aren't told from weekends.
 - A host's *save order* is the vaults, in the file's order, and then the remaining desktops, from after the host and wrapping round. It saves to the first N of those that are in touch, or to the matchmaker alone if there are fewer. Each second it sends one piece to each keeper that hasn't confirmed them all, and that's one second of saving. It goes back to work when every keeper has, or when it hears that the checkpoint counts.
 - If a keeper falls silent during a save, only that copy starts again, at the next desktop in touch after the save's last keeper in the save order. If the order runs out, the save starts again at the matchmaker alone. A vault or other keeper that comes back gets the next save, and doesn't take over the one that's under way.
+- A save is *under way* once orders that answer a report of it have reached its host. Until then it follows the fresh keepers in each of its orders.
 - A copy that's already going to the matchmaker keeps its confirmed pieces when it becomes overdue, since starting it again could keep it from ever ending. A confirmation or a change of keeper that arrives in the very second that a copy becomes overdue is in time.
 - A keeper that falls silent after it has reported its whole copy is replaced like any other while the save is still going, and its report still counts. So it can be one of the checkpoint's keepers though it's unplugged.
 - A checkpoint counts once N desktops have each reported all of that very checkpoint, or the matchmaker has all of it. Those nodes are its keepers from then on, and a copy that's completed later adds none. The log names them in the file's order.

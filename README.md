@@ -57,7 +57,7 @@ The run starts at midnight on day 1. Numbers are whole, times may have seconds, 
 - **A daily outage is expected** (src/silences.stet). A *silence* is a spell in which a desktop that was in touch falls out of touch, and it's dated by the last report before it. If one comes 23 to 25 hours after another, inclusive, it's expected again exactly 24 hours later. Until that second, the desktop's expected idle stretch ends then at the latest. Placement, learned saves and the log go by this, and the report's *typical idle* doesn't.
 - **A job needs** twice its load time, plus some time to work: half its load time, rounded down, or the work left after its newest checkpoint if that's less. It's placed, and starts, only if the expected idle stretch covers that. The report says what a job needs if it was never placed.
 - **A guest saves** after √(2 × save time × expected idle time) of work, and once more just before its idle stretch is expected to end. Once that last save falls due, it makes none but its final one, so long as its work left plus its load time fits in the expected idle time. With `copies N`, it sends its state in pieces to the first N desktops in its save order that are in touch, all at once, and repeats each piece until it's confirmed. If fewer are in touch, it saves to the matchmaker alone.
-- **The save order** (src/save_order.stet) is the vaults, in the file's order, and then the remaining desktops, from after the host and wrapping round. The host is never in it, even if it's a vault. If a keeper falls silent, its copy starts again at the next one in touch after the save's last keeper, or at the matchmaker if the order runs out. A vault that comes back gets the next save.
+- **The save order** (src/save_order.stet) is the vaults, in the file's order, and then the remaining desktops, from after the host and wrapping round. The host is never in it, even if it's a vault. If a keeper falls silent, its copy starts again at the next one in touch after the save's last keeper, or at the matchmaker if the order runs out. A vault that comes back gets the next save: however soon that follows, it picks its keepers afresh, from those in touch as of its host's latest orders.
 - **A transfer is overdue** after twice the sum of the job's load time and a lease, which is 6:08 for 600MB on a perfect network. In the second that an unconfirmed copy becomes overdue, the save starts again at the matchmaker alone, and stays there. Each copy is timed from its own start, and the next save picks its keepers as usual.
 - **An overdue load moves** with its next orders, to the next keeper in the file that's in touch, wrapping round, if there's another. It fetches only the rest. A load is timed from the orders that sent it to its keeper, and one from the host's own shelf stays.
 - **A checkpoint counts** once N desktops have reported all of it, or the matchmaker has it. Those are its *keepers*, and only then does the matchmaker let older ones go.
@@ -67,6 +67,8 @@ NOTES.md has the smaller rules.
 ## Limits
 - **Only a save makes copies.** A keeper that leaves afterwards isn't replaced until the job's next save. So a job is stranded while all of its keepers are unplugged, and never resumes or starts again if that's for good.
 - **Vaults aren't used by turns.** Every job saves to the first ones in touch, so unplugging those can strand all the waiting jobs at once.
+- **A host is left out of its own save order,** so a lone vault's guest saves to ordinary desktops.
+- **A vault that returns just as a save begins may take it over,** which starts that copy again.
 - **Weekdays aren't told from weekends.** So the first Monday morning takes the matchmaker by surprise, which can cost hours of work.
 - **Breaks that begin within an hour of each other aren't told apart,** so a job can start in a short one that's taken for a long one.
 - **Only daily outages are foreseen,** and only after two days. Any other can cost a guest all that it hasn't saved, however regular it is.
@@ -95,7 +97,7 @@ NOTES.md has the smaller rules.
 - A save that's under way keeps its keepers that are in touch. Any replacements are the first in touch after its last keeper.
 - The matchmaker is chosen only if that leaves fewer than N.
 
-Knowing that a save is under way, and carrying the choice out, are only tested. The matchmaker goes by the host's reports, which lag. So a vault that comes back just as a save begins can take it over, or miss it.
+Knowing which save is under way, and carrying the choice out, are only tested. The matchmaker goes by the host's reports, which lag.
 
 **Checked at run time:** the ledger stops the run if a checkpoint holds work that its attempt didn't do, or isn't an advance, or if a stay begins twice or from progress that was never stored. The run also stops if a kept load has another size than its job's state, or a checkpoint is past the end of its job. The proofs rest on those checks. No proof covers a run that panics, or says that none does.
 
@@ -109,4 +111,4 @@ Knowing that a save is under way, and carrying the choice out, are only tested. 
 
 A load time is an estimate. That real loads take no longer on average, give or take 5%, is tested for losses up to 60% and delays up to 30 seconds (src/simulation.tests). That a guest with learned saves has stored some work by the time that its owner is expected is tested there too, with punctual owners and a network that loses nothing. So is that it finishes, if it has time to when its last save falls due, and that it has stored some work by the time of a nightly outage. That a save ends however often its peers are unplugged is tested on generated outages and a network with no other losses, for up to 4 copies, with and without vaults, and for up to 3 if its host comes and goes too. So is that a job resumes however often its load is interrupted, with a steady host and one keeper that comes back for a minute or more at a time, and that a load ends if one of its keepers is steady and the others stay in touch.
 
-That a refused offer leaves kept pieces alone, and that they're never served or reported, is tested on generated mail (src/desktop.tests). The chart's mark for each second is tested on generated offices (src/chart.tests), and so is each job's stranded time (src/stranding.tests). The keepers in a guest's orders are compared with a plain model, for generated vaults and silences (src/matchmaker.tests). When guests save, which keeper they load from, the file's other lines, the report's sums and text, the log, the chart's layout, and that a seed repeats its run are tested by examples.
+That a refused offer leaves kept pieces alone, and that they're never served or reported, is tested on generated mail (src/desktop.tests). The chart's mark for each second is tested on generated offices (src/chart.tests), and so is each job's stranded time (src/stranding.tests). The keepers in a guest's orders are compared with a plain model, for generated vaults and silences (src/matchmaker.tests), and so are the desktops that get each save's first pieces, with saves as little as a second apart (src/simulation.tests). When guests save, which keeper they load from, the file's other lines, the report's sums and text, the log, the chart's layout, and that a seed repeats its run are tested by examples.

@@ -156,6 +156,7 @@ fn Desktop.report(edit self, now: Seconds, edit output: Output) {
     stretches: @history.stretches,
     last_attempt: @last_attempt,
     guest: @guest?.activity(),
+    progress: @guest?.progress,
     complete: @shelf.complete,
     partial: @shelf.partial.keys(),
   }

@@ -223,7 +223,8 @@ fn Guest.has_overdue_copy(self, now: Seconds) -> Bool {
 // The finished state is the user's result, so it goes back to the matchmaker. So does an overdue
 // save, since a host that keeps its lease can reach the matchmaker.
 fn Guest.destinations(self) -> List<Address> {
-  if @progress == @orders.offer.work or @is_save_overdue { [:matchmaker] } else { @orders.keepers }
+  if @progress == @orders.offer.work or @is_save_overdue { return [:matchmaker] }
+  @orders.keepers.of_save(@progress)
 }
 
 // Saves to just the destinations. A copy that's already going to one of them carries on.

@@ -1,5 +1,5 @@
 import ./policy { LastCall, SavePlan }
-import ./protocol { Message, Stored }
+import ./protocol { Keepers, Message, Save, Stored }
 import ./samples { first_orders }
 
 // A guest on desktop 0, with a clock and all that it has sent.
@@ -95,7 +95,7 @@ test "a save starts again at a new keeper, and the old one's answers don't count
 
   rig.tell(:matchmaker, :orders(Orders {
     ..first_orders,
-    keepers: [:desktop(2)],
+    keepers: Keepers { fresh: [:desktop(2)] },
     lease_until: 101,
   }))
 
@@ -149,7 +149,10 @@ fn Rig.next_pieces(edit self) -> List<(Address, Int)> {
   })
 }
 
-const two_keepers = Orders { ..first_orders, keepers: [:desktop(1), :desktop(2)] }
+const two_keepers = Orders {
+  ..first_orders,
+  keepers: Keepers { fresh: [:desktop(1), :desktop(2)] },
+}
 
 test "two keepers take no longer than one, and the result goes to the matchmaker alone" {
   var rig = rig_for(two_keepers)
@@ -176,17 +179,32 @@ test "only the copy whose keeper is replaced starts again" {
   var rig = rig_for(two_keepers)
   expect rig.run(7) == "mmwwwws"
 
-  keepers: List<Address> = [:desktop(2), :desktop(3)]
+  keepers = Keepers { fresh: [:desktop(2), :desktop(3)] }
   rig.tell(:matchmaker, :orders(Orders { ..first_orders, keepers, lease_until: 101 }))
   expect rig.next_pieces() == [(:desktop(2), 1), (:desktop(3), 0)]
 
   rig.tell(:matchmaker, :orders(Orders {
     ..first_orders,
-    keepers: [:matchmaker],
+    keepers: Keepers { fresh: [:matchmaker] },
     lease_until: 102,
   }))
 
   expect rig.next_pieces() == [(:matchmaker, 0)]
+}
+
+test "a save that the orders name keeps its keepers, and the next goes to the fresh ones" {
+  var rig = rig_for(first_orders)
+  expect rig.run(7) == "mmwwwws"
+
+  keepers = Keepers {
+    fresh: [:desktop(2)],
+    under_way: Save { progress: 4, keepers: [:desktop(1)] },
+  }
+
+  rig.tell(:matchmaker, :orders(Orders { ..first_orders, keepers, lease_until: 101 }))
+  expect rig.run(5) == "swwww"
+  expect rig.sent.last()?.to == :desktop(1)
+  expect rig.next_pieces() == [(:desktop(2), 0)]
 }
 
 test "an overdue save starts again at the matchmaker alone, and the next goes to its keepers" {
@@ -208,7 +226,7 @@ test "each copy is timed from its own start, and one that's confirmed is never o
   _ = rig.run(6) + rig.run(10, is_answered: false)
   rig.confirm(2, [0, 1])
 
-  keepers: List<Address> = [:desktop(2), :desktop(3)]
+  keepers = Keepers { fresh: [:desktop(2), :desktop(3)] }
   rig.tell(:matchmaker, :orders(Orders { ..two_keepers, keepers, lease_until: 101 }))
   _ = rig.run(19, is_answered: false)
   expect rig.next_pieces() == [(:desktop(3), 1)]
@@ -216,7 +234,7 @@ test "each copy is timed from its own start, and one that's confirmed is never o
 }
 
 test "a copy to the matchmaker keeps its confirmed pieces, however long it takes" {
-  var rig = rig_for(Orders { ..first_orders, keepers: [:matchmaker] })
+  var rig = rig_for(Orders { ..first_orders, keepers: Keepers { fresh: [:matchmaker] } })
   expect rig.run(7) + rig.run(50, is_answered: false) == "mmwwww" + "s".repeat(51)
   expect rig.run(2) == "sw"
 }

@@ -6,8 +6,8 @@ import ./link { Link }
 import ./office { Copies, Job }
 import ./policy { Candidate, DesktopId, SavePolicy, choose_desktop, time_needed }
 import ./protocol {
-  Activity, Address, Counted, Letter, Offer, Orders, Output, Status, Stored, are_desktops_in_order,
-  heartbeat, serve_shelf,
+  Address, Counted, Keepers, Letter, Offer, Orders, Output, Save, Status, Stored,
+  are_desktops_in_order, heartbeat, serve_shelf,
 }
 import ./save_order { SaveOrder }
 import ./shelf { Attempt, Checkpoint, JobId, Shelf }
@@ -29,7 +29,7 @@ pub type DesktopRecord {
   pub readonly placement: Placement? = none,
 }
 
-pub data Placement { offer: Offer, source: Source, keepers: List<Address>, lease_until: Seconds }
+pub data Placement { offer: Offer, source: Source, keepers: Keepers, lease_until: Seconds }
 
 // The keeper to load from, and when orders first named it.
 pub data Source { keeper: Address, since: Seconds }
@@ -257,7 +257,7 @@ fn Matchmaker.review_placement(edit self, now: Seconds, status: Status, edit out
   // If it's waiting to load and every keeper is silent, let the lease run out and free the desktop.
   has_loaded = has_heard_offer and status.guest != :moving
   if has_loaded or @can_reach(now, @jobs[offer.job].newest) {
-    @send_orders(now, status.desktop, offer, status.guest, edit output)
+    @send_orders(now, status.desktop, offer, status, edit output)
   }
 }
 
@@ -358,21 +358,21 @@ fn Matchmaker.place(edit self, now: Seconds, id: JobId, host: Candidate, edit ou
   @send_orders(now, host.desktop, offer, none, edit output)
 }
 
-// Grants or renews a lease, with a plan of saves for what's now expected of the host. `activity` is
-// what the host has reported of its guest.
+// Grants or renews a lease, with a plan of saves for what's now expected of the host. `report` is
+// the host's report that they answer, and is none for a new offer.
 fn Matchmaker.send_orders(
   edit self,
   now: Seconds,
   host: DesktopId,
   offer: Offer,
-  activity: Activity?,
+  report: Status?,
   edit output: Output,
 ) {
   proved require @may_lease(host, offer)
 
   earlier = @desktops[host].placement
-  loading_from = if activity == :moving { earlier?.source } else { none }
-  saving_to: [Address] = if activity == :saving and earlier is some(was) { was.keepers } else { [] }
+  loading_from = if report?.guest == :moving { earlier?.source } else { none }
+  saving = if report?.guest == :saving { report?.progress } else { none }
 
   lease_until = now + patience(@link)
   newest = @jobs[offer.job].newest
@@ -383,7 +383,12 @@ fn Matchmaker.send_orders(
     Source { keeper: holder, since: now }
   }
 
-  keepers = @choose_keepers(now, host, saving_to)
+  var keepers = Keepers { fresh: @choose_keepers(now, host, saving_to: []) }
+  if saving is some(progress) and earlier is some(was) {
+    saving_to = was.keepers.of_save(progress)
+    keepers.under_way = Save { progress, keepers: @choose_keepers(now, host, saving_to) }
+  }
+
   @desktops[host].placement = Placement { offer, source, keepers, lease_until }
 
   expected = @desktops[host].expected_idle(offer.idle_since, now)

@@ -51,7 +51,7 @@ fn placed(output: Output) -> List<(JobId, Address)> {
 }
 
 fn hosting(desktop: DesktopId) -> Status {
-  Status { ..idle(desktop, hour), last_attempt: 1, guest: :working }
+  Status { ..idle(desktop, hour), last_attempt: 1, guest: :working, progress: 50 }
 }
 
 fn saved(progress: Seconds) -> Checkpoint { Checkpoint { job: 0, progress, attempt: 1 } }
@@ -107,20 +107,22 @@ test "a desktop has a silence once it has been out of touch, dated by its last r
 
 test "a guest saves to a peer that's in touch, or else to the matchmaker" {
   var matchmaker = matchmaker_for([large])
-  expect orders_in(matchmaker.after(0, [idle(2, hour), busy(0), busy(1)]))[0].keepers
+  expect orders_in(matchmaker.after(0, [idle(2, hour), busy(0), busy(1)]))[0].keepers.of_save(50)
     == [:desktop(0)]
-  expect orders_in(matchmaker.after(125, [busy(1), hosting(2)]))[0].keepers == [:desktop(1)]
-  expect orders_in(matchmaker.after(255, [hosting(2)]))[0].keepers == [:matchmaker]
+  expect orders_in(matchmaker.after(125, [busy(1), hosting(2)]))[0].keepers.of_save(50)
+    == [:desktop(1)]
+  expect orders_in(matchmaker.after(255, [hosting(2)]))[0].keepers.of_save(50) == [:matchmaker]
 }
 
 test "a keeper that's back in touch gets the next save, and not the one that's under way" {
   var matchmaker = matchmaker_for([large])
   saving = Status { ..hosting(2), guest: :saving }
-  expect orders_in(matchmaker.after(0, [idle(2, hour), busy(1)]))[0].keepers == [:desktop(1)]
-  expect orders_in(matchmaker.after(100, [busy(0), saving]))[0].keepers == [:desktop(1)]
-  expect orders_in(matchmaker.after(130, [busy(0), saving]))[0].keepers == [:matchmaker]
-  expect orders_in(matchmaker.after(140, [busy(1), saving]))[0].keepers == [:matchmaker]
-  expect orders_in(matchmaker.after(150, [hosting(2)]))[0].keepers == [:desktop(0)]
+  expect orders_in(matchmaker.after(0, [idle(2, hour), busy(1)]))[0].keepers.of_save(50)
+    == [:desktop(1)]
+  expect orders_in(matchmaker.after(100, [busy(0), saving]))[0].keepers.of_save(50) == [:desktop(1)]
+  expect orders_in(matchmaker.after(130, [busy(0), saving]))[0].keepers.of_save(50) == [:matchmaker]
+  expect orders_in(matchmaker.after(140, [busy(1), saving]))[0].keepers.of_save(50) == [:matchmaker]
+  expect orders_in(matchmaker.after(150, [hosting(2)]))[0].keepers.of_save(50) == [:desktop(0)]
 }
 
 test "an old checkpoint is let go for a complete one, and not for a partial one" {
@@ -174,7 +176,7 @@ fn Matchmaker.keepers_after(
   peers: [DesktopId],
   host: Status,
 ) -> List<Address> {
-  orders_in(@after(elapsed, peers.map(busy) + [host]))[0].keepers
+  orders_in(@after(elapsed, peers.map(busy) + [host]))[0].keepers.of_save(host.progress else 0)
 }
 
 test "a save goes to the next desktops in touch, or to the matchmaker alone if they're too few" {
@@ -219,6 +221,14 @@ test "a vault that's back in touch gets the next save, and no copy of the one th
   expect matchmaker.keepers_after(255, [0, 1, 2, 5], saving) == desktops([0, 2])
   expect matchmaker.keepers_after(385, [1, 2, 4, 5], saving) == [:matchmaker]
   expect matchmaker.keepers_after(395, [], hosting(3)) == desktops([1, 5])
+}
+
+test "a save that follows another with no report of work between picks its keepers afresh" {
+  var matchmaker = two_copies(vaults: [1])
+  first = Status { ..hosting(3), guest: :saving }
+  expect matchmaker.keepers_after(0, [4, 5], idle(3, hour)) == desktops([4, 5])
+  expect matchmaker.keepers_after(5, [1], first) == desktops([4, 5])
+  expect matchmaker.keepers_after(15, [], Status { ..first, progress: 51 }) == desktops([1, 4])
 }
 
 // Where README.md says that a save goes, in any order. `under_way` is empty for a new save.

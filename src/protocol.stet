@@ -32,6 +32,7 @@ pub data Status {
   stretches: List<Stretch> = [],  // The latest that have ended, in order.
   last_attempt: Attempt = 0,  // The latest that it was offered. A guest always belongs to this one.
   guest: Activity? = none,
+  progress: Seconds? = none,  // The guest's, which tells one of its saves from the next.
   complete: List<Checkpoint> = [],
   partial: List<Checkpoint> = [],
 } where (idle_since else sent_at) <= sent_at
@@ -83,11 +84,27 @@ pub spec fn are_desktops_in_order(nodes: [Address]) -> Bool {
   }
 }
 
+// Where to save. A new save may begin at any moment, so there are always fresh keepers for it.
+pub data Keepers { fresh: List<Address>, under_way: Save? = none }
+
+// A save that the host has reported, and where it's to go from now on.
+pub data Save { progress: Seconds, keepers: List<Address> }
+
+// Where the save of this much progress goes, to all of them at once.
+pub fn Keepers.of_save(self, progress: Seconds) -> [Address] {
+  if @under_way is some(save) and save.progress == progress { save.keepers } else { @fresh }
+}
+
+// Whether any save would go to this node.
+pub spec fn Keepers.has(self, node: Address) -> Bool {
+  @fresh.has(node) or (@under_way is some(save) and save.keepers.has(node))
+}
+
 // The first orders of an attempt offer the job, and later ones renew its lease.
 pub data Orders {
   offer: Offer,
-  newest: Stored,          // Its holder is the keeper to load from.
-  keepers: List<Address>,  // Where to save, to all of them at once.
+  newest: Stored,  // Its holder is the keeper to load from.
+  keepers: Keepers,
   plan: SavePlan,
   next_outage: Seconds? = none,  // When the host is next expected to be unplugged.
   lease_until: Seconds,          // From this second on, the job may be placed somewhere else.

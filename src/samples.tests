@@ -1,6 +1,6 @@
 // Values that several modules' tests start from.
 import ./policy { SavePlan }
-import ./protocol { Offer, Orders, Stored }
+import ./protocol { Keepers, Offer, Orders, Stored }
 import ./shelf { Checkpoint }
 
 // Offers a job of 10 seconds in 2 pieces, to be saved on desktop 1 after each 4 seconds of work.
@@ -19,7 +19,7 @@ pub const first_orders = Orders {
     checkpoint: Checkpoint { job: 0, progress: 0, attempt: 0 },
     holder: :matchmaker,
   },
-  keepers: [:desktop(1)],
+  keepers: Keepers { fresh: [:desktop(1)] },
   plan: SavePlan { interval: 4, last_call: none },
   lease_until: 100,
 }

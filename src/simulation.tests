@@ -266,10 +266,20 @@ test "however soon it follows another, a save begins at the first desktops in to
   order = List.filled_by(peers.size, at => at + 1).sorted_by(id => not peers[id - 1].is_vault)
 
   var simulation = Simulation.new(office, :fixed(rng.between(1, 15)), seed)
-  var in_touch = List<List<Int>>(), last_save = 0, checked = 0
+  var in_touch = List<List<Int>>(), last_save = 0, due_at: List<Int>? = none, checked = 0
   while not simulation.is_over() {
+    second = simulation.now
     _ = simulation.step()
-    in_touch.push(simulation.in_touch(in_touch.size))
+    in_touch.push(simulation.in_touch(second))
+    if due_at.take() is some(keepers) {
+      reached = order.filter(id => {
+        simulation.desktops[id].shelf.partial.any((kept, _) => kept.progress == last_save)
+      })
+
+      expect reached == keepers.filter(id => not office.machines[id].unplugged.covers(second))
+      checked += 1
+    }
+
     guest = simulation.desktops[0].guest else continue
     if guest.activity() is not :saving or guest.progress == last_save { continue }
     last_save = guest.progress
@@ -279,16 +289,7 @@ test "however soon it follows another, a save begins at the first desktops in to
     if in_touch[sent_at] != in_touch[sent_at - 1] { continue }
 
     able = order.filter(id => in_touch[sent_at].has(id))
-    keepers = if able.size < copies { [] } else { copy able[..copies] }
-    _ = simulation.step()
-    in_touch.push(simulation.in_touch(in_touch.size))
-    for id in order {
-      has_piece = simulation.desktops[id].shelf.partial.any((kept, _) => kept.progress == last_save)
-      is_plugged_in = not office.machines[id].unplugged.covers(simulation.now - 1)
-      expect has_piece == (keepers.has(id) and is_plugged_in)
-    }
-
-    checked += 1
+    due_at = if able.size < copies { [] } else { copy able[..copies] }
   }
 
   expect checked > 0
