@@ -81,11 +81,12 @@ NOTES.md has the smaller rules.
 - While fewer than N desktops are unplugged, each job's newest checkpoint has a keeper that isn't. Adding up a job's stranded time is only tested.
 - No job is on two desktops at once.
 - A job is placed only where the expected idle stretch covers what it needs, plus the network's longest delay. It starts only in that stretch, with what it needs still left.
-- The expected stretch is worked out as described above, from what the matchmaker has learned of that desktop. A load time covers the job's whole state at the network's speed, with its average losses and one slowest round trip.
+- The expected stretch is worked out as described above, from the stretches and silences that the matchmaker has learned of that desktop, so it ends at the next expected outage at the latest. Noticing a silence is only tested. A load time covers the job's whole state at the network's speed, with its average losses and one slowest round trip.
 - A job's useful time equals the progress of its newest checkpoint. The borrowed time adds up to one second for each second of each guest, and lost and unsaved time are never negative.
 
 **Proved of one node:**
 - A job is told to resume from one of its own checkpoints, no further on than its newest. That it's the newest is only tested.
+- A desktop takes an offer only if the outage that its orders expect leaves the job what it needs. That matters for an offer that's repeated after a silence, and that those orders name the right outage is only tested.
 - A load or a save has as many pieces as the job's whole state.
 - A guest works only once every piece of one checkpoint has reached its desktop, whichever keepers sent them. It never asks for a piece that it has.
 - A desktop holds each piece of a job's unfinished load until that load is finished, or the job is offered there from another checkpoint.
@@ -99,7 +100,7 @@ NOTES.md has the smaller rules.
 
 Knowing which save is under way, and carrying the choice out, are only tested. The matchmaker goes by the host's reports, which lag.
 
-**Checked at run time:** the ledger stops the run if a checkpoint holds work that its attempt didn't do, or isn't an advance, or if a stay begins twice or from progress that was never stored. The run also stops if a kept load has another size than its job's state, or a checkpoint is past the end of its job. The proofs rest on those checks. No proof covers a run that panics, or says that none does.
+**Checked at run time:** the ledger stops the run if a checkpoint holds work that its attempt didn't do, or isn't an advance, or if a stay begins twice or from progress that was never stored. The run also stops if a kept load has another size than its job's state, a checkpoint is past the end of its job, or a silence is learned out of order. The proofs rest on those checks. No proof covers a run that panics, or says that none does.
 
 **Only tested,** after every second of generated offices (src/audit.tests). Some are brief, with a very poor network and 1, 2, 3 or 9 copies, or vaults and up to 3 copies. Others are read from text, and keep daily routines for four days with one copy. The audit keeps its own record of the owners and the silences, its own estimate and its own books, and checks the rules above again too.
 - The hours in the file become the right periods, and idle time is counted correctly.

@@ -116,6 +116,13 @@ fn Desktop.hear(edit self, now: Seconds, letter: Letter, edit output: Output) {
     @idle_since == offer.idle_since and offer.leaves_time(now, guest.progress)
   }
 
+  // It has that time before the outage that its orders expect, too.
+  claim if old @guest is none
+      and @guest is some(guest)
+      and guest.orders.next_outage is some(outage) {
+    Offer { ..guest.orders.offer, expected_until: outage }.leaves_time(now, guest.progress)
+  }
+
   if serve_shelf(edit @shelf, letter, edit output) is not none { @next_report = now }
 
   if edit @guest is some(guest) {

@@ -1,7 +1,7 @@
 // The rules of the one node that's always on. It knows a desktop only from that desktop's reports.
 part matchmaker_terms
 
-import ./history { History, is_expected_end }
+import ./history { History, Stretch, is_expected_end }
 import ./link { Link }
 import ./office { Copies, Job }
 import ./policy { Candidate, DesktopId, SavePolicy, choose_desktop, time_needed }
@@ -11,7 +11,7 @@ import ./protocol {
 }
 import ./save_order { SaveOrder }
 import ./shelf { Attempt, Checkpoint, JobId, Shelf }
-import ./silences { Silences }
+import ./silences { Silences, is_next_outage }
 import ./units { Seconds }
 
 // A desktop is given up for silent after the time that this many heartbeats should take to get
@@ -122,6 +122,8 @@ pub fn JobRecord.needs(self, link: Link) -> Seconds {
 
 // How much longer the idle stretch should last, until the owner comes or the desktop is unplugged.
 fn DesktopRecord.expected_idle(self, idle_since: Seconds, now: Seconds) -> Seconds {
+  claim is_expected_idle_end(@history.stretches, @silences.dates, idle_since, now, now + result)
+
   expected = @history.expected_remaining(idle_since, now)
   outage = @silences.next_outage(now) else return expected
   min(expected, outage - now)

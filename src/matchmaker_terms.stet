@@ -1,20 +1,39 @@
 // The terms that the matchmaker's claims use. In each, `was` is the matchmaker before a change.
 part of matchmaker
 
+// Whether an idle stretch should end at `until`, which is the owner's expected return or the next
+// expected outage, whichever is sooner.
+pub spec fn is_expected_idle_end(
+  stretches: [Stretch],
+  silences: [Seconds],
+  start: Seconds,
+  now: Seconds,
+  until: Seconds,
+) -> Bool {
+  opaque
+  any away: Seconds, outage: Seconds? {
+    is_expected_end(stretches, start, now, now + away)
+      and is_next_outage(silences, now, outage)
+      and until == if outage is some(time) and time < now + away { time } else { now + away }
+  }
+}
+
 // Whether an offer that's made `now` is true to its job, to the link and to the host's history.
 pub spec fn is_fair(
   offer: Offer,
   now: Seconds,
   record: JobRecord,
   link: Link,
-  past: History,
+  host: DesktopRecord,
 ) -> Bool {
   job = record.job
   offer.work == job.work
     and (offer.pieces - 1) * link.bytes_per_second < job.state_bytes
     and job.state_bytes <= offer.pieces * link.bytes_per_second
     and link.has_time_for(offer.pieces, offer.load_time)
-    and is_expected_end(past.stretches, offer.idle_since, now, offer.expected_until)
+    and is_expected_idle_end(
+      host.history.stretches, host.silences.dates, offer.idle_since, now, offer.expected_until,
+    )
     and offer.leaves_time(now + link.max_delay, record.newest.checkpoint.progress)
 }
 
@@ -25,7 +44,7 @@ pub spec fn Matchmaker.has_fair_job(self, id: DesktopId, was: Matchmaker, now: S
   was.desktops.get(id)?.placement?.offer == offer
     or (desktop.idle_since == offer.idle_since
       and @jobs.get(offer.job) is some(record)
-      and is_fair(offer, now, record, @link, desktop.history))
+      and is_fair(offer, now, record, @link, desktop))
 }
 
 // Whether the link, the jobs, the vaults and the numbers of copies and desktops are as they were.
@@ -144,8 +163,9 @@ spec fn Matchmaker.is_free(self, candidate: Candidate, now: Seconds) -> Bool {
   desktop = @desktops.get(candidate.desktop) else return false
   desktop.placement is none
     and desktop.idle_since == candidate.idle_since
-    and is_expected_end(
+    and is_expected_idle_end(
       desktop.history.stretches,
+      desktop.silences.dates,
       candidate.idle_since,
       now,
       now + candidate.expected,
