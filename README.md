@@ -92,13 +92,16 @@ NOTES.md has the smaller rules.
 - A desktop holds each piece of a job's unfinished load until that load is finished, or the job is offered there from another checkpoint.
 - A node counts a checkpoint as complete only when each of its pieces has arrived, and hands out pieces only of a complete one.
 - A message ends a guest's save only if it confirms the last piece that the guest has down as missing, or says that a checkpoint with that progress counts. That every keeper really confirmed the other pieces, and that the guest doesn't give a save up by itself, are only tested.
+- A guest sends no desktop a piece of a copy that's overdue. That the save then starts again at the matchmaker, and stays there, is only tested.
+- Once its last save has fallen due, a guest that has time to finish starts no save but its final one.
 
 **Proved of each choice of keepers.** A desktop is *in touch* if the matchmaker has heard from it in about the last 2 minutes, or longer on a poor network.
 - A new save gets the first N desktops in its host's save order that are in touch, going by the vaults that the office marks.
 - A save that's under way keeps its keepers that are in touch. Any replacements are the first in touch after its last keeper.
 - The matchmaker is chosen only if that leaves fewer than N.
+- A load is from the host's own shelf if that's a keeper. Any other that's overdue moves to another keeper in touch, if there's one.
 
-Knowing which save is under way, and carrying the choice out, are only tested. The matchmaker goes by the host's reports, which lag.
+Knowing which save is under way, when a transfer becomes overdue, which keeper a load moves to, and carrying the choice out, are only tested. The matchmaker goes by the host's reports, which lag.
 
 **Checked at run time:** the ledger stops the run if a checkpoint holds work that its attempt didn't do, or isn't an advance, or if a stay begins twice or from progress that was never stored. The run also stops if a kept load has another size than its job's state, a checkpoint is past the end of its job, or a silence is learned out of order. The proofs rest on those checks. No proof covers a run that panics, or says that none does.
 

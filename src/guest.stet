@@ -48,6 +48,11 @@ pub type Guest {
     }
   }
 
+  // Each copy is timed.
+  claim if @phase is :saving(copies) {
+    every transfer in copies { transfer.started_at is not none }
+  }
+
 // Carries on with the load that an earlier guest left, if that was of the very same checkpoint.
 pub fn Guest.new(orders: Orders, take kept: Load? = none) -> Guest {
   // A job's state is always the same size.
@@ -82,6 +87,14 @@ pub spec fn Guest.avoids(self, host: Address) -> Bool {
     }
 }
 
+// Whether its last save has fallen due, and there's still time for its work and its result.
+spec fn Guest.can_just_finish(self, now: Seconds) -> Bool {
+  offer = @orders.offer
+  @orders.plan.last_call is some(last_call)
+    and last_call.at <= now
+    and 0 < offer.work - @progress <= last_call.expected_end - offer.load_time - now
+}
+
 pub fn Guest.activity(self) -> Activity {
   match @phase {
     :loading(_) => :moving
@@ -101,6 +114,13 @@ pub fn Guest.hear(edit self, now: Seconds, letter: Letter) {
   // Only the matchmaker's orders change the lease, and nothing changes the offer.
   claim @orders == old @orders or letter.message == :orders(@orders)
   claim @orders.offer == (old @orders).offer
+
+  // A save goes to no desktop that its orders didn't name.
+  claim every id: Int {
+    if (old self).avoids(:desktop(id)) and not @orders.keepers.has(:desktop(id)) {
+      @avoids(:desktop(id))
+    }
+  }
 
   // Loading ends only with the arrival of the last piece that was missing.
   claim if old @phase is :loading(had) and @phase is not :loading(_) {
@@ -181,8 +201,20 @@ pub fn Guest.spend_second(edit self, now: Seconds, host: Address, edit output: O
     }
   }
 
+  // After the last call, a guest that can finish in time works on.
+  claim if old @phase is :working and (old self).can_just_finish(now) { result is :working }
+
+  // No unconfirmed copy is left going to a desktop once it's overdue.
+  claim if @phase is :saving(copies) {
+    every transfer in copies {
+      transfer.peer is :matchmaker
+        or transfer.pieces.is_complete()
+        or (transfer.started_at is some(start) and now - start < @orders.offer.overdue_after)
+    }
+  }
+
   if @phase is :working and @is_save_due(now) { @direct_save(now) }
-  if not @is_save_overdue and @has_overdue_copy(now) {
+  if @has_overdue_copy(now) {
     @is_save_overdue = true
     @direct_save(now)
   }

@@ -415,7 +415,20 @@ fn Matchmaker.choose_source(
   loading_from: Source?,
   overdue_after: Seconds,
 ) -> Address {
+  proved require newest.has_copies(@copies)
   claim newest.keepers.has(result)
+  claim if newest.keepers.has(:desktop(host)) { result == :desktop(host) }
+
+  // Any other load that's overdue leaves its keeper, if there's another in touch.
+  claim if not newest.keepers.has(:desktop(host))
+      and loading_from is some(source)
+      and now - source.since >= overdue_after {
+    every other in newest.keepers {
+      if other != source.keeper and @has_fresh_report(now, other) {
+        result != source.keeper and @has_fresh_report(now, result)
+      }
+    }
+  }
 
   keepers = newest.keepers
   if keepers.has(:desktop(host)) { return :desktop(host) }

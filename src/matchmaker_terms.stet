@@ -252,6 +252,13 @@ spec fn Matchmaker.is_past(self, host: DesktopId, saving_to: [Address], rank: In
     and @save_order.rank(host, id) < rank
 }
 
+// Whether this is a desktop that's in touch.
+spec fn Matchmaker.has_fresh_report(self, now: Seconds, node: Address) -> Bool {
+  node is :desktop(id)
+    and @desktops.get(id)?.reported_at is some(time)
+    and now - time < patience(@link)
+}
+
 // Whether this is a peer in touch that has a copy of the save, or that a copy may move on to. A
 // copy never moves back, which is why a save ends.
 spec fn Matchmaker.may_keep(
@@ -262,8 +269,7 @@ spec fn Matchmaker.may_keep(
   id: DesktopId,
 ) -> Bool {
   id != host
-    and @desktops.get(id)?.reported_at is some(time)
-    and now - time < patience(@link)
+    and @has_fresh_report(now, :desktop(id))
     and (saving_to.has(:desktop(id)) or @is_past(host, saving_to, @save_order.rank(host, id)))
 }
 
