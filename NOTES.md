@@ -1,7 +1,8 @@
 # Notes
 
 ## Open questions about the spec
-None.
+1. Should a load that leaves a silent keeper go back to one where it was overdue? For now it goes to the first in touch, as it always has, since the ticket changes only overdue loads. So with three keepers it can still stick. Say that the first and the host are plugged in by turns, and the second only for one of the host's unplugged minutes in every four. The load can go from the first to the second and back for ever, and never try a steady third. Going on to the next keeper after a silent one too would end that.
+2. Do orders that are lost start a load's timing? For now it's timed from when the matchmaker first sent orders that named its keeper, whether or not they arrived. So it can be overdue a little sooner than its guest would reckon.
 
 ## Rules that must always hold
 1. No guest job works, loads or saves on my desktop while I'm at it. It's gone in the second that I return.
@@ -30,7 +31,7 @@ None.
 - A checkpoint counts once N desktops have each reported all of that very checkpoint, or the matchmaker has all of it. Those nodes are its keepers from then on, and a copy that's completed later adds none. The log names them in the file's order.
 - A job can be placed while any keeper of its newest checkpoint is in touch. It loads from its own desktop if that's a keeper, and else from the first keeper in the file that's in touch.
 - If that keeper falls silent, the guest's next orders move the load to the first one then in touch, and it fetches only the rest. It's timed afresh, and doesn't go back to a keeper that returns until it's overdue. If it's overdue and its keeper is silent too, it moves as an overdue load does. A piece that was on its way from the earlier keeper still counts. The guest's lease is left to run out only while all the keepers are silent.
-- A load is timed from when the matchmaker first sent orders that named its keeper, even if those were lost. An overdue load with no other keeper in touch stays overdue, and moves as soon as there's one.
+- An overdue load with no other keeper in touch stays overdue, and moves as soon as there's one.
 - A job is stranded in each second that it's on no desktop while every keeper of its newest checkpoint is unplugged, by the office's hours. A guest that's waiting to load is on a desktop, and the matchmaker is never unplugged.
 - A desktop keeps one unfinished load for each job, whatever made the guest leave. Other guests, its owner, outages and offers that it refuses don't disturb that. The pieces go when the job starts there from another checkpoint, or when the load is finished, so a guest that leaves after loading leaves nothing behind.
 - Kept pieces serve for the same checkpoint from any of its keepers, but they aren't a checkpoint. Nobody else loads from them, and they never let a checkpoint go. The matchmaker knows nothing of them, so what a job needs, where it goes and the load time in the log all count the whole state.

@@ -72,7 +72,7 @@ NOTES.md has the smaller rules.
 - **Weekdays aren't told from weekends.** So the first Monday morning takes the matchmaker by surprise, which can cost hours of work.
 - **Breaks that begin within an hour of each other aren't told apart,** so a job can start in a short one that's taken for a long one.
 - **Only daily outages are foreseen,** and only after two days. Any other can cost a guest all that it hasn't saved, however regular it is.
-- **A load can stick** if its only keeper and its host are plugged in by turns, since both stay in touch.
+- **A load can stick** if its only keeper and its host are plugged in by turns, since both stay in touch. With three keepers or more, it can also go back and forth between one such keeper and another that keeps falling silent (see NOTES.md).
 
 ## What's proved and what's tested
 **Proved of the whole room,** for every office and every second, whichever messages the network loses, repeats or delays. These are claims on `Simulation` and its `step`, in src/simulation.stet, and one in src/stranding.stet.
@@ -115,4 +115,4 @@ Knowing which save is under way, when a transfer becomes overdue, which keeper a
 
 A load time is an estimate. That real loads take no longer on average, give or take 5%, is tested for losses up to 60% and delays up to 30 seconds (src/simulation.tests). That a guest with learned saves has stored some work by the time that its owner is expected is tested there too, with punctual owners and a network that loses nothing. So is that it finishes, if it has time to when its last save falls due, and that it has stored some work by the time of a nightly outage. That a save ends however often its peers are unplugged is tested on generated outages and a network with no other losses, for up to 4 copies, with and without vaults, and for up to 3 if its host comes and goes too. So is that a job resumes however often its load is interrupted, with a steady host and one keeper that comes back for a minute or more at a time, and that a load ends if one of its keepers is steady and the others stay in touch.
 
-That a refused offer leaves kept pieces alone, and that they're never served or reported, is tested on generated mail (src/desktop.tests). The chart's mark for each second is tested on generated offices (src/chart.tests), and so is each job's stranded time (src/stranding.tests). The keepers in a guest's orders are compared with a plain model, for generated vaults and silences (src/matchmaker.tests), and so are the desktops that get each save's first pieces, with saves as little as a second apart (src/simulation.tests). When guests save, which keeper they load from, the file's other lines, the report's sums and text, the log, the chart's layout, and that a seed repeats its run are tested by examples.
+That a refused offer leaves kept pieces alone, and that they're never served or reported, is tested on generated mail (src/desktop.tests). The chart's mark for each second is tested on generated offices (src/chart.tests), and so is each job's stranded time (src/stranding.tests). The keepers in a guest's orders are compared with a plain model, for generated vaults and silences (src/matchmaker.tests), and so are the desktops that get each save's first pieces, with saves as little as a second apart (src/simulation.tests). When guests save, which keeper they load from, when a transfer is overdue, the file's other lines, the report's sums and text, the log, the chart's layout, and that a seed repeats its run are tested by examples.
