@@ -92,14 +92,14 @@ NOTES.md has the smaller rules.
 - A desktop holds each piece of a job's unfinished load until that load is finished, or the job is offered there from another checkpoint.
 - A node counts a checkpoint as complete only when each of its pieces has arrived, and hands out pieces only of a complete one.
 - A message ends a guest's save only if it confirms the last piece that the guest has down as missing, or says that a checkpoint with that progress counts. That every keeper really confirmed the other pieces, and that the guest doesn't give a save up by itself, are only tested.
-- A guest sends no desktop a piece of a copy that's overdue. That the save then starts again at the matchmaker, and stays there, is only tested.
+- A guest is never left with an unconfirmed copy to a desktop that's overdue. That the save then starts again at the matchmaker, and stays there, is only tested.
 - Once its last save has fallen due, a guest that has time to finish starts no save but its final one.
 
 **Proved of each choice of keepers.** A desktop is *in touch* if the matchmaker has heard from it in about the last 2 minutes, or longer on a poor network.
 - A new save gets the first N desktops in its host's save order that are in touch, going by the vaults that the office marks.
 - A save that's under way keeps its keepers that are in touch. Any replacements are the first in touch after its last keeper.
 - The matchmaker is chosen only if that leaves fewer than N.
-- A load is from the host's own shelf if that's a keeper. Any other that's overdue moves to another keeper in touch, if there's one.
+- A load is sent to the host's own shelf if that's a keeper. Any other that's overdue is sent to another keeper in touch, if there's one.
 
 Knowing which save is under way, when a transfer becomes overdue, which keeper a load moves to, and carrying the choice out, are only tested. The matchmaker goes by the host's reports, which lag.
 
