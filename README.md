@@ -21,7 +21,7 @@ It exits with 0 after a report, even if jobs are unfinished, with 2 for bad inpu
 
 *Useful* work is in a checkpoint that counts. *Moving* is loading a job onto a desktop, the first time too. *Lost* work went with a guest that had to leave, and *unsaved* work was still in a guest when the run ended. A *stay* is one spell on one desktop.
 
-A job is *stranded* while it's on no desktop and every keeper of its newest checkpoint is unplugged. Each job that was gets a line near the end:
+A job is *stranded* while it's on no desktop and the office's hours have every keeper of its newest checkpoint unplugged. A guest that's waiting to load is on a desktop. Each job that was gets a line near the end:
 
     big was stranded for 0:26:06 by unplugged keepers.
 
@@ -50,17 +50,17 @@ Mark the desktops that stay plugged in as *vaults*, as many as you like. A vault
 The run starts at midnight on day 1. Numbers are whole, times may have seconds, and 1KB is 1,000 bytes.
 
 ## How the nodes behave
-- **A desktop** (src/desktop.stet) reports to the matchmaker every 10 seconds, and keeps its peers' checkpoints. Its guest (src/guest.stet) loads, and then works and saves by turns, for as long as its lease is renewed.
-- **A load carries on** where it stopped. If a guest leaves before it has loaded, its desktop keeps the pieces that had reached it. The job's next load there fetches only the rest, if it's of the very same checkpoint.
-- **A job resumes from any keeper** of its newest checkpoint: its own desktop if that's one, and else the first in the file that's in touch. If that falls silent, the guest stays and fetches the rest from another.
-- **The matchmaker** (src/matchmaker.stet) gives each waiting job the free desktop that should stay idle longest. It expects the median of that desktop's past stretches that began at about the same time of day and lasted longer than this one has so far. If there are none, it goes by the longer ones from any time of day, and failing that it expects as long again.
+- **A desktop** (src/desktop.stet) reports to the matchmaker every 10 seconds, and keeps its peers' checkpoints. Its guest (src/guest.stet) loads, and then works and saves by turns, for as long as its lease is renewed. A lease lasts about 2 minutes, and longer on a lossy or slow network. A host that's cut off for longer drops its guest, and loses what wasn't saved.
+- **A load carries on** where it stopped. If a guest leaves before it has loaded, for whatever reason, its desktop keeps the pieces that had reached it. The job's next load there fetches only the rest, if it's of the very same checkpoint.
+- **A job resumes from any keeper** of its newest checkpoint: its own desktop if that's one, and else the first in the file that's in touch. If that falls silent, the guest stays and fetches the rest from the first that's then in touch.
+- **The matchmaker** (src/matchmaker.stet) is always on and never unplugged. It holds each job's original state, and a job is finished only when its final state is back there. It gives each waiting job the free desktop that should stay idle longest. It expects the median of that desktop's past stretches that began at about the same time of day and lasted longer than this one has so far. If there are none, it goes by the longer ones from any time of day, and failing that it expects as long again.
 - **A daily outage is expected** (src/silences.stet). A *silence* is a spell in which a desktop that was in touch falls out of touch, and it's dated by the last report before it. If one comes 23 to 25 hours after another, inclusive, it's expected again exactly 24 hours later. Until that second, the desktop's expected idle stretch ends then at the latest. Placement, learned saves and the log go by this, and the report's *typical idle* doesn't.
 - **A job needs** twice its load time, plus some time to work: half its load time, rounded down, or the work left after its newest checkpoint if that's less. It's placed, and starts, only if the expected idle stretch covers that. The report says what a job needs if it was never placed.
 - **A guest saves** after √(2 × save time × expected idle time) of work, and once more just before its idle stretch is expected to end. Once that last save falls due, it makes none but its final one, so long as its work left plus its load time fits in the expected idle time. With `copies N`, it sends its state in pieces to the first N desktops in its save order that are in touch, all at once, and repeats each piece until it's confirmed. If fewer are in touch, it saves to the matchmaker alone.
 - **The save order** (src/save_order.stet) is the vaults, in the file's order, and then the remaining desktops, from after the host and wrapping round. The host is never in it, even if it's a vault. If a keeper falls silent, its copy starts again at the next one in touch after the save's last keeper, or at the matchmaker if the order runs out. A vault that comes back gets the next save: however soon that follows, it picks its keepers afresh, from those in touch as of its host's latest orders.
 - **A transfer is overdue** after twice the sum of the job's load time and a lease, which is 6:08 for 600MB on a perfect network. In the second that an unconfirmed copy becomes overdue, the save starts again at the matchmaker alone, and stays there. Each copy is timed from its own start, and the next save picks its keepers as usual.
-- **An overdue load moves** with its next orders, to the next keeper in the file that's in touch, wrapping round, if there's another. It fetches only the rest. A load is timed from the orders that sent it to its keeper, and one from the host's own shelf stays.
-- **A checkpoint counts** once N desktops have reported all of it, or the matchmaker has it. Those are its *keepers*, and only then does the matchmaker let older ones go.
+- **An overdue load moves** with its next orders, to the next keeper in the file that's in touch, wrapping round, if there's another. It fetches only the rest. A load from the host's own shelf stays.
+- **A checkpoint counts** once N desktops have each reported all of that very checkpoint, or the matchmaker has it. Those are its *keepers*, and a copy that's completed later adds none. Only then does the matchmaker let older ones go.
 
 NOTES.md has the smaller rules.
 
@@ -72,7 +72,7 @@ NOTES.md has the smaller rules.
 - **Weekdays aren't told from weekends.** So the first Monday morning takes the matchmaker by surprise, which can cost hours of work.
 - **Breaks that begin within an hour of each other aren't told apart,** so a job can start in a short one that's taken for a long one.
 - **Only daily outages are foreseen,** and only after two days. Any other can cost a guest all that it hasn't saved, however regular it is.
-- **A load can stick** if its only keeper and its host are plugged in by turns, since both stay in touch. With three keepers or more, it can also go back and forth between one such keeper and another that keeps falling silent (see NOTES.md).
+- **A load can stick** if its only keeper and its host are plugged in by turns, since both stay in touch. With three keepers or more, it can also go back and forth between one such keeper and another that keeps falling silent, and never try a steady third.
 
 ## What's proved and what's tested
 **Proved of the whole room,** for every office and every second, whichever messages the network loses, repeats or delays. These are claims on `Simulation` and its `step`, in src/simulation.stet, and one in src/stranding.stet.
