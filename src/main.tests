@@ -99,6 +99,15 @@ test "bad input is refused with its place" with scenarios {
   })
 }
 
+test "a size that isn't whole is refused, with its file and its line" with scenarios {
+  with_tool(() => {
+    scenarios.write_file("office.txt", "run 1d\njob big 3h 1.5GB\ndesktop ann\n")
+    expect run_command("office.txt") == refusal(
+      "office.txt:2: expected a size such as 800MB, from 1KB to 1000TB, but found '1.5GB'"
+    )
+  })
+}
+
 test "ten copies are refused" with scenarios {
   with_tool(() => {
     expect run_command("-", input: "run 1d\ncopies 10\njob big 3h 6GB\ndesktop ann\n")
@@ -170,5 +179,59 @@ test "the chart shows work as lost where another desktop had done it already" wi
     output = run_command("- --seed 13 --log --chart", input: office).stdout
     expect output.contains("day 1 04:50:15  sums is saved at 1:18:09 on bo\n")
     expect output.lines().has("cy     .........>xxxAAsAAAAAAAsAAAAAAAAs???")
+  })
+}
+
+test "the log and the chart come before the report, in that order" with scenarios {
+  office = """
+    # Two jobs share two desktops.
+    run 10h
+    job bridge 20h 12GB
+    job taxes 1h 50MB from 1 01:00
+    job late 1h 1KB from 2 09:00
+    desktop ann
+      present 1 05:00-06:00  # a meeting
+    desktop bob
+      present 1 04:00-24:00
+    """
+  expected = """
+    day 1 00:50:11  bridge starts on ann from 0:00:00 (expected idle 0:50:09, load 0:20:02, save every 2:00:00)
+    day 1 01:00:01  taxes starts on bob from 0:00:00 (expected idle 0:59:59, load 0:00:07, save every 2:00:00)
+    day 1 02:00:12  taxes has its result
+    day 1 02:00:13  taxes leaves bob at 1:00:00: it's finished
+    day 1 03:30:13  bridge is saved at 2:00:00 on bob
+    day 1 05:00:00  bridge leaves ann at 3:29:47: the owner came back
+    day 1 06:00:11  bridge starts on ann from 2:00:00 (expected idle 4:59:49, load 0:20:02, save every 2:00:00)
+    day 1 08:40:13  bridge is saved at 4:00:00 on bob
+
+    day 1  0h       3h       6h       9h       12h      15h      18h      21h
+    ann    ...>AAAAAAsxxxx###>AAAAAAs????
+    bob    ...BBB......##################
+
+    # owner   . unused   > moving   s saving   x lost   ? unsaved   A-Z useful work on:
+    A  bridge
+    B  taxes
+    C  late
+
+    Finished 1 of 3 jobs in 10:00:00.
+
+    job      useful   saving   moving     lost  unsaved  stays  finished
+    bridge  4:00:00  0:40:02  0:40:02  1:29:47  1:19:47      2  no, 20% stored
+    taxes   1:00:00  0:00:06  0:00:06  0:00:00  0:00:00      1  day 1 02:00:12
+    late    0:00:00  0:00:00  0:00:00  0:00:00  0:00:00      0  no, not yet submitted
+
+    desktop   useful   saving   moving     lost  unsaved   unused  evictions  typical idle
+    ann      4:00:00  0:40:02  0:40:02  1:29:47  1:19:47  0:50:22          1       5:00:00
+    bob      1:00:00  0:00:06  0:00:06  0:00:00  0:00:00  2:59:48          0       4:00:00
+
+    Guests borrowed 9:09:50 of 13:00:00 idle.
+    That was 54.6% useful, 7.3% saving, 7.3% moving, 16.3% lost, 14.5% unsaved.
+    The network lost 0 and repeated 0 of 20,144 messages.
+
+    """
+  with_tool(() => {
+    scenarios.write_file("office.txt", office)
+    expect run_command("office.txt --log --chart --save-every 2h")
+      == CommandResult { stdout: expected }
   })
 }

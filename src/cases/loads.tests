@@ -187,3 +187,37 @@ test "a guest stays when its keeper falls silent, and loads the rest from anothe
     """
   expect_output("- --log --save-every 2h", office, expected)
 }
+
+test "a job loads from its own desktop's shelf without the network's delay" with scenarios {
+  office = """
+    run 3h
+    speed 2MB/s
+    delay 30s
+    job big 1h 601MB
+    desktop ann
+      unplugged 1 01:00-03:00
+    desktop bob
+    """
+  expected = """
+    day 1 00:16:10  big starts on ann from 0:00:00 (expected idle 0:15:10, load 0:06:01, save every 0:30:00)
+    day 1 00:58:10  big is saved at 0:30:00 on bob
+    day 1 01:02:20  big leaves ann at 0:34:10: its lease ran out
+    day 1 01:03:50  big starts on bob from 0:30:00 (expected idle 1:02:50, load 0:06:01, save every 0:30:00)
+    day 1 01:44:22  big has its result
+
+    Finished 1 of 1 job in 1:44:23.
+
+    job   useful   saving   moving     lost  unsaved  stays  finished
+    big  1:00:00  0:11:31  0:11:02  0:04:10  0:00:00      2  day 1 01:44:22
+
+    desktop   useful   saving   moving     lost  unsaved   unused  evictions  typical idle
+    ann      0:30:00  0:06:00  0:06:00  0:04:10  0:00:00  0:58:13          0       unknown
+    bob      0:30:00  0:05:31  0:05:02  0:00:00  0:00:00  1:03:50          0       unknown
+
+    Guests borrowed 1:26:43 of 3:28:46 idle.
+    That was 69.2% useful, 13.3% saving, 12.7% moving, 4.8% lost, 0.0% unsaved.
+    The network lost 273 and repeated 0 of 3,842 messages.
+
+    """
+  expect_output("- --log --save-every 30m", office, expected)
+}

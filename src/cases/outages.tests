@@ -99,3 +99,30 @@ test "an offer that's repeated after a silence goes by the outage that's now exp
     expect large.contains("no, never placed")
   })
 }
+
+test "the log of a repeated offer shows the time until the outage that's now expected"
+    with scenarios {
+  office = """
+    run 52h
+    job a 99h 12GB from 3 03:01:30
+    desktop ann
+      unplugged 2-3 03:00-03:03
+    """
+  expected = """
+    day 3 03:03:02  a starts on ann from 0:00:00 (expected idle 23:56:48, load 0:20:02, save every 3:59:56)
+
+    Finished 0 of 1 job in 52:00:00.
+
+    job   useful   saving   moving     lost  unsaved  stays  finished
+    a    0:00:00  0:00:00  0:20:01  0:00:00  0:36:57      1  no, 0% stored
+
+    desktop   useful   saving   moving     lost  unsaved    unused  evictions  typical idle
+    ann      0:00:00  0:00:00  0:20:01  0:00:00  0:36:57  51:03:02          0       unknown
+
+    Guests borrowed 0:56:58 of 52:00:00 idle.
+    That was 0.0% useful, 0.0% saving, 35.1% moving, 0.0% lost, 64.9% unsaved.
+    The network lost 37 and repeated 0 of 21,467 messages.
+
+    """
+  expect_output("- --log", office, expected)
+}

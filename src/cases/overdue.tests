@@ -81,6 +81,34 @@ test "a save doesn't crawl on to a vault that's barely there" with scenarios {
   expect_output("- --log", office, expected)
 }
 
+test "a copy to the matchmaker keeps its pieces when it's overdue" with scenarios {
+  office = """
+    run 1h
+    job big 6m 600MB
+    desktop ann
+      unplugged 1 00:08:15-00:10 00:10:15-00:12 00:12:15-00:14 00:14:15-00:16 00:16:15-00:18 00:18:15-00:20
+    """
+  expected = """
+    day 1 00:02:41  big starts on ann from 0:00:00 (expected idle 0:02:39, load 0:01:02, save every 0:05:00)
+    day 1 00:18:03  big is saved at 0:05:00 on the matchmaker
+    day 1 00:21:00  big has its result
+
+    Finished 1 of 1 job in 0:21:01.
+
+    job   useful   saving   moving     lost  unsaved  stays  finished
+    big  0:06:00  0:11:19  0:01:01  0:00:00  0:00:00      1  day 1 00:21:00
+
+    desktop   useful   saving   moving     lost  unsaved   unused  evictions  typical idle
+    ann      0:06:00  0:11:19  0:01:01  0:00:00  0:00:00  0:02:41          0       unknown
+
+    Guests borrowed 0:18:20 of 0:21:01 idle.
+    That was 32.7% useful, 61.7% saving, 5.5% moving, 0.0% lost, 0.0% unsaved.
+    The network lost 617 and repeated 0 of 1,109 messages.
+
+    """
+  expect_output("- --log --save-every 5m", office, expected)
+}
+
 test "a load doesn't stick beside a steady second keeper" with scenarios {
   office = """
     run 1h

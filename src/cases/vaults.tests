@@ -125,6 +125,45 @@ test "a vault takes a guest like any other desktop, and may be marked twice" wit
   expect_output("- --log --save-every 1h", office, expected)
 }
 
+test "a vault's guest saves to the other vault, and then to the desktop after it" with scenarios {
+  office = """
+    run 4h
+    copies 2
+    job big 1h30m 600MB
+    desktop bob
+      present 1 00:00-24:00
+    desktop tower
+      vault
+    desktop cy
+      present 1 00:00-24:00
+    desktop attic
+      vault
+      present 1 00:00-24:00
+    """
+  expected = """
+    day 1 00:02:41  big starts on tower from 0:00:00 (expected idle 0:02:39, load 0:01:02, save every 1:00:00)
+    day 1 01:04:43  big is saved at 1:00:00 on cy, attic
+    day 1 01:35:43  big has its result
+
+    Finished 1 of 1 job in 1:35:44.
+
+    job   useful   saving   moving     lost  unsaved  stays  finished
+    big  1:30:00  0:02:02  0:01:01  0:00:00  0:00:00      1  day 1 01:35:43
+
+    desktop   useful   saving   moving     lost  unsaved   unused  evictions  typical idle
+    bob      0:00:00  0:00:00  0:00:00  0:00:00  0:00:00  0:00:00          0       unknown
+    tower    1:30:00  0:02:02  0:01:01  0:00:00  0:00:00  0:02:41          0       unknown
+    cy       0:00:00  0:00:00  0:00:00  0:00:00  0:00:00  0:00:00          0       unknown
+    attic    0:00:00  0:00:00  0:00:00  0:00:00  0:00:00  0:00:00          0       unknown
+
+    Guests borrowed 1:33:03 of 1:35:44 idle.
+    That was 96.7% useful, 2.2% saving, 1.1% moving, 0.0% lost, 0.0% unsaved.
+    The network lost 0 and repeated 0 of 3,353 messages.
+
+    """
+  expect_output("- --log --save-every 1h", office, expected)
+}
+
 test "a save goes to the first vault in touch, and one that comes back gets the next"
     with scenarios {
   office = """
