@@ -1,7 +1,11 @@
 import random
 import ./history { Stretch }
 import ./protocol { Piece }
+import ./samples { lease }
 import ./units { day, hour }
+
+// Any desktop that isn't heard from again in this time has fallen silent.
+const long_gap = lease + 3
 
 // This loads in 102 seconds, so it needs 255, and its offer takes one more.
 const large = Job { name: "large", work: 9 * hour, state_bytes: 1_000_000_000 }
@@ -94,7 +98,7 @@ test "an offer is repeated until it's answered, and an evicted job resumes from 
 
 test "a silent host's job moves only when its lease has run out" {
   var matchmaker = matchmaker_for([large])
-  expect orders_in(matchmaker.after(0, [idle(0, hour)]))[0].lease_until == day + 122
+  expect orders_in(matchmaker.after(0, [idle(0, hour)]))[0].lease_until == day + lease
   expect placed(matchmaker.after(120, [idle(1, hour)])).is_empty()
   expect placed(matchmaker.after(130, [])) == [(0, :desktop(1))]
 }
@@ -109,9 +113,10 @@ test "a guest saves to a peer that's in touch, or else to the matchmaker" {
   var matchmaker = matchmaker_for([large])
   expect orders_in(matchmaker.after(0, [idle(2, hour), busy(0), busy(1)]))[0].keepers.of_save(50)
     == [:desktop(0)]
-  expect orders_in(matchmaker.after(125, [busy(1), hosting(2)]))[0].keepers.of_save(50)
+  expect orders_in(matchmaker.after(long_gap, [busy(1), hosting(2)]))[0].keepers.of_save(50)
     == [:desktop(1)]
-  expect orders_in(matchmaker.after(255, [hosting(2)]))[0].keepers.of_save(50) == [:matchmaker]
+  expect orders_in(matchmaker.after(2 * long_gap, [hosting(2)]))[0].keepers.of_save(50)
+    == [:matchmaker]
 }
 
 test "a keeper that's back in touch gets the next save, and not the one that's under way" {
@@ -182,34 +187,34 @@ fn Matchmaker.keepers_after(
 test "a save goes to the next desktops in touch, or to the matchmaker alone if they're too few" {
   var matchmaker = two_copies()
   expect matchmaker.keepers_after(0, [0, 1, 2, 5], idle(3, hour)) == desktops([5, 0])
-  expect matchmaker.keepers_after(125, [1, 2], hosting(3)) == desktops([1, 2])
-  expect matchmaker.keepers_after(255, [2], hosting(3)) == [:matchmaker]
+  expect matchmaker.keepers_after(long_gap, [1, 2], hosting(3)) == desktops([1, 2])
+  expect matchmaker.keepers_after(2 * long_gap, [2], hosting(3)) == [:matchmaker]
 }
 
 test "a silent keeper's copy moves past the save's last keeper, and in the end to the matchmaker" {
   var matchmaker = two_copies()
   saving = Status { ..hosting(3), guest: :saving }
   expect matchmaker.keepers_after(0, [4, 0], idle(3, hour)) == desktops([4, 0])
-  expect matchmaker.keepers_after(125, [5, 0, 1, 2], saving) == desktops([0, 1])
-  expect matchmaker.keepers_after(255, [4, 5, 0, 2], saving) == desktops([0, 2])
-  expect matchmaker.keepers_after(385, [4, 5, 1, 2], saving) == [:matchmaker]
-  expect matchmaker.keepers_after(395, [4, 5, 0, 1, 2], saving) == [:matchmaker]
-  expect matchmaker.keepers_after(405, [], hosting(3)) == desktops([4, 5])
+  expect matchmaker.keepers_after(long_gap, [5, 0, 1, 2], saving) == desktops([0, 1])
+  expect matchmaker.keepers_after(2 * long_gap, [4, 5, 0, 2], saving) == desktops([0, 2])
+  expect matchmaker.keepers_after(3 * long_gap, [4, 5, 1, 2], saving) == [:matchmaker]
+  expect matchmaker.keepers_after(3 * long_gap + 10, [4, 5, 0, 1, 2], saving) == [:matchmaker]
+  expect matchmaker.keepers_after(3 * long_gap + 20, [], hosting(3)) == desktops([4, 5])
 }
 
 test "two keepers that fall silent together are both replaced" {
   var matchmaker = two_copies()
   saving = Status { ..hosting(0), guest: :saving }
   expect matchmaker.keepers_after(0, [1, 3], idle(0, hour)) == desktops([1, 3])
-  expect matchmaker.keepers_after(125, [2, 4, 5], saving) == desktops([4, 5])
+  expect matchmaker.keepers_after(long_gap, [2, 4, 5], saving) == desktops([4, 5])
 }
 
 test "a save goes to the vaults in touch first, and never to its host" {
   var matchmaker = two_copies(vaults: [1, 2, 3, 5])
   expect matchmaker.keepers_after(0, [0, 1, 2, 4, 5], idle(3, hour)) == desktops([1, 2])
-  expect matchmaker.keepers_after(125, [0, 2, 4, 5], hosting(3)) == desktops([2, 5])
-  expect matchmaker.keepers_after(255, [0, 1, 4], hosting(3)) == desktops([1, 4])
-  expect matchmaker.keepers_after(385, [5], hosting(3)) == [:matchmaker]
+  expect matchmaker.keepers_after(long_gap, [0, 2, 4, 5], hosting(3)) == desktops([2, 5])
+  expect matchmaker.keepers_after(2 * long_gap, [0, 1, 4], hosting(3)) == desktops([1, 4])
+  expect matchmaker.keepers_after(3 * long_gap, [5], hosting(3)) == [:matchmaker]
 }
 
 test "a vault that's back in touch gets the next save, and no copy of the one that's under way" {
@@ -217,10 +222,10 @@ test "a vault that's back in touch gets the next save, and no copy of the one th
   saving = Status { ..hosting(3), guest: :saving }
   expect matchmaker.keepers_after(0, [0, 2, 4, 5], idle(3, hour)) == desktops([5, 4])
   expect matchmaker.keepers_after(5, [1], saving) == desktops([5, 4])
-  expect matchmaker.keepers_after(125, [0, 1, 2, 4], saving) == desktops([4, 0])
-  expect matchmaker.keepers_after(255, [0, 1, 2, 5], saving) == desktops([0, 2])
-  expect matchmaker.keepers_after(385, [1, 2, 4, 5], saving) == [:matchmaker]
-  expect matchmaker.keepers_after(395, [], hosting(3)) == desktops([1, 5])
+  expect matchmaker.keepers_after(long_gap, [0, 1, 2, 4], saving) == desktops([4, 0])
+  expect matchmaker.keepers_after(2 * long_gap, [0, 1, 2, 5], saving) == desktops([0, 2])
+  expect matchmaker.keepers_after(3 * long_gap, [1, 2, 4, 5], saving) == [:matchmaker]
+  expect matchmaker.keepers_after(3 * long_gap + 10, [], hosting(3)) == desktops([1, 5])
 }
 
 test "a save that follows another with no report of work between picks its keepers afresh" {
@@ -264,7 +269,7 @@ test "whoever is a vault and whoever falls silent, saves go where a plain model 
     is_saving = round > 0 and rng.chance(0.7)
     under_way = if is_saving { copy keepers } else { [] }
     status = Status { ..hosting(host), guest: if is_saving { :saving } else { :working } }
-    keepers = matchmaker.keepers_after(1 + 125 * round, peers, status)
+    keepers = matchmaker.keepers_after(1 + long_gap * round, peers, status)
     expect Set.of(keepers) == plain_keepers(desktops(order), copies, desktops(peers), under_way)
   }
 }
@@ -336,7 +341,7 @@ test "a load moves only from a silent keeper, and its lease stands until they're
   expect matchmaker.source_after(370, [], loading) is none
 }
 
-// The job is placed on desktop 3, and is overdue after 2 * (102 + 122) seconds.
+// The job is placed on desktop 3, and is overdue after 2 * (102 + lease) seconds.
 fn three_copies_loading() -> Matchmaker {
   var matchmaker = Matchmaker.new(Link {}, 3, :learned, [large], room(6))
   expect matchmaker.source_after(0, [1, 2, 4], idle(3, hour)) == :desktop(1)

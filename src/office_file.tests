@@ -1,3 +1,4 @@
+import ./rooms { schedule }
 import ./units { hour, minute }
 
 const every_kind_of_line = """
@@ -20,10 +21,6 @@ const every_kind_of_line = """
     vault
   """
 
-fn hours(spans: [(Seconds, Seconds)]) -> Schedule {
-  Schedule.of(spans.map(((from, to)) => Period { from, to }))
-}
-
 test "every kind of line is read" {
   office = parse(every_kind_of_line)
   expect office.duration == 2 * day and office.copies == 9
@@ -35,10 +32,10 @@ test "every kind of line is read" {
   ]
 
   evening = 17 * hour + 30 * minute
-  present = hours([(9 * hour, evening), (33 * hour, 36 * hour), (37 * hour, day + evening)])
+  present = schedule([(9 * hour, evening), (33 * hour, 36 * hour), (37 * hour, day + evening)])
   expect office.machines == [
-    Machine { name: "ann", present, unplugged: hours([(23 * hour, 25 * hour)]) },
-    Machine { name: "spare", present: hours([]), unplugged: hours([]), is_vault: true },
+    Machine { name: "ann", present, unplugged: schedule([(23 * hour, 25 * hour)]) },
+    Machine { name: "spare", present: schedule([]), unplugged: schedule([]), is_vault: true },
   ]
 }
 

@@ -3,6 +3,10 @@ import ./policy { SavePlan }
 import ./protocol { Keepers, Offer, Orders, Stored }
 import ./shelf { Checkpoint }
 
+// How long a lease lasts on a perfect network. A desktop that isn't heard from for as long is
+// silent.
+pub const lease = 122
+
 // Offers a job of 10 seconds in 2 pieces, to be saved on desktop 1 after each 4 seconds of work.
 pub const first_orders = Orders {
   offer: Offer {

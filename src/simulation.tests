@@ -1,37 +1,20 @@
 import random
 import ./ledger { Tally }
 import ./link { Link }
-import ./office { Copies, Job, Machine, Period, Schedule }
+import ./office { Copies, Job, Machine, Schedule }
+import ./rooms {
+  flickering_desk, has_resumed_work, machine, office_with, part_of, punctual_desk, repeated, run,
+  schedule, tallies, unsteady_desk, usual_job,
+}
+import ./samples { lease }
 import ./units { day, hour, minute }
-
-fn schedule(spans: [(Int, Int)]) -> Schedule {
-  Schedule.of(spans.map(((from, to)) => Period { from, to }))
-}
-
-fn machine(present: [(Int, Int)] = [], unplugged: [(Int, Int)] = []) -> Machine {
-  Machine { name: "desk", present: schedule(present), unplugged: schedule(unplugged) }
-}
-
-// There's one job, of 1,000 seconds. On the default link its state is 5 pieces.
-fn office_with(machines: [Machine], link: Link = Link {}) -> Office {
-  job = Job { name: "job", work: 1000, state_bytes: 50_000_000 }
-  Office { duration: 5000, link, jobs: [job], machines: copy machines }
-}
-
-fn run(office: Office, policy: SavePolicy = :fixed(300), seed: Int = 1) -> Simulation {
-  var simulation = Simulation.new(office, policy, seed)
-  while not simulation.is_over() { _ = simulation.step() }
-  simulation
-}
-
-fn Simulation.tallies(self) -> List<Tally> { @ledger.stays.map((_, stay) => @ledger.tally(stay)) }
 
 fn Simulation.hosts(self) -> List<Int> { @ledger.stays.map((_, stay) => stay.desktop) }
 
 // A transfer of 5 pieces takes 6 seconds. The run ends a second before the last one is confirmed.
 test "a lone desktop finishes a job, with the matchmaker as its keeper" {
   done = run(office_with([machine()]))
-  expect done.tallies() == [Tally { useful: 1000, moving: 6, saving: 4 * 6 }]
+  expect tallies(done) == [Tally { useful: 1000, moving: 6, saving: 4 * 6 }]
   expect done.ledger.milestones[0].at == 21 + 6 + 1000 + 4 * 6 - 1
 }
 
@@ -39,7 +22,7 @@ test "a lone desktop finishes a job, with the matchmaker as its keeper" {
 test "an evicted job loses only what it hadn't saved, and resumes elsewhere" {
   done = run(office_with([machine(present: [(400, 5000)]), machine()]))
   expect done.hosts() == [0, 1]
-  expect done.tallies() == [
+  expect tallies(done) == [
     Tally { useful: 300, moving: 6, saving: 6, lost: 67 },
     Tally { useful: 700, moving: 6, saving: 3 * 6 },
   ]
@@ -48,7 +31,7 @@ test "an evicted job loses only what it hadn't saved, and resumes elsewhere" {
 // The second save begins at 633.
 test "an eviction in the middle of a save falls back on the older checkpoint" {
   done = run(office_with([machine(present: [(636, 5000)]), machine()]))
-  expect done.tallies()[0] == Tally { useful: 300, moving: 6, saving: 6 + 3, lost: 300 }
+  expect tallies(done)[0] == Tally { useful: 300, moving: 6, saving: 6 + 3, lost: 300 }
   expect done.finished_jobs == 1
 }
 
@@ -61,7 +44,7 @@ test "a job moves on from an unplugged host" {
 test "a job waits for an unplugged peer that has its only checkpoint" {
   done = run(office_with([machine(present: [(400, 500)]), machine(unplugged: [(350, 2000)])]))
   expect done.ledger.milestones[0].at > 2700
-  expect done.tallies().sum(tally => tally.lost) == 67
+  expect tallies(done).sum(tally => tally.lost) == 67
 }
 
 test "a job finishes over a network that loses half of everything" (seed: u8) {
@@ -71,16 +54,16 @@ test "a job finishes over a network that loses half of everything" (seed: u8) {
 }
 
 test "a job that no idle stretch could load is never placed" {
-  breaks = List.filled_by(50, n => (100 * n + 60, 100 * n + 100))
+  breaks = repeated((60, 100), cycle: 100, times: 50)
   done = run(office_with([machine(present: breaks)], Link { bytes_per_second: 500_000 }))
   expect done.hosts().is_empty()
 }
 
 test "once the stretches are learned, a guest saves just before each one ends" {
-  breaks = List.filled_by(12, n => (400 * n + 300, 400 * n + 400))
+  breaks = repeated((300, 400), cycle: 400, times: 12)
   office = office_with([machine(present: breaks), machine(present: [(0, 5000)])])
   learned = run(office, :learned)
-  expect learned.finished_jobs == 1 and learned.tallies()[1..].all(tally => tally.lost <= 3)
+  expect learned.finished_jobs == 1 and tallies(learned)[1..].all(tally => tally.lost <= 3)
   expect run(office, :fixed(300)).ledger.milestones[0].progress == 0
 }
 
@@ -91,7 +74,7 @@ test "a save that's reported after the job has moved on isn't wasted" {
   done = run(office_with([machine(present: [(401, 5000)]), machine()], slow), :fixed(308))
   expect done.ledger.stays.map((_, stay) => (stay.resumed_from, stay.departure))
     == [(0, :evicted), (0, :overtaken), (308, none)]
-  expect done.tallies().all(tally => tally.lost == 0)
+  expect tallies(done).all(tally => tally.lost == 0)
 }
 
 // The mean time that loading took in 40 runs, as a percentage of the load time that was offered.
@@ -101,13 +84,13 @@ fn loading_percentage(link: Link, pieces: Int) -> Int {
   var taken = 0, offered = 0
   for seed in 0..40 {
     var simulation = Simulation.new(office, :learned, seed)
-    while simulation.tallies().all(tally => tally.unsaved == 0) {
+    while tallies(simulation).all(tally => tally.unsaved == 0) {
       for event in simulation.step() {
         if event is :arrived(_, orders) { offered += orders.offer.load_time }
       }
     }
 
-    taken += simulation.tallies().sum(tally => tally.moving)
+    taken += tallies(simulation).sum(tally => tally.moving)
   }
 
   100 * taken / offered
@@ -123,25 +106,29 @@ test "loading takes no longer on average than the offer says, and not far less" 
 
 // The job's state is 500 pieces, and its first keeper is unplugged for 200 seconds in every 400.
 test "a save isn't taken from a steady keeper when an unsteady one comes back" {
-  outages = List.filled_by(25, n => (400 * n + 200, 400 * n + 400))
+  outages = repeated((200, 400), cycle: 400, times: 25)
   machines = [machine(), machine([(0, 10_000)], outages), machine([(0, 10_000)])]
   office = office_with(machines, Link { bytes_per_second: 100_000 })
   expect run(Office { ..office, duration: 10_000 }).finished_jobs == 1
 }
 
-// The outages go on for the whole run, and may be closer together than a save takes.
-fn unsteady_peer(edit rng: random.Rng, duration: Int) -> Machine {
-  cycle = rng.between(200, 900)
-  length = rng.between(1, cycle - 1)
-  first = rng.below(cycle)
-  outages = List.filled_by(duration / cycle, n => (first + cycle * n, first + cycle * n + length))
-  machine(present: [(0, duration)], unplugged: outages)
+// Runs the office, and checks that no save on its first desktop takes longer than this.
+fn run_with_saves_within(longest: Seconds, office: Office, seed: Int) -> Simulation {
+  var simulation = Simulation.new(office, :fixed(300), seed), saving_for = 0
+  while not simulation.is_over() {
+    _ = simulation.step()
+    is_saving = simulation.desktops[0].guest?.activity() == :saving
+    saving_for = if is_saving { saving_for + 1 } else { 0 }
+    expect saving_for <= longest
+  }
+
+  simulation
 }
 
 fn check_saves_end(seed: Int, copies: Copies, has_vaults: Bool = false) {
   var rng = random.new(seed)
   duration = 20_000
-  peers = List.filled_by(rng.between(copies, copies + 2), _ => unsteady_peer(edit rng, duration))
+  peers = List.filled_by(rng.between(copies, copies + 2), _ => unsteady_desk(edit rng, duration))
   link = Link { bytes_per_second: 1000 * rng.between(80, 500), max_delay: rng.between(1, 5) }
   machines = ([machine()] + peers).map(desk => {
     Machine { ..desk, is_vault: has_vaults and rng.chance(0.5) }
@@ -150,20 +137,9 @@ fn check_saves_end(seed: Int, copies: Copies, has_vaults: Bool = false) {
   office = Office { ..office_with(machines, link), duration, copies }
 
   // It takes up to 3 minutes to give a keeper up. The matchmaker is the last one.
-  one_try = link.transfer_time(link.piece_count(office.jobs[0].state_bytes)) + 180
-  var simulation = Simulation.new(office, :fixed(300), seed), saving_for = 0
-  while not simulation.is_over() {
-    _ = simulation.step()
-    saving_for = if simulation.desktops[0].guest?.activity() == :saving {
-      saving_for + 1
-    } else {
-      0
-    }
-
-    expect saving_for <= (peers.size - copies + 2) * one_try
-  }
-
-  expect simulation.finished_jobs == 1
+  one_try = link.transfer_time(link.piece_count(usual_job.state_bytes)) + 3 * minute
+  done = run_with_saves_within((peers.size - copies + 2) * one_try, office, seed)
+  expect done.finished_jobs == 1
 }
 
 test "however its peers are unplugged, a save takes at most one try for each keeper" (seed: u32) {
@@ -178,33 +154,18 @@ test "however often vaults come and go, a save takes at most one try for each ke
   check_saves_end(seed, 1 + seed % 4, has_vaults: true)
 }
 
-// It's plugged in for a part of each cycle, and is unplugged for the rest.
-fn flickering(cycle: Int, plugged_in: Period, duration: Int) -> Machine {
-  outages = List.filled_by(duration / cycle + 2, n => {
-    (cycle * (n - 1) + plugged_in.to, cycle * n + plugged_in.from)
-  })
-
-  machine(present: [(0, duration)], unplugged: outages)
-}
-
-// Any part of a cycle but the whole, and at least `least` seconds of it.
-fn part_of(edit rng: random.Rng, cycle: Int, least: Int) -> Period {
-  from = rng.below(cycle)
-  Period { from, to: from + rng.between(least, max(least, [5, cycle - 1][rng.below(2)])) }
-}
-
 // The host is plugged in for 20 seconds or more of each cycle, which is enough to keep its lease.
 // A peer may be steady, fall silent, or stay in touch without ever being there when the host is.
 test "a save ends, whichever desktops come and go, its host too" (seed: u32) {
   var rng = random.new(seed)
   (duration, cycle, copies) = (40_000, 10 * rng.between(3, 10), Copies(rng.between(1, 3)))
   host_hours = part_of(edit rng, cycle, least: 20)
-  host = Machine { ..flickering(cycle, host_hours, duration), present: schedule([]) }
+  host = Machine { ..flickering_desk(cycle, host_hours, duration), present: schedule([]) }
   peers = List.filled_by(rng.between(copies, copies + 2), _ => {
     peer = match rng.below(4) {
       0 => machine(present: [(0, duration)])
-      1 => unsteady_peer(edit rng, duration)
-      else => flickering(cycle, part_of(edit rng, cycle, least: 1), duration)
+      1 => unsteady_desk(edit rng, duration)
+      else => flickering_desk(cycle, part_of(edit rng, cycle, least: 1), duration)
     }
 
     Machine { ..peer, is_vault: rng.chance(0.3) }
@@ -215,25 +176,18 @@ test "a save ends, whichever desktops come and go, its host too" (seed: u32) {
 
   // Each spare keeper may be tried until it's overdue. Then the matchmaker gets a piece in all but
   // two of the seconds that the host is plugged in.
-  pieces = link.piece_count(office.jobs[0].state_bytes)
-  one_try = 2 * (link.transfer_time(pieces) + 122)
+  pieces = link.piece_count(usual_job.state_bytes)
+  one_try = 2 * (link.transfer_time(pieces) + lease)
   last_try = (pieces.ceil_div(host_hours.to - host_hours.from - 2) + 1) * cycle
-  var simulation = Simulation.new(office, :fixed(300), seed), saving_for = 0
-  while not simulation.is_over() {
-    _ = simulation.step()
-    is_saving = simulation.desktops[0].guest?.activity() == :saving
-    saving_for = if is_saving { saving_for + 1 } else { 0 }
-    expect saving_for <= (peers.size - copies + 1) * one_try + last_try
-  }
-
-  expect simulation.ledger.milestones[0].progress > 0
+  done = run_with_saves_within((peers.size - copies + 1) * one_try + last_try, office, seed)
+  expect done.ledger.milestones[0].progress > 0
 }
 
 // It never falls silent, so each save creeps through to it, unless that takes over 258 seconds.
 test "a save ends though its vault is plugged in for only one second at a time" {
   (duration, cycle) = (10_000, each(2, 10, 30, 120))
   keeper: Address = if cycle == 120 { :matchmaker } else { :desktop(2) }
-  outages = List.filled_by(duration / cycle, n => (cycle * n + 1, cycle * (n + 1)))
+  outages = repeated((1, cycle), cycle, times: duration / cycle)
   vault = Machine { ..machine([(0, duration)], outages), is_vault: true }
   office = Office { ..office_with([machine(), machine([(0, duration)]), vault]), duration }
   var simulation = Simulation.new(office, :fixed(300), 1), saves = List<(Int, List<Address>)>()
@@ -249,7 +203,7 @@ test "a save ends though its vault is plugged in for only one second at a time" 
 // The desktops that the matchmaker has a report from that's less than a lease old.
 fn Simulation.in_touch(self, second: Seconds) -> List<Int> {
   ids = List.filled_by(@desktops.size, id => id)
-  ids.filter(id => @matchmaker.desktops[id].reported_at is some(time) and second - time < 122)
+  ids.filter(id => @matchmaker.desktops[id].reported_at is some(time) and second - time < lease)
 }
 
 // The host is desktop 0. A save's first pieces show on their keepers' shelves a second later.
@@ -257,11 +211,11 @@ test "however soon it follows another, a save begins at the first desktops in to
   var rng = random.new(seed)
   (duration, copies) = (4000, Copies(rng.between(1, 3)))
   peers = List.filled_by(rng.between(copies, copies + 2), _ => {
-    Machine { ..unsteady_peer(edit rng, duration), is_vault: rng.chance(0.5) }
+    Machine { ..unsteady_desk(edit rng, duration), is_vault: rng.chance(0.5) }
   })
 
   link = Link { bytes_per_second: 1000 * rng.between(500, 20_000) }
-  job = Job { ..office_with([]).jobs[0], work: duration }
+  job = Job { ..usual_job, work: duration }
   office = Office { duration, link, copies, jobs: [job], machines: [machine()] + peers }
   order = List.filled_by(peers.size, at => at + 1).sorted_by(id => not peers[id - 1].is_vault)
 
@@ -285,7 +239,7 @@ test "however soon it follows another, a save begins at the first desktops in to
     last_save = guest.progress
 
     // Who's in touch can change during the second in which orders are sent.
-    sent_at = guest.orders.lease_until - 122
+    sent_at = guest.orders.lease_until - lease
     if in_touch[sent_at] != in_touch[sent_at - 1] { continue }
 
     able = order.filter(id => in_touch[sent_at].has(id))
@@ -301,21 +255,14 @@ test "a job isn't placed in a short break that the desktop has only had while un
   present = [(0, 100), (160, 400), (700, 1100), (1160, 1400), (1700, 2100), (2160, 3000)]
   desk = machine(present, unplugged: [(0, 750), (1000, 1750)])
   office = office_with([desk], Link { bytes_per_second: 500_000 })
-  job = Job { ..office.jobs[0], submitted_at: 2000 }
+  job = Job { ..usual_job, submitted_at: 2000 }
   expect run(Office { ..office, duration: 3000, jobs: [job] }).hosts().is_empty()
 }
 
 test "after a long outage, the matchmaker learns the last 100 stretches" {
-  desk = machine(List.filled_by(150, n => (10 * n + 5, 10 * n + 10)), unplugged: [(20, 1600)])
+  desk = machine(repeated((5, 10), cycle: 10, times: 150), unplugged: [(20, 1600)])
   learned = run(office_with([desk])).matchmaker.desktops[0].history.stretches
   expect learned.map(stretch => stretch.start) == List.filled_by(100, n => 500 + 10 * n)
-}
-
-// Its idle stretches are all the same length, so after the first its owner is always on time.
-fn punctual_desk(edit rng: random.Rng, duration: Int) -> Machine {
-  away = rng.between(5, 250)
-  cycle = away + rng.between(10, 50)
-  machine(List.filled_by(duration / cycle + 1, n => (cycle * n + away, cycle * (n + 1))))
 }
 
 // The network loses nothing, and the jobs range from those that fit any stretch to those that fit
@@ -402,7 +349,7 @@ test "a guest that meets a nightly outage has stored some work by then" (seed: u
   set_time_limit(120s)
   var rng = random.new(seed)
   (first, length) = (rng.between(1, 3 * hour), rng.between(3 * minute, hour))
-  outages = List.filled_by(4, night => (first + night * day, first + night * day + length))
+  outages = repeated((first, first + length), cycle: day, times: 4)
   job = Job {
     name: "job",
     work: 9 * day,
@@ -432,32 +379,29 @@ test "however often a load is interrupted, the job resumes" (seed: u32) {
   (trouble_from, duration) = (3000, 30_000)
   plugged_in = rng.between(60, 190)
   cycle = plugged_in + rng.between(1, 500)
-  outages = List.filled_by(duration / cycle, n => {
-    (trouble_from + cycle * n + plugged_in, trouble_from + cycle * (n + 1))
-  })
-
+  first_outage = (trouble_from + plugged_in, trouble_from + cycle)
+  outages = repeated(first_outage, cycle, times: duration / cycle)
   gap = rng.between(2000, duration)
-  visits = List.filled_by(duration / gap, n => (trouble_from + gap * n, trouble_from + gap * n + 9))
+  visits = repeated((trouble_from, trouble_from + 9), cycle: gap, times: duration / gap)
   link = Link { bytes_per_second: 1000 * rng.between(100, 250), max_delay: rng.between(1, 5) }
   office = office_with([machine(visits), machine([(0, duration)], outages)], link)
-  job = Job { ..office.jobs[0], work: duration }
+  job = Job { ..usual_job, work: duration }
   done = run(Office { ..office, duration, jobs: [job] }, :fixed(300), seed)
-  expect done.ledger.stays.any((_, stay) => stay.resumed_from > 0 and stay.working > 0)
+  expect has_resumed_work(done)
 }
 
 // The job is saved to desktops 1 and 2. After its eviction they're plugged in by turns, each for
 // less time than the load of 500 pieces takes.
 test "a load finishes in one stay, though its keepers are never plugged in together" {
-  turns = List.filled_by(20, n => (3000 + 300 * n, 3000 + 300 * (n + 1)))
-  keepers = List.filled_by(2, keeper => {
-    machine([(0, 9000)], turns.filter(((from, _)) => from / 300 % 2 == keeper))
+  keepers = List.filled_by(2, turn => {
+    machine([(0, 9000)], repeated((3000 + 300 * turn, 3300 + 300 * turn), cycle: 600, times: 10))
   })
 
   office = office_with([machine([(3000, 3009)])] + keepers, Link { bytes_per_second: 100_000 })
-  job = Job { ..office.jobs[0], work: 9000 }
+  job = Job { ..usual_job, work: 9000 }
   done = run(Office { ..office, duration: 6000, copies: 2, jobs: [job] })
   expect done.ledger.stays.map((_, stay) => stay.departure) == [:evicted, none]
-  expect done.ledger.stays.any((_, stay) => stay.resumed_from > 0 and stay.working > 0)
+  expect has_resumed_work(done)
 }
 
 // All is steady until the job is evicted. From then on its host and its keepers flicker, and stay
@@ -469,7 +413,7 @@ test "a load ends if one keeper is steady, however its host and the others flick
   hours = List.filled_by(copies + 1, _ => part_of(edit rng, cycle, least: 20))
   steady = rng.between(1, copies)
   machines = List.filled_by(copies + 1, id => {
-    outages = flickering(cycle, hours[id], duration).unplugged.periods
+    outages = flickering_desk(cycle, hours[id], duration).unplugged.periods
     Machine {
       ..machine(present: [if id == 0 { (evicted_at, evicted_at + 9) } else { (0, duration) }]),
       unplugged: Schedule.of(outages.filter(outage => id != steady and outage.from >= evicted_at)),
@@ -477,18 +421,18 @@ test "a load ends if one keeper is steady, however its host and the others flick
   })
 
   link = Link { bytes_per_second: 1000 * rng.between(300, 5000) }
-  job = Job { ..office_with([]).jobs[0], work: duration }
+  job = Job { ..usual_job, work: duration }
   office = Office { duration, link, copies, jobs: [job], machines }
 
   // A move may have to wait a cycle for the host. The steady keeper may be given up too, but by
   // then it has sent a piece in all but two of the seconds that the host was plugged in.
   pieces = link.piece_count(job.state_bytes)
-  overdue = 2 * (link.transfer_time(pieces) + 122)
+  overdue = 2 * (link.transfer_time(pieces) + lease)
   laps = pieces.ceil_div((overdue / cycle - 1) * (hours[0].to - hours[0].from - 2))
   var simulation = Simulation.new(office, :fixed(300), seed)
-  while not simulation.ledger.stays.any((_, stay) => stay.resumed_from > 0 and stay.working > 0) {
+  while not has_resumed_work(simulation) {
     _ = simulation.step()
     expect not simulation.is_over()
-    expect simulation.tallies().all(tally => tally.moving <= laps * copies * (overdue + 2 * cycle))
+    expect tallies(simulation).all(tally => tally.moving <= laps * copies * (overdue + 2 * cycle))
   }
 }

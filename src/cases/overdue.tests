@@ -1,12 +1,13 @@
 // A save or a load that takes too long moves on, though its keeper is still in touch.
 import server/scenarios
 import ../main { expect_output }
+import ../rooms { repeated }
 import ../units { show_length }
 
 // An hour's outages. Each two minutes from the `first` on have one, between these seconds of them.
 fn every_two_minutes(from: Int, to: Int, first: Int = 0) -> Text {
-  spans = List.filled_by(30, n => "{show_length(120 * n + from)}-{show_length(120 * n + to)}")
-  spans[first..].join(" ")
+  spans = repeated((from, to), cycle: 120, times: 30)[first..]
+  spans.map(span => "{show_length(span.0)}-{show_length(span.1)}").join(" ")
 }
 
 test "a save ends though its host and its vault are plugged in by turns" with scenarios {
