@@ -143,7 +143,7 @@ fn Desktop.is_still_good(self, now: Seconds, orders: Orders) -> Bool {
   offer = orders.offer
   needed = time_needed(offer.load_time, work_left: offer.work - orders.newest.checkpoint.progress)
   @idle_since == offer.idle_since
-    and now + needed <= orders.expected_until()
+    and needed <= orders.idle_time_left(now)
     and now < orders.lease_until
 }
 

@@ -119,7 +119,7 @@ fn orders_to_load(newest: Stored, attempt: Attempt, idle_since: Seconds) -> Orde
       expected_until: 9999,
     },
     newest,
-    plan: SavePlan { interval: 9999, last_call: none },
+    plan: SavePlan { interval: 9999, last_save: none },
   }
 }
 

@@ -90,9 +90,9 @@ pub spec fn Guest.avoids(self, host: Address) -> Bool {
 // Whether its last save has fallen due, and there's still time for its work and its result.
 spec fn Guest.can_just_finish(self, now: Seconds) -> Bool {
   offer = @orders.offer
-  @orders.plan.last_call is some(last_call)
-    and last_call.at <= now
-    and 0 < offer.work - @progress <= last_call.expected_end - offer.load_time - now
+  @orders.plan.last_save is some(last_save)
+    and last_save.at <= now
+    and 0 < offer.work - @progress <= last_save.expected_end - offer.load_time - now
 }
 
 pub fn Guest.activity(self) -> Activity {
@@ -201,7 +201,7 @@ pub fn Guest.spend_second(edit self, now: Seconds, host: Address, edit output: O
     }
   }
 
-  // After the last call, a guest that can finish in time works on.
+  // Once its last save has fallen due, a guest that can finish in time works on.
   claim if old @phase is :working and (old self).can_just_finish(now) { result is :working }
 
   // No unconfirmed copy is left going to a desktop once it's overdue.
@@ -235,10 +235,10 @@ fn Guest.is_save_due(self, now: Seconds) -> Bool {
   work_left = @orders.offer.work - @progress
   if work_left == 0 { return true }
 
-  if @orders.plan.last_call is some(last_call) and last_call.at <= now {
+  if @orders.plan.last_save is some(last_save) and last_save.at <= now {
     // Any other save would take the time that the result needs.
-    if now + work_left + @orders.offer.load_time <= last_call.expected_end { return false }
-    if @working_since < last_call.at { return true }
+    if now + work_left + @orders.offer.load_time <= last_save.expected_end { return false }
+    if @working_since < last_save.at { return true }
   }
 
   @progress - @saved_progress >= @orders.plan.interval

@@ -1,4 +1,4 @@
-import ./policy { LastCall, SavePlan }
+import ./policy { LastSave, SavePlan }
 import ./protocol { Keepers, Message, Save, Stored }
 import ./samples { first_orders }
 
@@ -52,25 +52,25 @@ test "a guest resumes from its checkpoint" {
   expect rig.sent[0].to == :desktop(1)
 }
 
-// At the last call, the guest has 7 seconds of work left, and its load time is 4.
+// When its last save falls due, the guest has 7 seconds of work left, and its load time is 4.
 fn orders_until(expected_end: Seconds, interval: Seconds) -> Orders {
   Orders {
     ..first_orders,
-    plan: SavePlan { interval, last_call: LastCall { at: 5, expected_end } },
+    plan: SavePlan { interval, last_save: LastSave { at: 5, expected_end } },
   }
 }
 
-test "the last call brings one extra save" {
+test "the last save is an extra one" {
   var rig = rig_for(orders_until(15, interval: 99))
   expect rig.run(99) == "mmwwwsswwwwwwwss"
 }
 
-test "from the last call on, a guest that can just finish makes no save but its final one" {
+test "once its last save is due, a guest that can just finish makes none but its final one" {
   var rig = rig_for(orders_until(16, interval: each(3, 4, 99)))
   expect rig.run(99) == "mmwwwwwwwwwwss"
 }
 
-test "a guest that can finish still saves as usual before the last call" {
+test "a guest that can finish still saves as usual before its last save is due" {
   var rig = rig_for(orders_until(99, interval: 2))
   expect rig.run(99) == "mmwwsswwwwwwwwss"
 }

@@ -26,8 +26,13 @@ pub fn History.learn(edit self, stretch: Stretch) {
   @stretches.push(stretch)
 }
 
-// Whether it's right to expect that an idle stretch which began at `start` will end at `until`.
-pub spec fn is_expected_end(past: [Stretch], start: Seconds, now: Seconds, until: Seconds) -> Bool {
+// Whether it's right to expect an owner who left at `start` back at `until`. Outages don't count.
+pub spec fn is_expected_return(
+  past: [Stretch],
+  start: Seconds,
+  now: Seconds,
+  until: Seconds,
+) -> Bool {
   opaque
   longer = past.filter(stretch => stretch.length > now - start)
   alike = longer.filter(stretch => is_within_an_hour(stretch.start, start))
@@ -47,12 +52,12 @@ spec fn is_median(length: Seconds, stretches: [Stretch]) -> Bool {
     and 2 * stretches.count(stretch => stretch.length > length) <= stretches.size
 }
 
-// Returns how much longer a desktop that's been idle since `start` can be expected to stay so.
+// Returns how much longer an owner who left at `start` can be expected to stay away.
 //
 // Only stretches that lasted longer than this one has so far say anything about it. The best
 // guides are those that began at about the same time of day, which tells lunch from the night.
 pub fn History.expected_remaining(self, start: Seconds, now: Seconds) -> Seconds {
-  claim is_expected_end(@stretches, start, now, now + result)
+  claim is_expected_return(@stretches, start, now, now + result)
 
   // It never hopes for a stretch that this desktop hasn't had, beyond as long again.
   claim result == now - start

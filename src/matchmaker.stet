@@ -1,7 +1,7 @@
 // The rules of the one node that's always on. It knows a desktop only from that desktop's reports.
 part matchmaker_terms
 
-import ./history { History, Stretch, is_expected_end }
+import ./history { History, Stretch, is_expected_return }
 import ./link { Link }
 import ./office { Copies, Job }
 import ./policy { Candidate, DesktopId, SavePolicy, choose_desktop, time_needed }
@@ -14,9 +14,9 @@ import ./shelf { Attempt, Checkpoint, JobId, Shelf }
 import ./silences { Silences, is_next_outage }
 import ./units { Seconds }
 
-// A desktop is given up for silent after the time that this many heartbeats should take to get
-// there and back.
-const heartbeats_of_patience = 12
+// A lease lasts for the time that this many heartbeats should take to get there and back. A desktop
+// that isn't heard from for as long is silent.
+const heartbeats_per_lease = 12
 
 pub type JobRecord { pub readonly job: Job, pub readonly newest: Counted, is_placed: Bool = false }
 
@@ -122,7 +122,13 @@ pub fn JobRecord.needs(self, link: Link) -> Seconds {
 
 // How much longer the idle stretch should last, until the owner comes or the desktop is unplugged.
 fn DesktopRecord.expected_idle(self, idle_since: Seconds, now: Seconds) -> Seconds {
-  claim is_expected_idle_end(@history.stretches, @silences.dates, idle_since, now, now + result)
+  claim is_expected_return_or_outage(
+    @history.stretches,
+    @silences.dates,
+    idle_since,
+    now,
+    now + result,
+  )
 
   expected = @history.expected_remaining(idle_since, now)
   outage = @silences.next_outage(now) else return expected
@@ -352,7 +358,7 @@ fn Matchmaker.place(edit self, now: Seconds, id: JobId, host: Candidate, edit ou
     work: @jobs[id].job.work,
     pieces,
     load_time,
-    overdue_after: 2 * (load_time + patience(@link)),
+    overdue_after: 2 * (load_time + lease_length(@link)),
     idle_since: host.idle_since,
     expected_until: now + host.expected,
   }
@@ -376,7 +382,7 @@ fn Matchmaker.send_orders(
   loading_from = if report?.guest == :moving { earlier?.source } else { none }
   saving = if report?.guest == :saving { report?.progress } else { none }
 
-  lease_until = now + patience(@link)
+  lease_until = now + lease_length(@link)
   newest = @jobs[offer.job].newest
   holder = @choose_source(now, host, newest, loading_from, offer.overdue_after)
   source = if earlier is some(was) and was.source.keeper == holder {
@@ -500,8 +506,8 @@ fn Matchmaker.can_reach(self, now: Seconds, counted: Counted) -> Bool {
 fn Matchmaker.is_in_touch(self, now: Seconds, node: Address) -> Bool {
   match node {
     :matchmaker => true
-    :desktop(id) => @desktops[id].reported_at is some(time) and now - time < patience(@link)
+    :desktop(id) => @desktops[id].reported_at is some(time) and now - time < lease_length(@link)
   }
 }
 
-fn patience(link: Link) -> Seconds { link.transfer_time(heartbeats_of_patience * heartbeat) }
+fn lease_length(link: Link) -> Seconds { link.transfer_time(heartbeats_per_lease * heartbeat) }

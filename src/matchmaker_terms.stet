@@ -3,7 +3,7 @@ part of matchmaker
 
 // Whether an idle stretch should end at `until`, which is the owner's expected return or the next
 // expected outage, whichever is sooner.
-pub spec fn is_expected_idle_end(
+pub spec fn is_expected_return_or_outage(
   stretches: [Stretch],
   silences: [Seconds],
   start: Seconds,
@@ -12,7 +12,7 @@ pub spec fn is_expected_idle_end(
 ) -> Bool {
   opaque
   any away: Seconds, outage: Seconds? {
-    is_expected_end(stretches, start, now, now + away)
+    is_expected_return(stretches, start, now, now + away)
       and is_next_outage(silences, now, outage)
       and until == if outage is some(time) and time < now + away { time } else { now + away }
   }
@@ -31,7 +31,7 @@ pub spec fn is_fair(
     and (offer.pieces - 1) * link.bytes_per_second < job.state_bytes
     and job.state_bytes <= offer.pieces * link.bytes_per_second
     and link.has_time_for(offer.pieces, offer.load_time)
-    and is_expected_idle_end(
+    and is_expected_return_or_outage(
       host.history.stretches, host.silences.dates, offer.idle_since, now, offer.expected_until,
     )
     and offer.leaves_time(now + link.max_delay, record.newest.checkpoint.progress)
@@ -163,7 +163,7 @@ spec fn Matchmaker.is_free(self, candidate: Candidate, now: Seconds) -> Bool {
   desktop = @desktops.get(candidate.desktop) else return false
   desktop.placement is none
     and desktop.idle_since == candidate.idle_since
-    and is_expected_idle_end(
+    and is_expected_return_or_outage(
       desktop.history.stretches,
       desktop.silences.dates,
       candidate.idle_since,
@@ -224,7 +224,7 @@ pub spec fn Matchmaker.grants_soundly(
 // Whether no lease was granted after `now`, so that a renewal can't shorten one.
 pub spec fn Matchmaker.is_not_ahead_of(self, now: Seconds) -> Bool {
   every desktop in @desktops {
-    if desktop.placement is some(placement) { placement.lease_until <= now + patience(@link) }
+    if desktop.placement is some(placement) { placement.lease_until <= now + lease_length(@link) }
   }
 }
 
@@ -256,11 +256,12 @@ spec fn Matchmaker.is_past(self, host: DesktopId, saving_to: [Address], rank: In
 spec fn Matchmaker.has_fresh_report(self, now: Seconds, node: Address) -> Bool {
   node is :desktop(id)
     and @desktops.get(id)?.reported_at is some(time)
-    and now - time < patience(@link)
+    and now - time < lease_length(@link)
 }
 
-// Whether this is a peer in touch that has a copy of the save, or that a copy may move on to. A
-// copy never moves back, which is why a save ends.
+// Whether this is another desktop in touch that has a copy of the save, or that a copy may move on
+// to. A copy never moves back, so silent keepers can't start a save over for ever. It's the guest
+// that gives up a keeper that stays in touch but is too slow, when its copy is overdue.
 spec fn Matchmaker.may_keep(
   self,
   now: Seconds,

@@ -33,21 +33,21 @@ pub type SavePolicy = learned | fixed(Length)
 
 pub data SavePlan {
   interval: Seconds,  // Save after this much work.
-  last_call: LastCall?,
+  last_save: LastSave?,
 }
 
 // One more save falls due at this time, to be done before the idle stretch is expected to end.
-pub data LastCall { at: Seconds, expected_end: Seconds }
+pub data LastSave { at: Seconds, expected_end: Seconds }
 
 // Plans the saves of a guest whose host should stay idle for `expected` more.
 pub fn SavePolicy.plan(self, now: Seconds, expected: Seconds, save_time: Seconds) -> SavePlan {
   require expected >= 0, save_time >= 1
 
   match self {
-    :fixed(interval) => SavePlan { interval, last_call: none }
+    :fixed(interval) => SavePlan { interval, last_save: none }
     :learned => SavePlan {
       interval: save_interval(expected, save_time),
-      last_call: LastCall {
+      last_save: LastSave {
         at: now + expected - save_time - save_time / 4,  // A quarter more allows for bad luck.
         expected_end: now + expected,
       },

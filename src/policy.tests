@@ -28,11 +28,11 @@ test "a guest works at least as long as it takes to save" {
 }
 
 test "the last save ends before the owner is expected" {
-  expect SavePolicy.learned.plan(1000, hour, 200).last_call
-    == LastCall { at: 1000 + hour - 250, expected_end: 1000 + hour }
+  expect SavePolicy.learned.plan(1000, hour, 200).last_save
+    == LastSave { at: 1000 + hour - 250, expected_end: 1000 + hour }
 }
 
-expect SavePolicy.fixed(600).plan(0, hour, 200) == SavePlan { interval: 600, last_call: none }
+expect SavePolicy.fixed(600).plan(0, hour, 200) == SavePlan { interval: 600, last_save: none }
 
 test "the longest times don't overflow" {
   longest = max_days * day

@@ -46,13 +46,14 @@ pub data Offer {
   work: Seconds,
   pieces: PieceCount,
   load_time: Seconds,
-  overdue_after: Seconds,  // How long a load, or one copy of a save, may take.
-  idle_since: Seconds,     // This names the idle stretch that the matchmaker had in mind.
-  expected_until: Seconds,
+  overdue_after: Seconds,   // How long a load, or one copy of a save, may take.
+  idle_since: Seconds,      // This names the idle stretch that the matchmaker had in mind.
+  expected_until: Seconds,  // When that stretch was expected to end, as of the placement.
 }
 
-// Whether a guest that starts then, from that much progress, can load, work and save before its
-// owner is expected. The work is all that's left, or else half a load time, rounded down.
+// Whether a guest that starts then, from that much progress, can load, work and save before the
+// expected end, which is the owner's return or an outage. The work is all that's left, or else half
+// a load time, rounded down.
 pub spec fn Offer.leaves_time(self, start: Seconds, progress: Seconds) -> Bool {
   to_work = (@expected_until - @load_time) - (start + @load_time)
   progress + to_work >= @work or 2 * to_work + 1 >= @load_time
@@ -110,10 +111,11 @@ pub data Orders {
   lease_until: Seconds,          // From this second on, the job may be placed somewhere else.
 }
 
-// An offer is repeated as it was made, though an outage may have come to be expected since.
-pub fn Orders.expected_until(self) -> Seconds {
-  outage = @next_outage else return @offer.expected_until
-  min(@offer.expected_until, outage)
+// An offer is repeated as it was made, so an outage that has come to be expected since may leave
+// less time than the offer says.
+pub fn Orders.idle_time_left(self, now: Seconds) -> Seconds {
+  outage = @next_outage else return @offer.expected_until - now
+  min(@offer.expected_until, outage) - now
 }
 
 pub table Departure | text: Str {

@@ -24,6 +24,6 @@ pub const first_orders = Orders {
     holder: :matchmaker,
   },
   keepers: Keepers { fresh: [:desktop(1)] },
-  plan: SavePlan { interval: 4, last_call: none },
+  plan: SavePlan { interval: 4, last_save: none },
   lease_until: 100,
 }

@@ -100,14 +100,14 @@ test "however soon it follows another, a save begins at the first desktops in to
   order = List.filled_by(peers.size, at => at + 1).sorted_by(id => not peers[id - 1].is_vault)
 
   var simulation = Simulation.new(office, :fixed(rng.between(1, 15)), seed)
-  var in_touch = List<List<Int>>(), last_save = 0, due_at: List<Int>? = none, checked = 0
+  var in_touch = List<List<Int>>(), latest_progress = 0, due_at: List<Int>? = none, checked = 0
   while not simulation.is_over() {
     second = simulation.now
     _ = simulation.step()
     in_touch.push(simulation.in_touch(second))
     if due_at.take() is some(keepers) {
       reached = order.filter(id => {
-        simulation.desktops[id].shelf.partial.any((kept, _) => kept.progress == last_save)
+        simulation.desktops[id].shelf.partial.any((kept, _) => kept.progress == latest_progress)
       })
 
       expect reached == keepers.filter(id => not office.machines[id].unplugged.covers(second))
@@ -115,8 +115,8 @@ test "however soon it follows another, a save begins at the first desktops in to
     }
 
     guest = simulation.desktops[0].guest else continue
-    if guest.activity() is not :saving or guest.progress == last_save { continue }
-    last_save = guest.progress
+    if guest.activity() is not :saving or guest.progress == latest_progress { continue }
+    latest_progress = guest.progress
 
     // Who's in touch can change during the second in which orders are sent.
     sent_at = guest.orders.lease_until - lease
