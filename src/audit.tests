@@ -88,15 +88,15 @@ fn check_checkpoints(world: Simulation, before: [(Checkpoint, Address)]) {
       or (not keepers.has(:matchmaker) and Set.of(keepers).size == world.office.copies)
   }
 
-  for (checkpoint, holder) in copies {
+  for (checkpoint, node) in copies {
     if world.ledger.stays.get(checkpoint.attempt) is some(stay) {
-      expect holder != :desktop(stay.desktop)
+      expect node != :desktop(stay.desktop)
       expect checkpoint.progress <= stay.resumed_from + stay.working
     }
   }
 
-  for (gone, holder) in before {
-    expect copies.has((gone, holder)) or copies.any(((kept, _)) => {
+  for (gone, node) in before {
+    expect copies.has((gone, node)) or copies.any(((kept, _)) => {
       kept.job == gone.job and kept.progress > gone.progress and is_safe(kept, copies, world.office)
     })
   }
@@ -168,7 +168,7 @@ fn check_arrivals(world: Simulation, second: Int, events: [Event], offers: Map<I
     expect world.desktops[id].idle_since == offer.idle_since
     expect second >= job.submitted_at
     time_left = offer.expected_until - second
-    expect time_left >= needed(offer, orders.newest.checkpoint.progress)
+    expect time_left >= needed(offer, orders.newest.progress)
     expect time_left * world.office.link.bytes_per_second > 2 * job.state_bytes
   }
 }
@@ -327,21 +327,21 @@ test "the audited offices with two copies move loads, and leave copies on other 
   set_time_limit(120s)
   var moved_loads = 0, spare_copies = 0
   for seed in 0..200 {
-    var rng = random.new(seed), sources = Map<Int, Address>()
+    var rng = random.new(seed), loading_from = Map<Int, Address>()
     var world = Simulation.new(troubled_office(edit rng, 2).office, :learned, seed)
     while not world.is_over() {
       _ = world.step()
       for desktop in world.desktops {
         guest = desktop.guest else continue
-        named = guest.orders.newest
-        if guest.unfinished_load()?.checkpoint != named.checkpoint { continue }
-        earlier = sources.put(guest.orders.offer.attempt, named.holder) else continue
-        moved_loads += Int(earlier != named.holder)
+        orders = guest.orders
+        if guest.unfinished_load()?.checkpoint != orders.newest { continue }
+        earlier = loading_from.put(orders.offer.attempt, orders.load_from) else continue
+        moved_loads += Int(earlier != orders.load_from)
       }
 
-      spare_copies += complete_copies(world).count(((checkpoint, holder)) => {
+      spare_copies += complete_copies(world).count(((checkpoint, node)) => {
         newest = world.matchmaker.jobs[checkpoint.job].newest
-        checkpoint == newest.checkpoint and not newest.keepers.has(holder)
+        checkpoint == newest.checkpoint and not newest.keepers.has(node)
       })
     }
   }

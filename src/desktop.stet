@@ -141,7 +141,7 @@ fn Desktop.hear(edit self, now: Seconds, letter: Letter, edit output: Output) {
 // The matchmaker may have acted on old news, and its offer may have been held up.
 fn Desktop.is_still_good(self, now: Seconds, orders: Orders) -> Bool {
   offer = orders.offer
-  needed = time_needed(offer.load_time, work_left: offer.work - orders.newest.checkpoint.progress)
+  needed = time_needed(offer.load_time, work_left: offer.work - orders.newest.progress)
   @idle_since == offer.idle_since
     and needed <= orders.idle_time_left(now)
     and now < orders.lease_until
@@ -162,8 +162,7 @@ fn Desktop.report(edit self, now: Seconds, edit output: Output) {
     idle_since: @idle_since,
     stretches: @history.stretches,
     last_attempt: @last_attempt,
-    guest: @guest?.activity(),
-    progress: @guest?.progress,
+    guest: @guest?.status(),
     complete: @shelf.complete,
     partial: @shelf.partial.keys(),
   }

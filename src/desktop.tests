@@ -1,6 +1,6 @@
 import random
 import ./policy { SavePlan }
-import ./protocol { Address, Event, Message, Piece, Stored }
+import ./protocol { Address, Event, Message, Piece }
 import ./samples { first_orders }
 import ./shelf { Checkpoint }
 
@@ -65,7 +65,7 @@ test "an offer is refused while the owner is present, and in a later idle stretc
 test "an offer is refused once too little of the expected stretch is left" {
   (progress, last_chance) = each((0, 40), (9, 41))
   var orders = first_orders
-  orders.newest.checkpoint.progress = progress
+  orders.newest.progress = progress
 
   var in_time = idle_from_the_start(), too_late = idle_from_the_start()
   expect in_time.live(last_chance, [:orders(orders)]).activity == :moving
@@ -106,13 +106,13 @@ fn random_checkpoint(edit rng: random.Rng) -> Checkpoint {
 fn random_keeper(edit rng: random.Rng) -> Address { :desktop(rng.between(1, 3)) }
 
 // These are for a guest that never gets as far as saving.
-fn orders_to_load(newest: Stored, attempt: Attempt, idle_since: Seconds) -> Orders {
+fn orders_to_load(newest: Checkpoint, attempt: Attempt, idle_since: Seconds) -> Orders {
   Orders {
     ..first_orders,
     offer: Offer {
       ..first_orders.offer,
       attempt,
-      job: newest.checkpoint.job,
+      job: newest.job,
       work: 9999,
       pieces: pieces_in_a_state,
       idle_since,
@@ -129,24 +129,20 @@ fn random_message(edit rng: random.Rng, desktop: Desktop, now: Seconds) -> Messa
   checkpoint = random_checkpoint(edit rng)
   piece = Piece { checkpoint, index: rng.below(pieces_in_a_state), count: pieces_in_a_state }
   lease_until = now + rng.below(30)
-  holder = random_keeper(edit rng)
+  load_from = random_keeper(edit rng)
   guest = desktop.guest else {
     if rng.chance(0.5) { return [Message.fetch(piece), :fetched(piece)][rng.below(2)] }
-    orders = orders_to_load(
-      Stored { checkpoint, holder },
-      desktop.last_attempt + 1,
-      desktop.idle_since else 0,
-    )
-    return :orders(Orders { ..orders, lease_until })
+    orders = orders_to_load(checkpoint, desktop.last_attempt + 1, desktop.idle_since else 0)
+    return :orders(Orders { ..orders, load_from, lease_until })
   }
 
-  newest = Stored { checkpoint: Checkpoint { ..checkpoint, job: guest.orders.offer.job }, holder }
+  newest = Checkpoint { ..checkpoint, job: guest.orders.offer.job }
 
   match rng.below(10) {
-    0 => :orders(Orders { ..guest.orders, newest, lease_until })
+    0 => :orders(Orders { ..guest.orders, newest, load_from, lease_until })
     1 => :fetch(piece)
     2..=5 => :fetched(piece)
-    else => :fetched(Piece { ..piece, checkpoint: guest.orders.newest.checkpoint })
+    else => :fetched(Piece { ..piece, checkpoint: guest.orders.newest })
   }
 }
 
@@ -171,7 +167,7 @@ fn Loads.watch(edit self, message: Message, events: [Event]) {
   for event in events {
     @under_way = none
     :arrived(_, orders) = event else continue
-    checkpoint = orders.newest.checkpoint
+    checkpoint = orders.newest
     @reached.retain(each => each.checkpoint == checkpoint or each.checkpoint.job != checkpoint.job)
     @under_way = checkpoint
   }
@@ -192,8 +188,8 @@ test "a job works just when one whole checkpoint has come, and fetches no kept p
         expect piece.checkpoint == loads.under_way and not loads.reached.has(piece)
 
         // It asks the keeper that its latest orders name, if they're for this checkpoint.
-        named = desktop.guest?.orders.newest else panic("only a guest fetches")
-        expect named.checkpoint != piece.checkpoint or letter.to == named.holder
+        orders = desktop.guest?.orders else panic("only a guest fetches")
+        expect orders.newest != piece.checkpoint or letter.to == orders.load_from
       } else {
         expect letter.message is :status(status) and (status.complete + status.partial).is_empty()
       }

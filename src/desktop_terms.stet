@@ -58,9 +58,7 @@ spec fn completes(inbox: [Letter], load: Load) -> Bool {
 
 spec fn offers_another(inbox: [Letter], job: JobId, checkpoint: Checkpoint) -> Bool {
   any letter in inbox {
-    letter.message is :orders(orders)
-      and orders.offer.job == job
-      and orders.newest.checkpoint != checkpoint
+    letter.message is :orders(orders) and orders.offer.job == job and orders.newest != checkpoint
   }
 }
 
@@ -113,7 +111,7 @@ pub spec fn Desktop.saves_elsewhere(self) -> Bool {
 
 pub spec fn name_other_keepers(inbox: [Letter], host: DesktopId) -> Bool {
   every letter in inbox {
-    if letter.message is :orders(orders) { not orders.keepers.has(:desktop(host)) }
+    if letter.message is :orders(orders) { not orders.save_to.has(:desktop(host)) }
   }
 }
 

@@ -1,12 +1,12 @@
 // One attempt at a job on a borrowed desktop. It loads, and then works and saves by turns.
 import ./pieces { Pieces }
-import ./protocol { Activity, Address, Departure, Letter, Orders, Output, Piece }
+import ./protocol { Activity, Address, Departure, GuestStatus, Letter, Orders, Output, Piece }
 import ./shelf { Checkpoint }
 import ./units { Seconds }
 
 type Transfer {
   checkpoint: Checkpoint,
-  peer: Address,
+  keeper: Address,
   pieces: Pieces,
   started_at: Seconds? = none,  // This is none for a load.
 }
@@ -59,13 +59,13 @@ pub fn Guest.new(orders: Orders, take kept: Load? = none) -> Guest {
   require if kept is some(load) { load.pieces.arrived.size == orders.offer.pieces }
 
   // It begins with just the pieces that were kept of the checkpoint that it's told to load.
-  claim result.unfinished_load()?.checkpoint == orders.newest.checkpoint
+  claim result.unfinished_load()?.checkpoint == orders.newest
   claim every index: Int {
-    holds_piece(result.unfinished_load(), orders.newest.checkpoint, index)
-      == holds_piece(old kept, orders.newest.checkpoint, index)
+    holds_piece(result.unfinished_load(), orders.newest, index)
+      == holds_piece(old kept, orders.newest, index)
   }
 
-  checkpoint = orders.newest.checkpoint
+  checkpoint = orders.newest
   pieces = match take kept {
     some(load) if load.checkpoint == checkpoint => load.pieces
     else => Pieces.new(orders.offer.pieces)
@@ -75,15 +75,15 @@ pub fn Guest.new(orders: Orders, take kept: Load? = none) -> Guest {
     orders,
     progress: checkpoint.progress,
     saved_progress: checkpoint.progress,
-    phase: :loading(Transfer { checkpoint, peer: orders.newest.holder, pieces }),
+    phase: :loading(Transfer { checkpoint, keeper: orders.load_from, pieces }),
   }
 }
 
 // Whether neither the save that's under way nor the next one would go to this node.
 pub spec fn Guest.avoids(self, host: Address) -> Bool {
-  not @orders.keepers.has(host)
+  not @orders.save_to.has(host)
     and if @phase is :saving(copies) {
-      every transfer in copies { transfer.peer != host }
+      every transfer in copies { transfer.keeper != host }
     }
 }
 
@@ -103,6 +103,10 @@ pub fn Guest.activity(self) -> Activity {
   }
 }
 
+pub fn Guest.status(self) -> GuestStatus {
+  GuestStatus { activity: @activity(), progress: @progress }
+}
+
 pub fn Guest.unfinished_load(self) -> Load? {
   :loading(transfer) = @phase else return none
   Load { checkpoint: transfer.checkpoint, pieces: transfer.pieces }
@@ -117,7 +121,7 @@ pub fn Guest.hear(edit self, now: Seconds, letter: Letter) {
 
   // A save goes to no desktop that its orders didn't name.
   claim every id: Int {
-    if (old self).avoids(:desktop(id)) and not @orders.keepers.has(:desktop(id)) {
+    if (old self).avoids(:desktop(id)) and not @orders.save_to.has(:desktop(id)) {
       @avoids(:desktop(id))
     }
   }
@@ -131,11 +135,11 @@ pub fn Guest.hear(edit self, now: Seconds, letter: Letter) {
 
   // Saving ends only when every keeper has confirmed every piece, or on word that the work counts.
   claim if old @phase is :saving(had) and @phase is not :saving(_) {
-    (letter.message is :orders(orders) and orders.newest.checkpoint.progress == @progress)
+    (letter.message is :orders(orders) and orders.newest.progress == @progress)
       or (letter.message is :stored(piece) and every transfer in had {
         every at in 0..transfer.pieces.arrived.size {
           transfer.pieces.arrived[at]
-            or (letter.from == transfer.peer
+            or (letter.from == transfer.keeper
               and at == piece.index
               and piece.checkpoint == transfer.checkpoint)
         }
@@ -149,7 +153,7 @@ pub fn Guest.hear(edit self, now: Seconds, letter: Letter) {
       if transfer.pieces.is_complete() { @get_to_work(now) }
     }
     :stored(piece) => if edit @phase is :saving(copies) {
-      if edit copies.first_where(each => each.peer == letter.from) is some(transfer) {
+      if edit copies.first_where(each => each.keeper == letter.from) is some(transfer) {
         transfer.confirm(piece)
       }
 
@@ -164,13 +168,13 @@ fn Guest.follow(edit self, now: Seconds, orders: Orders) {
   if orders.offer != @orders.offer or orders.lease_until <= @orders.lease_until { return }
 
   @orders = orders
-  if edit @phase is :loading(transfer) and transfer.checkpoint == orders.newest.checkpoint {
-    transfer.peer = orders.newest.holder
+  if edit @phase is :loading(transfer) and transfer.checkpoint == orders.newest {
+    transfer.keeper = orders.load_from
   }
 
   if @phase is not :saving(_) { return }
 
-  if orders.newest.checkpoint.progress == @progress {
+  if orders.newest.progress == @progress {
     @get_to_work(now)  // The save got through, and only its confirmations didn't.
   } else {
     @direct_save(now)
@@ -184,7 +188,7 @@ pub fn Guest.reason_to_leave(self, now: Seconds) -> Departure? {
   if now >= @orders.lease_until { return :lease_expired }
 
   // An earlier attempt's save was reported late. What this one began from may be discarded.
-  if @orders.newest.checkpoint.progress > @progress { return :overtaken }
+  if @orders.newest.progress > @progress { return :overtaken }
   none
 }
 
@@ -207,7 +211,7 @@ pub fn Guest.spend_second(edit self, now: Seconds, host: Address, edit output: O
   // No unconfirmed copy is left going to a desktop once it's overdue.
   claim if @phase is :saving(copies) {
     every transfer in copies {
-      transfer.peer is :matchmaker
+      transfer.keeper is :matchmaker
         or transfer.pieces.is_complete()
         or (transfer.started_at is some(start) and now - start < @orders.offer.overdue_after)
     }
@@ -220,11 +224,11 @@ pub fn Guest.spend_second(edit self, now: Seconds, host: Address, edit output: O
   }
 
   match edit @phase {
-    :loading(transfer) => output.send(host, transfer.peer, :fetch(transfer.next_piece()))
+    :loading(transfer) => output.send(host, transfer.keeper, :fetch(transfer.next_piece()))
     :working => @progress += 1
     :saving(copies) => for edit transfer in copies {
       if transfer.pieces.is_complete() { continue }
-      output.send(host, transfer.peer, :store(transfer.next_piece()))
+      output.send(host, transfer.keeper, :store(transfer.next_piece()))
     }
   }
 
@@ -256,21 +260,26 @@ fn Guest.has_overdue_copy(self, now: Seconds) -> Bool {
 // save, since a host that keeps its lease can reach the matchmaker.
 fn Guest.destinations(self) -> List<Address> {
   if @progress == @orders.offer.work or @is_save_overdue { return [:matchmaker] }
-  @orders.keepers.of_save(@progress)
+  @orders.save_to.of_save(@progress)
 }
 
 // Saves to just the destinations. A copy that's already going to one of them carries on.
 fn Guest.direct_save(edit self, now: Seconds) {
   offer = @orders.offer
   checkpoint = Checkpoint { job: offer.job, progress: @progress, attempt: offer.attempt }
-  peers = @destinations()
+  keepers = @destinations()
   if @phase is not :saving(_) { @phase = :saving([]) }
 
   if edit @phase is :saving(copies) {
-    copies.retain(transfer => peers.has(transfer.peer))
-    for peer in peers {
-      if copies.any(transfer => transfer.peer == peer) { continue }
-      copies.push(Transfer { checkpoint, peer, pieces: Pieces.new(offer.pieces), started_at: now })
+    copies.retain(transfer => keepers.has(transfer.keeper))
+    for keeper in keepers {
+      if copies.any(transfer => transfer.keeper == keeper) { continue }
+      copies.push(Transfer {
+        checkpoint,
+        keeper,
+        pieces: Pieces.new(offer.pieces),
+        started_at: now,
+      })
     }
   }
 }

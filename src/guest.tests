@@ -1,11 +1,12 @@
 import ./policy { LastSave, SavePlan }
-import ./protocol { Keepers, Message, Save, Stored }
+import ./protocol { Destinations, Message, ReportedSave }
 import ./samples { first_orders }
 
 // A guest on desktop 0, with a clock and all that it has sent.
 type Rig { guest: Guest, now: Seconds = 0, sent: List<Letter> = [] }
 
-// Returns the first letter of each second's activity. Peers answer at once, if they answer at all.
+// Returns the first letter of each second's activity. Keepers answer at once, if they answer at
+// all.
 fn Rig.run(edit self, seconds: Int, is_answered: Bool = true) -> Text {
   var activities = ""
   for _ in 0..seconds {
@@ -32,8 +33,11 @@ fn Rig.tell(edit self, from: Address, message: Message) {
 
 fn rig_for(orders: Orders) -> Rig { Rig { guest: Guest.new(orders) } }
 
-fn saved_at(progress: Seconds) -> Stored {
-  Stored { checkpoint: Checkpoint { job: 0, progress, attempt: 1 }, holder: :desktop(1) }
+fn saved_at(progress: Seconds) -> Checkpoint { Checkpoint { job: 0, progress, attempt: 1 } }
+
+// The job's newest checkpoint has this much progress, and is on desktop 1.
+fn orders_from(progress: Seconds) -> Orders {
+  Orders { ..first_orders, newest: saved_at(progress), load_from: :desktop(1) }
 }
 
 test "a guest loads, saves to its keeper as it works, and sends the result to the matchmaker" {
@@ -41,13 +45,13 @@ test "a guest loads, saves to its keeper as it works, and sends the result to th
   expect rig.run(99) == "mmwwwwsswwwwsswwss"
   expect rig.guest.reason_to_leave(rig.now) == :finished
 
-  var peers = rig.sent.map(letter => letter.to)
-  peers.dedup()
-  expect peers == [:matchmaker, :desktop(1), :matchmaker]
+  var keepers = rig.sent.map(letter => letter.to)
+  keepers.dedup()
+  expect keepers == [:matchmaker, :desktop(1), :matchmaker]
 }
 
 test "a guest resumes from its checkpoint" {
-  var rig = rig_for(Orders { ..first_orders, newest: saved_at(7) })
+  var rig = rig_for(orders_from(7))
   expect rig.run(99) == "mmwwwss"
   expect rig.sent[0].to == :desktop(1)
 }
@@ -95,12 +99,12 @@ test "a save starts again at a new keeper, and the old one's answers don't count
 
   rig.tell(:matchmaker, :orders(Orders {
     ..first_orders,
-    keepers: Keepers { fresh: [:desktop(2)] },
+    save_to: Destinations { fresh: [:desktop(2)] },
     lease_until: 101,
   }))
 
   for index in 0..2 {
-    rig.tell(:desktop(1), :stored(Piece { checkpoint: saved_at(4).checkpoint, index, count: 2 }))
+    rig.tell(:desktop(1), :stored(Piece { checkpoint: saved_at(4), index, count: 2 }))
   }
 
   expect rig.run(3) == "ssw"
@@ -111,7 +115,7 @@ test "word from the matchmaker ends a save whose confirmations were lost" {
   var rig = rig_for(first_orders)
   expect rig.run(6) + rig.run(3, is_answered: false) == "mmwwwwsss"
 
-  rig.tell(:matchmaker, :orders(Orders { ..first_orders, newest: saved_at(4), lease_until: 101 }))
+  rig.tell(:matchmaker, :orders(Orders { ..orders_from(4), lease_until: 101 }))
   expect rig.run(1) == "w"
 }
 
@@ -127,14 +131,14 @@ test "only later orders for the same attempt renew the lease" {
 
 test "a guest gives way to a checkpoint that's ahead of it" {
   var rig = rig_for(first_orders)
-  rig.tell(:matchmaker, :orders(Orders { ..first_orders, newest: saved_at(4), lease_until: 101 }))
+  rig.tell(:matchmaker, :orders(Orders { ..orders_from(4), lease_until: 101 }))
   expect rig.guest.reason_to_leave(0) == :overtaken
 }
 
 // Has this keeper confirm these pieces of the first save.
 fn Rig.confirm(edit self, keeper: Int, indexes: [Size]) {
   for index in indexes {
-    piece = Piece { checkpoint: saved_at(4).checkpoint, index, count: 2 }
+    piece = Piece { checkpoint: saved_at(4), index, count: 2 }
     @tell(:desktop(keeper), :stored(piece))
   }
 }
@@ -151,7 +155,7 @@ fn Rig.next_pieces(edit self) -> List<(Address, Int)> {
 
 const two_keepers = Orders {
   ..first_orders,
-  keepers: Keepers { fresh: [:desktop(1), :desktop(2)] },
+  save_to: Destinations { fresh: [:desktop(1), :desktop(2)] },
 }
 
 test "two keepers take no longer than one, and the result goes to the matchmaker alone" {
@@ -179,13 +183,13 @@ test "only the copy whose keeper is replaced starts again" {
   var rig = rig_for(two_keepers)
   expect rig.run(7) == "mmwwwws"
 
-  keepers = Keepers { fresh: [:desktop(2), :desktop(3)] }
-  rig.tell(:matchmaker, :orders(Orders { ..first_orders, keepers, lease_until: 101 }))
+  save_to = Destinations { fresh: [:desktop(2), :desktop(3)] }
+  rig.tell(:matchmaker, :orders(Orders { ..first_orders, save_to, lease_until: 101 }))
   expect rig.next_pieces() == [(:desktop(2), 1), (:desktop(3), 0)]
 
   rig.tell(:matchmaker, :orders(Orders {
     ..first_orders,
-    keepers: Keepers { fresh: [:matchmaker] },
+    save_to: Destinations { fresh: [:matchmaker] },
     lease_until: 102,
   }))
 
@@ -196,12 +200,12 @@ test "a save that the orders name keeps its keepers, and the next goes to the fr
   var rig = rig_for(first_orders)
   expect rig.run(7) == "mmwwwws"
 
-  keepers = Keepers {
+  save_to = Destinations {
     fresh: [:desktop(2)],
-    under_way: Save { progress: 4, keepers: [:desktop(1)] },
+    under_way: ReportedSave { progress: 4, save_to: [:desktop(1)] },
   }
 
-  rig.tell(:matchmaker, :orders(Orders { ..first_orders, keepers, lease_until: 101 }))
+  rig.tell(:matchmaker, :orders(Orders { ..first_orders, save_to, lease_until: 101 }))
   expect rig.run(5) == "swwww"
   expect rig.sent.last()?.to == :desktop(1)
   expect rig.next_pieces() == [(:desktop(2), 0)]
@@ -226,35 +230,35 @@ test "each copy is timed from its own start, and one that's confirmed is never o
   _ = rig.run(6) + rig.run(10, is_answered: false)
   rig.confirm(2, [0, 1])
 
-  keepers = Keepers { fresh: [:desktop(2), :desktop(3)] }
-  rig.tell(:matchmaker, :orders(Orders { ..two_keepers, keepers, lease_until: 101 }))
+  save_to = Destinations { fresh: [:desktop(2), :desktop(3)] }
+  rig.tell(:matchmaker, :orders(Orders { ..two_keepers, save_to, lease_until: 101 }))
   _ = rig.run(19, is_answered: false)
   expect rig.next_pieces() == [(:desktop(3), 1)]
   expect rig.next_pieces() == [(:matchmaker, 0)]
 }
 
 test "a copy to the matchmaker keeps its confirmed pieces, however long it takes" {
-  var rig = rig_for(Orders { ..first_orders, keepers: Keepers { fresh: [:matchmaker] } })
+  var rig = rig_for(Orders { ..first_orders, save_to: Destinations { fresh: [:matchmaker] } })
   expect rig.run(7) + rig.run(50, is_answered: false) == "mmwwww" + "s".repeat(51)
   expect rig.run(2) == "sw"
 }
 
 // The load is of 3 pieces. The first has come from desktop 1, and the second is on its way.
 test "a load that's moved to another keeper fetches only the rest" {
-  var orders = Orders { ..first_orders, newest: saved_at(7) }
+  var orders = orders_from(7)
   orders.offer.pieces = 3
   var rig = rig_for(orders)
   expect rig.run(1) + rig.run(1, is_answered: false) == "mm"
 
-  orders.newest.holder = :desktop(2)
+  orders.load_from = :desktop(2)
   rig.tell(:matchmaker, :orders(Orders { ..orders, lease_until: 101 }))
   expect rig.next_pieces() == [(:desktop(2), 2)]
 
-  late = Piece { checkpoint: saved_at(7).checkpoint, index: 1, count: 3 }
+  late = Piece { checkpoint: saved_at(7), index: 1, count: 3 }
   rig.tell(:desktop(1), :fetched(late))
   expect rig.next_pieces() == [(:desktop(2), 2)]
 
   // The new keeper's piece of another checkpoint doesn't finish the load.
-  rig.tell(:desktop(2), :fetched(Piece { ..late, checkpoint: saved_at(4).checkpoint, index: 2 }))
+  rig.tell(:desktop(2), :fetched(Piece { ..late, checkpoint: saved_at(4), index: 2 }))
   expect rig.run(2) == "mw"
 }

@@ -122,9 +122,7 @@ fn Ledger.record(edit self, now: Seconds, event: Event) {
 
   match event {
     :arrived(desktop, orders) => {
-      @begin_stay(
-        orders.offer.attempt, orders.offer.job, desktop, orders.newest.checkpoint.progress,
-      )
+      @begin_stay(orders.offer.attempt, orders.offer.job, desktop, orders.newest.progress)
     }
     :left(attempt, departure) => @stay(attempt).departure = departure
     :adopted(counted) => @credit(now, counted.checkpoint)

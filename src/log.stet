@@ -14,7 +14,7 @@ fn describe(run: Simulation, time: Seconds, event: Event) -> Text {
   match event {
     :arrived(desktop, orders) => {
       offer = orders.offer
-      start = show_length(orders.newest.checkpoint.progress)
+      start = show_length(orders.newest.progress)
       "{jobs[offer.job].name} starts on {name_of(run, :desktop(desktop))} from {start} "
         + "(expected idle {show_length(orders.idle_time_left(time))}, "
         + "load {show_length(offer.load_time)}, save every {show_length(orders.plan.interval)})"

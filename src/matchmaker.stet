@@ -6,7 +6,7 @@ import ./link { Link }
 import ./office { Copies, Job }
 import ./policy { Candidate, DesktopId, SavePolicy, choose_desktop, time_needed }
 import ./protocol {
-  Address, Counted, Keepers, Letter, Offer, Orders, Output, Save, Status, Stored,
+  Address, Counted, Destinations, Letter, Offer, Orders, Output, ReportedSave, Status,
   are_desktops_in_order, heartbeat, serve_shelf,
 }
 import ./save_order { SaveOrder }
@@ -29,10 +29,15 @@ pub type DesktopRecord {
   pub readonly placement: Placement? = none,
 }
 
-pub data Placement { offer: Offer, source: Source, keepers: Keepers, lease_until: Seconds }
+pub data Placement {
+  offer: Offer,
+  load_from: TimedKeeper,
+  save_to: Destinations,
+  lease_until: Seconds,
+}
 
 // The keeper to load from, and when orders first named it.
-pub data Source { keeper: Address, since: Seconds }
+pub data TimedKeeper { keeper: Address, since: Seconds }
 
 pub type Matchmaker {
   pub readonly link: Link,
@@ -212,28 +217,28 @@ fn Matchmaker.review_shelf(edit self, status: Status, edit output: Output) {
   for checkpoint in status.complete {
     if not checkpoint.supersedes(@jobs[checkpoint.job].newest.checkpoint) { continue }
 
-    keepers = @holders_of(checkpoint)
+    keepers = @desktops_with(checkpoint)
     if keepers.size >= @copies { @adopt(Counted { checkpoint, keepers }, edit output) }
   }
 
-  holder = Address.desktop(status.desktop)
+  sender = Address.desktop(status.desktop)
   for checkpoint in status.complete + status.partial {
     newest = @jobs[checkpoint.job].newest.checkpoint
-    if newest.supersedes(checkpoint) { output.send(:matchmaker, holder, :superseded(newest)) }
+    if newest.supersedes(checkpoint) { output.send(:matchmaker, sender, :superseded(newest)) }
   }
 }
 
 // The desktops that have reported all of this very checkpoint, even those that are now silent.
-fn Matchmaker.holders_of(self, checkpoint: Checkpoint) -> List<Address> {
+fn Matchmaker.desktops_with(self, checkpoint: Checkpoint) -> List<Address> {
   claim are_desktops_in_order(result)
-  claim every holder in result { @has_heard_of(checkpoint, holder) }
+  claim every node in result { @has_heard_of(checkpoint, node) }
 
-  var holders = List<Address>()
+  var nodes = List<Address>()
   for id, desktop in @desktops {
-    if desktop.complete.has(checkpoint) { holders.push(:desktop(id)) }
+    if desktop.complete.has(checkpoint) { nodes.push(:desktop(id)) }
   }
 
-  holders
+  nodes
 }
 
 // Makes a checkpoint that counts the one that its job resumes from, if it's the newest.
@@ -263,7 +268,7 @@ fn Matchmaker.review_placement(edit self, now: Seconds, status: Status, edit out
   }
 
   // If it's waiting to load and every keeper is silent, let the lease run out and free the desktop.
-  has_loaded = has_heard_offer and status.guest != :moving
+  has_loaded = has_heard_offer and status.guest?.activity != :moving
   if has_loaded or @can_reach(now, @jobs[offer.job].newest) {
     @send_orders(now, status.desktop, offer, status, edit output)
   }
@@ -379,31 +384,36 @@ fn Matchmaker.send_orders(
   proved require @may_lease(host, offer)
 
   earlier = @desktops[host].placement
-  loading_from = if report?.guest == :moving { earlier?.source } else { none }
-  saving = if report?.guest == :saving { report?.progress } else { none }
+  guest = report?.guest
+  loading_from = if guest?.activity == :moving { earlier?.load_from } else { none }
+  saving = if guest?.activity == :saving { guest?.progress } else { none }
 
   lease_until = now + lease_length(@link)
   newest = @jobs[offer.job].newest
-  holder = @choose_source(now, host, newest, loading_from, offer.overdue_after)
-  source = if earlier is some(was) and was.source.keeper == holder {
-    was.source
+  keeper = @choose_load_keeper(now, host, newest, loading_from, offer.overdue_after)
+  load_from = if earlier is some(was) and was.load_from.keeper == keeper {
+    was.load_from
   } else {
-    Source { keeper: holder, since: now }
+    TimedKeeper { keeper, since: now }
   }
 
-  var keepers = Keepers { fresh: @choose_keepers(now, host, saving_to: []) }
+  var save_to = Destinations { fresh: @choose_save_keepers(now, host, saving_to: []) }
   if saving is some(progress) and earlier is some(was) {
-    saving_to = was.keepers.of_save(progress)
-    keepers.under_way = Save { progress, keepers: @choose_keepers(now, host, saving_to) }
+    saving_to = was.save_to.of_save(progress)
+    save_to.under_way = ReportedSave {
+      progress,
+      save_to: @choose_save_keepers(now, host, saving_to),
+    }
   }
 
-  @desktops[host].placement = Placement { offer, source, keepers, lease_until }
+  @desktops[host].placement = Placement { offer, load_from, save_to, lease_until }
 
   expected = @desktops[host].expected_idle(offer.idle_since, now)
   orders = Orders {
     offer,
-    newest: Stored { checkpoint: newest.checkpoint, holder },
-    keepers,
+    newest: newest.checkpoint,
+    load_from: keeper,
+    save_to,
     plan: @policy.plan(now, expected, save_time: offer.load_time),
     next_outage: @desktops[host].silences.next_outage(now),
     lease_until,
@@ -413,12 +423,12 @@ fn Matchmaker.send_orders(
 }
 
 // A load that's under way moves only if its keeper is silent, or if it's overdue.
-fn Matchmaker.choose_source(
+fn Matchmaker.choose_load_keeper(
   self,
   now: Seconds,
   host: DesktopId,
   newest: Counted,
-  loading_from: Source?,
+  loading_from: TimedKeeper?,
   overdue_after: Seconds,
 ) -> Address {
   proved require newest.has_copies(@copies)
@@ -427,25 +437,25 @@ fn Matchmaker.choose_source(
 
   // Any other load that's overdue leaves its keeper, if there's another in touch.
   claim if not newest.keepers.has(:desktop(host))
-      and loading_from is some(source)
-      and now - source.since >= overdue_after {
+      and loading_from is some(current)
+      and now - current.since >= overdue_after {
     every other in newest.keepers {
-      if other != source.keeper and @has_fresh_report(now, other) {
-        result != source.keeper and @has_fresh_report(now, result)
+      if other != current.keeper and @has_fresh_report(now, other) {
+        result != current.keeper and @has_fresh_report(now, result)
       }
     }
   }
 
   keepers = newest.keepers
   if keepers.has(:desktop(host)) { return :desktop(host) }
-  if loading_from is some(source) and keepers.find(source.keeper) is some(at) {
-    if now - source.since >= overdue_after {
+  if loading_from is some(current) and keepers.find(current.keeper) is some(at) {
+    if now - current.since >= overdue_after {
       // If no later keeper is in touch, it wraps round to the first that is.
       if keepers[at + 1..].first_where(keeper => @is_in_touch(now, keeper)) is some(next) {
         return next
       }
-    } else if @is_in_touch(now, source.keeper) {
-      return source.keeper
+    } else if @is_in_touch(now, current.keeper) {
+      return current.keeper
     }
   }
 
@@ -457,7 +467,7 @@ fn Matchmaker.choose_source(
 // keepers of any save that's under way, in that order. A change of keeper starts a copy again, so
 // one moves only if its keeper is silent, and only to a desktop after the last of them. At worst
 // the save ends on the matchmaker.
-fn Matchmaker.choose_keepers(
+fn Matchmaker.choose_save_keepers(
   self,
   now: Seconds,
   host: DesktopId,
@@ -488,11 +498,11 @@ fn Matchmaker.choose_keepers(
       }
     }
 
-    id = @save_order.peer_at(host, turn) else continue
-    peer = Address.desktop(id)
-    if (may_add or saving_to.has(peer)) and @is_in_touch(now, peer) { keepers.push(peer) }
+    id = @save_order.desktop_at(host, turn) else continue
+    node = Address.desktop(id)
+    if (may_add or saving_to.has(node)) and @is_in_touch(now, node) { keepers.push(node) }
     if keepers.size == @copies { return keepers }
-    if peer == saving_to.last() { may_add = true }
+    if node == saving_to.last() { may_add = true }
   }
 
   proof pigeonhole(@possible_keepers(now, host, saving_to), id => Address.desktop(id), keepers)

@@ -1,6 +1,6 @@
 import random
 import ./history { Stretch }
-import ./protocol { Piece }
+import ./protocol { Activity, GuestStatus, Piece }
 import ./samples { lease }
 import ./units { day, hour }
 
@@ -54,8 +54,8 @@ fn placed(output: Output) -> List<(JobId, Address)> {
   })
 }
 
-fn hosting(desktop: DesktopId) -> Status {
-  Status { ..idle(desktop, hour), last_attempt: 1, guest: :working, progress: 50 }
+fn hosting(desktop: DesktopId, activity: Activity = :working, progress: Seconds = 50) -> Status {
+  Status { ..idle(desktop, hour), last_attempt: 1, guest: GuestStatus { activity, progress } }
 }
 
 fn saved(progress: Seconds) -> Checkpoint { Checkpoint { job: 0, progress, attempt: 1 } }
@@ -93,7 +93,9 @@ test "an offer is repeated until it's answered, and an evicted job resumes from 
   output =
     matchmaker.after(10, [busy(0), idle(1, hour), Status { ..busy(2), complete: [saved(7)] }])
   expect placed(output) == [(0, :desktop(1))]
-  expect orders_in(output)[0].newest == Stored { checkpoint: saved(7), holder: :desktop(2) }
+
+  orders = orders_in(output)[0]
+  expect orders.newest == saved(7) and orders.load_from == :desktop(2)
 }
 
 test "a silent host's job moves only when its lease has run out" {
@@ -109,41 +111,41 @@ test "a desktop has a silence once it has been out of touch, dated by its last r
   expect matchmaker.desktops[0].silences.dates == [day + 621, day + 753]
 }
 
-test "a guest saves to a peer that's in touch, or else to the matchmaker" {
+test "a guest saves to a desktop that's in touch, or else to the matchmaker" {
   var matchmaker = matchmaker_for([large])
-  expect orders_in(matchmaker.after(0, [idle(2, hour), busy(0), busy(1)]))[0].keepers.of_save(50)
+  expect orders_in(matchmaker.after(0, [idle(2, hour), busy(0), busy(1)]))[0].save_to.of_save(50)
     == [:desktop(0)]
-  expect orders_in(matchmaker.after(long_gap, [busy(1), hosting(2)]))[0].keepers.of_save(50)
+  expect orders_in(matchmaker.after(long_gap, [busy(1), hosting(2)]))[0].save_to.of_save(50)
     == [:desktop(1)]
-  expect orders_in(matchmaker.after(2 * long_gap, [hosting(2)]))[0].keepers.of_save(50)
+  expect orders_in(matchmaker.after(2 * long_gap, [hosting(2)]))[0].save_to.of_save(50)
     == [:matchmaker]
 }
 
 test "a keeper that's back in touch gets the next save, and not the one that's under way" {
   var matchmaker = matchmaker_for([large])
-  saving = Status { ..hosting(2), guest: :saving }
-  expect orders_in(matchmaker.after(0, [idle(2, hour), busy(1)]))[0].keepers.of_save(50)
+  saving = hosting(2, :saving)
+  expect orders_in(matchmaker.after(0, [idle(2, hour), busy(1)]))[0].save_to.of_save(50)
     == [:desktop(1)]
-  expect orders_in(matchmaker.after(100, [busy(0), saving]))[0].keepers.of_save(50) == [:desktop(1)]
-  expect orders_in(matchmaker.after(130, [busy(0), saving]))[0].keepers.of_save(50) == [:matchmaker]
-  expect orders_in(matchmaker.after(140, [busy(1), saving]))[0].keepers.of_save(50) == [:matchmaker]
-  expect orders_in(matchmaker.after(150, [hosting(2)]))[0].keepers.of_save(50) == [:desktop(0)]
+  expect orders_in(matchmaker.after(100, [busy(0), saving]))[0].save_to.of_save(50) == [:desktop(1)]
+  expect orders_in(matchmaker.after(130, [busy(0), saving]))[0].save_to.of_save(50) == [:matchmaker]
+  expect orders_in(matchmaker.after(140, [busy(1), saving]))[0].save_to.of_save(50) == [:matchmaker]
+  expect orders_in(matchmaker.after(150, [hosting(2)]))[0].save_to.of_save(50) == [:desktop(0)]
 }
 
 test "an old checkpoint is let go for a complete one, and not for a partial one" {
   var matchmaker = matchmaker_for([large])
-  old_holder = Status { ..busy(0), complete: [saved(10)] }
-  _ = matchmaker.after(1, [old_holder, Status { ..busy(1), partial: [saved(20)] }])
-  expect matchmaker.after(2, [old_holder]).letters.is_empty()
+  old_keeper = Status { ..busy(0), complete: [saved(10)] }
+  _ = matchmaker.after(1, [old_keeper, Status { ..busy(1), partial: [saved(20)] }])
+  expect matchmaker.after(2, [old_keeper]).letters.is_empty()
 
   _ = matchmaker.after(3, [Status { ..busy(1), complete: [saved(20)] }])
-  expect matchmaker.after(4, [old_holder]).letters
+  expect matchmaker.after(4, [old_keeper]).letters
     == [Letter { from: :matchmaker, to: :desktop(0), message: :superseded(saved(20)) }]
 }
 
 test "a job whose checkpoint is out of reach isn't left holding a desktop" {
   var matchmaker = matchmaker_for([large])
-  loading = Status { ..hosting(0), guest: :moving }
+  loading = hosting(0, :moving)
   _ = matchmaker.after(0, [idle(0, hour), Status { ..busy(1), complete: [saved(10)] }])
   expect placed(matchmaker.after(100, [loading])).size == 1
   expect placed(matchmaker.after(130, [loading])).is_empty()
@@ -175,65 +177,66 @@ fn two_copies(vaults: [DesktopId] = []) -> Matchmaker {
 fn desktops(ids: [DesktopId]) -> List<Address> { ids.map(id => Address.desktop(id)) }
 
 // Hears from these peers and then from the host, and returns where the host is told to save.
-fn Matchmaker.keepers_after(
+fn Matchmaker.save_keepers_after(
   edit self,
   elapsed: Seconds,
   peers: [DesktopId],
   host: Status,
 ) -> List<Address> {
-  orders_in(@after(elapsed, peers.map(busy) + [host]))[0].keepers.of_save(host.progress else 0)
+  orders_in(@after(elapsed, peers.map(busy) + [host]))[0].save_to
+    .of_save(host.guest?.progress else 0)
 }
 
 test "a save goes to the next desktops in touch, or to the matchmaker alone if they're too few" {
   var matchmaker = two_copies()
-  expect matchmaker.keepers_after(0, [0, 1, 2, 5], idle(3, hour)) == desktops([5, 0])
-  expect matchmaker.keepers_after(long_gap, [1, 2], hosting(3)) == desktops([1, 2])
-  expect matchmaker.keepers_after(2 * long_gap, [2], hosting(3)) == [:matchmaker]
+  expect matchmaker.save_keepers_after(0, [0, 1, 2, 5], idle(3, hour)) == desktops([5, 0])
+  expect matchmaker.save_keepers_after(long_gap, [1, 2], hosting(3)) == desktops([1, 2])
+  expect matchmaker.save_keepers_after(2 * long_gap, [2], hosting(3)) == [:matchmaker]
 }
 
 test "a silent keeper's copy moves past the save's last keeper, and in the end to the matchmaker" {
   var matchmaker = two_copies()
-  saving = Status { ..hosting(3), guest: :saving }
-  expect matchmaker.keepers_after(0, [4, 0], idle(3, hour)) == desktops([4, 0])
-  expect matchmaker.keepers_after(long_gap, [5, 0, 1, 2], saving) == desktops([0, 1])
-  expect matchmaker.keepers_after(2 * long_gap, [4, 5, 0, 2], saving) == desktops([0, 2])
-  expect matchmaker.keepers_after(3 * long_gap, [4, 5, 1, 2], saving) == [:matchmaker]
-  expect matchmaker.keepers_after(3 * long_gap + 10, [4, 5, 0, 1, 2], saving) == [:matchmaker]
-  expect matchmaker.keepers_after(3 * long_gap + 20, [], hosting(3)) == desktops([4, 5])
+  saving = hosting(3, :saving)
+  expect matchmaker.save_keepers_after(0, [4, 0], idle(3, hour)) == desktops([4, 0])
+  expect matchmaker.save_keepers_after(long_gap, [5, 0, 1, 2], saving) == desktops([0, 1])
+  expect matchmaker.save_keepers_after(2 * long_gap, [4, 5, 0, 2], saving) == desktops([0, 2])
+  expect matchmaker.save_keepers_after(3 * long_gap, [4, 5, 1, 2], saving) == [:matchmaker]
+  expect matchmaker.save_keepers_after(3 * long_gap + 10, [4, 5, 0, 1, 2], saving) == [:matchmaker]
+  expect matchmaker.save_keepers_after(3 * long_gap + 20, [], hosting(3)) == desktops([4, 5])
 }
 
 test "two keepers that fall silent together are both replaced" {
   var matchmaker = two_copies()
-  saving = Status { ..hosting(0), guest: :saving }
-  expect matchmaker.keepers_after(0, [1, 3], idle(0, hour)) == desktops([1, 3])
-  expect matchmaker.keepers_after(long_gap, [2, 4, 5], saving) == desktops([4, 5])
+  saving = hosting(0, :saving)
+  expect matchmaker.save_keepers_after(0, [1, 3], idle(0, hour)) == desktops([1, 3])
+  expect matchmaker.save_keepers_after(long_gap, [2, 4, 5], saving) == desktops([4, 5])
 }
 
 test "a save goes to the vaults in touch first, and never to its host" {
   var matchmaker = two_copies(vaults: [1, 2, 3, 5])
-  expect matchmaker.keepers_after(0, [0, 1, 2, 4, 5], idle(3, hour)) == desktops([1, 2])
-  expect matchmaker.keepers_after(long_gap, [0, 2, 4, 5], hosting(3)) == desktops([2, 5])
-  expect matchmaker.keepers_after(2 * long_gap, [0, 1, 4], hosting(3)) == desktops([1, 4])
-  expect matchmaker.keepers_after(3 * long_gap, [5], hosting(3)) == [:matchmaker]
+  expect matchmaker.save_keepers_after(0, [0, 1, 2, 4, 5], idle(3, hour)) == desktops([1, 2])
+  expect matchmaker.save_keepers_after(long_gap, [0, 2, 4, 5], hosting(3)) == desktops([2, 5])
+  expect matchmaker.save_keepers_after(2 * long_gap, [0, 1, 4], hosting(3)) == desktops([1, 4])
+  expect matchmaker.save_keepers_after(3 * long_gap, [5], hosting(3)) == [:matchmaker]
 }
 
 test "a vault that's back in touch gets the next save, and no copy of the one that's under way" {
   var matchmaker = two_copies(vaults: [1, 5])
-  saving = Status { ..hosting(3), guest: :saving }
-  expect matchmaker.keepers_after(0, [0, 2, 4, 5], idle(3, hour)) == desktops([5, 4])
-  expect matchmaker.keepers_after(5, [1], saving) == desktops([5, 4])
-  expect matchmaker.keepers_after(long_gap, [0, 1, 2, 4], saving) == desktops([4, 0])
-  expect matchmaker.keepers_after(2 * long_gap, [0, 1, 2, 5], saving) == desktops([0, 2])
-  expect matchmaker.keepers_after(3 * long_gap, [1, 2, 4, 5], saving) == [:matchmaker]
-  expect matchmaker.keepers_after(3 * long_gap + 10, [], hosting(3)) == desktops([1, 5])
+  saving = hosting(3, :saving)
+  expect matchmaker.save_keepers_after(0, [0, 2, 4, 5], idle(3, hour)) == desktops([5, 4])
+  expect matchmaker.save_keepers_after(5, [1], saving) == desktops([5, 4])
+  expect matchmaker.save_keepers_after(long_gap, [0, 1, 2, 4], saving) == desktops([4, 0])
+  expect matchmaker.save_keepers_after(2 * long_gap, [0, 1, 2, 5], saving) == desktops([0, 2])
+  expect matchmaker.save_keepers_after(3 * long_gap, [1, 2, 4, 5], saving) == [:matchmaker]
+  expect matchmaker.save_keepers_after(3 * long_gap + 10, [], hosting(3)) == desktops([1, 5])
 }
 
 test "a save that follows another with no report of work between picks its keepers afresh" {
   var matchmaker = two_copies(vaults: [1])
-  first = Status { ..hosting(3), guest: :saving }
-  expect matchmaker.keepers_after(0, [4, 5], idle(3, hour)) == desktops([4, 5])
-  expect matchmaker.keepers_after(5, [1], first) == desktops([4, 5])
-  expect matchmaker.keepers_after(15, [], Status { ..first, progress: 51 }) == desktops([1, 4])
+  expect matchmaker.save_keepers_after(0, [4, 5], idle(3, hour)) == desktops([4, 5])
+  expect matchmaker.save_keepers_after(5, [1], hosting(3, :saving)) == desktops([4, 5])
+  expect matchmaker.save_keepers_after(15, [], hosting(3, :saving, progress: 51))
+    == desktops([1, 4])
 }
 
 // Where README.md says that a save goes, in any order. `under_way` is empty for a new save.
@@ -268,8 +271,8 @@ test "whoever is a vault and whoever falls silent, saves go where a plain model 
     peers = order.filter(_ => rng.chance(0.7))
     is_saving = round > 0 and rng.chance(0.7)
     under_way = if is_saving { copy keepers } else { [] }
-    status = Status { ..hosting(host), guest: if is_saving { :saving } else { :working } }
-    keepers = matchmaker.keepers_after(1 + long_gap * round, peers, status)
+    status = hosting(host, if is_saving { :saving } else { :working })
+    keepers = matchmaker.save_keepers_after(1 + long_gap * round, peers, status)
     expect Set.of(keepers) == plain_keepers(desktops(order), copies, desktops(peers), under_way)
   }
 }
@@ -305,81 +308,86 @@ test "a silent desktop's report still counts, and one that comes too late adds n
 
 // Hears from these keepers of a checkpoint and then from the host. Returns where the host is told
 // to load it from, if it gets any orders.
-fn Matchmaker.source_after(
+fn Matchmaker.load_keeper_after(
   edit self,
   elapsed: Seconds,
   keepers: [DesktopId],
   host: Status,
 ) -> Address? {
   output = @after(elapsed, keepers.map(id => keeping(id, [saved(10)])) + [host])
-  orders_in(output).first()?.newest.holder
+  orders_in(output).first()?.load_from
 }
 
 test "a job loads from its own desktop if that's a keeper, and else from the first in the file" {
   var at_keeper = two_copies(), elsewhere = two_copies()
-  expect at_keeper.source_after(0, [1], Status { ..idle(4, hour), complete: [saved(10)] })
+  expect at_keeper.load_keeper_after(0, [1], Status { ..idle(4, hour), complete: [saved(10)] })
     == :desktop(4)
-  expect elsewhere.source_after(0, [4, 1], idle(3, hour)) == :desktop(1)
+  expect elsewhere.load_keeper_after(0, [4, 1], idle(3, hour)) == :desktop(1)
 }
 
 test "a job is placed as soon as any keeper is in touch" {
   var matchmaker = two_copies()
-  expect matchmaker.source_after(0, [1, 4], busy(3)) is none
-  expect matchmaker.source_after(130, [], idle(3, hour)) is none
-  expect matchmaker.source_after(140, [4], idle(3, hour)) == :desktop(4)
+  expect matchmaker.load_keeper_after(0, [1, 4], busy(3)) is none
+  expect matchmaker.load_keeper_after(130, [], idle(3, hour)) is none
+  expect matchmaker.load_keeper_after(140, [4], idle(3, hour)) == :desktop(4)
 }
 
 test "a load moves only from a silent keeper, and its lease stands until they're all silent" {
   var matchmaker = two_copies()
-  loading = Status { ..hosting(3), guest: :moving }
-  expect matchmaker.source_after(0, [1, 4], idle(3, hour)) == :desktop(1)
-  expect matchmaker.source_after(120, [4], loading) == :desktop(1)
-  expect matchmaker.source_after(130, [4], loading) == :desktop(4)
-  expect matchmaker.source_after(140, [1, 4], loading) == :desktop(4)
-  expect matchmaker.source_after(240, [1], loading) == :desktop(4)
-  expect matchmaker.source_after(270, [], loading) == :desktop(1)
-  expect matchmaker.source_after(370, [], loading) is none
+  loading = hosting(3, :moving)
+  expect matchmaker.load_keeper_after(0, [1, 4], idle(3, hour)) == :desktop(1)
+  expect matchmaker.load_keeper_after(120, [4], loading) == :desktop(1)
+  expect matchmaker.load_keeper_after(130, [4], loading) == :desktop(4)
+  expect matchmaker.load_keeper_after(140, [1, 4], loading) == :desktop(4)
+  expect matchmaker.load_keeper_after(240, [1], loading) == :desktop(4)
+  expect matchmaker.load_keeper_after(270, [], loading) == :desktop(1)
+  expect matchmaker.load_keeper_after(370, [], loading) is none
 }
 
 // The job is placed on desktop 3, and is overdue after 2 * (102 + lease) seconds.
 fn three_copies_loading() -> Matchmaker {
   var matchmaker = Matchmaker.new(Link {}, 3, :learned, [large], room(6))
-  expect matchmaker.source_after(0, [1, 2, 4], idle(3, hour)) == :desktop(1)
+  expect matchmaker.load_keeper_after(0, [1, 2, 4], idle(3, hour)) == :desktop(1)
   matchmaker
 }
 
 // Hears from these keepers and the loading host, every 100 seconds after `from` and then at `to`.
-fn Matchmaker.source_at(edit self, from: Seconds, to: Seconds, keepers: [DesktopId]) -> Address? {
-  loading = Status { ..hosting(3), guest: :moving }
-  for elapsed in from + 100..to by 100 { _ = @source_after(elapsed, keepers, loading) }
-  @source_after(to, keepers, loading)
+fn Matchmaker.load_keeper_at(
+  edit self,
+  from: Seconds,
+  to: Seconds,
+  keepers: [DesktopId],
+) -> Address? {
+  loading = hosting(3, :moving)
+  for elapsed in from + 100..to by 100 { _ = @load_keeper_after(elapsed, keepers, loading) }
+  @load_keeper_after(to, keepers, loading)
 }
 
 test "an overdue load moves to the next keeper, wrapping round, and is timed afresh" {
   var matchmaker = three_copies_loading()
   for lap, (stays_at, moves_to) in [(1, 2), (2, 4), (4, 1)] {
     (since, overdue) = (448 * lap, 448 * (lap + 1))
-    expect matchmaker.source_at(since, overdue - 1, [1, 2, 4]) == :desktop(stays_at)
-    expect matchmaker.source_at(overdue - 1, overdue, [1, 2, 4]) == :desktop(moves_to)
+    expect matchmaker.load_keeper_at(since, overdue - 1, [1, 2, 4]) == :desktop(stays_at)
+    expect matchmaker.load_keeper_at(overdue - 1, overdue, [1, 2, 4]) == :desktop(moves_to)
   }
 }
 
 test "an overdue load passes over silent keepers, and moves as soon as another is in touch" {
   var passing = three_copies_loading(), waiting = three_copies_loading()
-  expect passing.source_at(0, 448, [1, 4]) == :desktop(4)
-  expect waiting.source_at(0, 448, [1]) == :desktop(1)
-  expect waiting.source_at(448, 449, [1, 4]) == :desktop(4)
+  expect passing.load_keeper_at(0, 448, [1, 4]) == :desktop(4)
+  expect waiting.load_keeper_at(0, 448, [1]) == :desktop(1)
+  expect waiting.load_keeper_at(448, 449, [1, 4]) == :desktop(4)
 }
 
 test "a load that has left a silent keeper is timed afresh too" {
   var matchmaker = three_copies_loading()
-  expect matchmaker.source_at(0, 200, [2, 4]) == :desktop(2)
-  expect matchmaker.source_at(200, 647, [1, 2, 4]) == :desktop(2)
-  expect matchmaker.source_at(647, 648, [1, 2, 4]) == :desktop(4)
+  expect matchmaker.load_keeper_at(0, 200, [2, 4]) == :desktop(2)
+  expect matchmaker.load_keeper_at(200, 647, [1, 2, 4]) == :desktop(2)
+  expect matchmaker.load_keeper_at(647, 648, [1, 2, 4]) == :desktop(4)
 }
 
 test "a load from the host's own shelf stays there" {
   var matchmaker = two_copies()
-  _ = matchmaker.source_after(0, [4], Status { ..idle(3, hour), complete: [saved(10)] })
-  expect matchmaker.source_at(0, 999, [4]) == :desktop(3)
+  _ = matchmaker.load_keeper_after(0, [4], Status { ..idle(3, hour), complete: [saved(10)] })
+  expect matchmaker.load_keeper_at(0, 999, [4]) == :desktop(3)
 }

@@ -62,17 +62,17 @@ pub spec fn Matchmaker.has_reached(self, job: JobId, progress: Seconds) -> Bool 
   @jobs.get(job) is some(record) and record.newest.checkpoint.progress >= progress
 }
 
-// Whether the holder is a desktop, and its latest report had the whole checkpoint.
-pub spec fn Matchmaker.has_heard_of(self, checkpoint: Checkpoint, holder: Address) -> Bool {
-  holder is :desktop(id) and @desktops.get(id) is some(desktop) and desktop.complete.has(checkpoint)
+// Whether the node is a desktop, and its latest report had the whole checkpoint.
+pub spec fn Matchmaker.has_heard_of(self, checkpoint: Checkpoint, node: Address) -> Bool {
+  node is :desktop(id) and @desktops.get(id) is some(desktop) and desktop.complete.has(checkpoint)
 }
 
-// Whether the holder is a desktop, and one of these letters reports that it has the whole
+// Whether the node is a desktop, and one of these letters reports that it has the whole
 // checkpoint.
-pub spec fn is_reported(checkpoint: Checkpoint, holder: Address, letters: [Letter]) -> Bool {
+pub spec fn is_reported(checkpoint: Checkpoint, node: Address, letters: [Letter]) -> Bool {
   any letter in letters {
     letter.message is :status(status)
-      and holder == :desktop(status.desktop)
+      and node == :desktop(status.desktop)
       and status.complete.has(checkpoint)
   }
 }
@@ -112,9 +112,9 @@ pub spec fn Matchmaker.drops_soundly(self, was: Matchmaker) -> Bool {
 pub spec fn Matchmaker.may_send(self, letter: Letter) -> Bool {
   match letter.message {
     :superseded(newest) => @has_reached(newest.job, newest.progress)
-    :orders(orders) => not orders.keepers.has(letter.to)
-      and orders.newest.checkpoint.job == orders.offer.job
-      and @has_reached(orders.offer.job, orders.newest.checkpoint.progress)
+    :orders(orders) => not orders.save_to.has(letter.to)
+      and orders.newest.job == orders.offer.job
+      and @has_reached(orders.offer.job, orders.newest.progress)
     :stored(_) | :fetched(_) => true
     :status(_) | :store(_) | :fetch(_) => false
   }

@@ -31,11 +31,13 @@ pub data Status {
   idle_since: Seconds?,  // This is none while the owner is present.
   stretches: List<Stretch> = [],  // The latest that have ended, in order.
   last_attempt: Attempt = 0,  // The latest that it was offered. A guest always belongs to this one.
-  guest: Activity? = none,
-  progress: Seconds? = none,  // The guest's, which tells one of its saves from the next.
+  guest: GuestStatus? = none,
   complete: List<Checkpoint> = [],
   partial: List<Checkpoint> = [],
 } where (idle_since else sent_at) <= sent_at
+
+// The progress tells one of the guest's saves from the next.
+pub data GuestStatus { activity: Activity, progress: Seconds }
 
 pub type Activity = moving | working | saving
 
@@ -66,10 +68,7 @@ pub spec fn Status.ends(self, offer: Offer) -> Bool {
     or (@last_attempt == offer.attempt and @guest is none)
 }
 
-// One complete copy of a checkpoint.
-pub data Stored { checkpoint: Checkpoint, holder: Address }
-
-// A checkpoint that counts, and the nodes that made it count, in the file's order.
+// A checkpoint that counts, and its keepers: the nodes that made it count, in the file's order.
 pub data Counted { checkpoint: Checkpoint, keepers: List<Address> }
 
 // Whether its keepers are the matchmaker alone, or else at least this many different desktops.
@@ -85,27 +84,28 @@ pub spec fn are_desktops_in_order(nodes: [Address]) -> Bool {
   }
 }
 
-// Where to save. A new save may begin at any moment, so there are always fresh keepers for it.
-pub data Keepers { fresh: List<Address>, under_way: Save? = none }
+// Where a guest is to save. A new save may begin at any moment, so `fresh` is always there for it.
+pub data Destinations { fresh: List<Address>, under_way: ReportedSave? = none }
 
 // A save that the host has reported, and where it's to go from now on.
-pub data Save { progress: Seconds, keepers: List<Address> }
+pub data ReportedSave { progress: Seconds, save_to: List<Address> }
 
 // Where the save of this much progress goes, to all of them at once.
-pub fn Keepers.of_save(self, progress: Seconds) -> [Address] {
-  if @under_way is some(save) and save.progress == progress { save.keepers } else { @fresh }
+pub fn Destinations.of_save(self, progress: Seconds) -> [Address] {
+  if @under_way is some(save) and save.progress == progress { save.save_to } else { @fresh }
 }
 
 // Whether any save would go to this node.
-pub spec fn Keepers.has(self, node: Address) -> Bool {
-  @fresh.has(node) or (@under_way is some(save) and save.keepers.has(node))
+pub spec fn Destinations.has(self, node: Address) -> Bool {
+  @fresh.has(node) or (@under_way is some(save) and save.save_to.has(node))
 }
 
 // The first orders of an attempt offer the job, and later ones renew its lease.
 pub data Orders {
   offer: Offer,
-  newest: Stored,  // Its holder is the keeper to load from.
-  keepers: Keepers,
+  newest: Checkpoint,
+  load_from: Address,  // One of that checkpoint's keepers.
+  save_to: Destinations,
   plan: SavePlan,
   next_outage: Seconds? = none,  // When the host is next expected to be unplugged.
   lease_until: Seconds,          // From this second on, the job may be placed somewhere else.

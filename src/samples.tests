@@ -1,6 +1,6 @@
 // Values that several modules' tests start from.
 import ./policy { SavePlan }
-import ./protocol { Keepers, Offer, Orders, Stored }
+import ./protocol { Destinations, Offer, Orders }
 import ./shelf { Checkpoint }
 
 // How long a lease lasts on a perfect network. A desktop that isn't heard from for as long is
@@ -19,11 +19,9 @@ pub const first_orders = Orders {
     idle_since: 0,
     expected_until: 50,
   },
-  newest: Stored {
-    checkpoint: Checkpoint { job: 0, progress: 0, attempt: 0 },
-    holder: :matchmaker,
-  },
-  keepers: Keepers { fresh: [:desktop(1)] },
+  newest: Checkpoint { job: 0, progress: 0, attempt: 0 },
+  load_from: :matchmaker,
+  save_to: Destinations { fresh: [:desktop(1)] },
   plan: SavePlan { interval: 4, last_save: none },
   lease_until: 100,
 }

@@ -39,7 +39,7 @@ pub fn SaveOrder.new(is_vault: [Bool]) -> SaveOrder {
 pub fn SaveOrder.turns(self) -> Int { @vaults.size + @is_vault.size }
 
 // This is none at the host, even if that's a vault, and at a vault that has already had its turn.
-pub fn SaveOrder.peer_at(self, host: DesktopId, turn: Int) -> DesktopId? {
+pub fn SaveOrder.desktop_at(self, host: DesktopId, turn: Int) -> DesktopId? {
   require 0 <= host < @is_vault.size, 0 <= turn < @turns()
 
   // The turns go through the ranks in order, and miss no desktop but the host.
@@ -57,6 +57,6 @@ pub fn SaveOrder.peer_at(self, host: DesktopId, turn: Int) -> DesktopId? {
     return if vault == host { none } else { vault }
   }
 
-  peer = (host + turn - @vaults.size) % @is_vault.size
-  if peer == host or @is_vault[peer] { none } else { peer }
+  id = (host + turn - @vaults.size) % @is_vault.size
+  if id == host or @is_vault[id] { none } else { id }
 }

@@ -1,7 +1,7 @@
 // `room` has a v for each vault, and a dot for each other desktop.
 fn order_of(room: Str, host: DesktopId) -> List<DesktopId> {
   order = SaveOrder.new(room.bytes.map(mark => mark == 'v'))
-  List.filled_by(order.turns(), turn => order.peer_at(host, turn)).filter_map(peer => peer)
+  List.filled_by(order.turns(), turn => order.desktop_at(host, turn)).filter_map(id => id)
 }
 
 test order_of {

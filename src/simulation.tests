@@ -36,7 +36,7 @@ test "a job moves on from an unplugged host" {
   expect done.finished_jobs == 1
 }
 
-test "a job waits for an unplugged peer that has its only checkpoint" {
+test "a job waits for an unplugged keeper that has its only checkpoint" {
   done = run(office_with([machine(present: [(400, 500)]), machine(unplugged: [(350, 2000)])]))
   expect done.ledger.milestones[0].at > 2700
   expect tallies(done).sum(tally => tally.lost) == 67

@@ -56,7 +56,7 @@ spec fn is_harmless(
           or matchmaker.has_reached(listed.job, listed.progress + 1)
       }
     :orders(orders) => letter.to is :desktop(host)
-      and not orders.keepers.has(letter.to)
+      and not orders.save_to.has(letter.to)
       and (matchmaker.holds(host, orders.offer, orders.lease_until)
         or now >= orders.lease_until
         or (desktops.get(host) is some(desktop) and desktop.is_done_with(orders.offer, now)))

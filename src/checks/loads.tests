@@ -36,7 +36,7 @@ test "loading takes no longer on average than the offer says, and not far less" 
   expect 50 <= loading_percentage(link, each(12, 100)) <= 105
 }
 
-// Whenever the job's first stay ends, some of its work is on the peer. From then on the peer is
+// Whenever the job's first stay ends, some of its work is on a keeper. From then on that keeper is
 // never plugged in for as long as a load takes, and the host's owner may look in now and then.
 test "however often a load is interrupted, the job resumes" (seed: u32) {
   var rng = random.new(seed)
