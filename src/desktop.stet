@@ -1,13 +1,14 @@
 // The rules that each office computer follows.
 part desktop_terms
 
-import ./guest { Guest, Load, holds_piece }
+import ./guest { Guest }
 import ./history { History, Stretch }
 import ./policy { DesktopId, time_needed }
 import ./protocol {
   Activity, Departure, Letter, Offer, Orders, Output, Status, heartbeat, serve_shelf,
 }
 import ./shelf { Attempt, Checkpoint, JobId, Shelf }
+import ./transfers { Load, holds_piece }
 import ./units { Seconds }
 
 pub type Desktop {

@@ -1,25 +1,11 @@
 // One attempt at a job on a borrowed desktop. It loads, and then works and saves by turns.
 import ./pieces { Pieces }
-import ./protocol { Activity, Address, Departure, GuestStatus, Letter, Orders, Output, Piece }
+import ./protocol { Activity, Address, Departure, GuestStatus, Letter, Orders, Output }
 import ./shelf { Checkpoint }
+import ./transfers { Load, Save, holds_piece }
 import ./units { Seconds }
 
-type Transfer {
-  checkpoint: Checkpoint,
-  keeper: Address,
-  pieces: Pieces,
-  started_at: Seconds? = none,  // This is none for a load.
-}
-
-// A save has a transfer for each of its keepers.
-type Phase = loading(Transfer) | working | saving(List<Transfer>)
-
-// The pieces of one checkpoint that have reached a guest so far.
-pub data Load { checkpoint: Checkpoint, pieces: Pieces }
-
-pub spec fn holds_piece(load: Load?, checkpoint: Checkpoint, index: Int) -> Bool {
-  load is some(held) and held.checkpoint == checkpoint and held.pieces.arrived.get(index) == true
-}
+type Phase = loading(load: Load, keeper: Address) | working | saving(Save)
 
 pub type Guest {
   pub readonly orders: Orders,
@@ -27,30 +13,22 @@ pub type Guest {
   pub readonly saved_progress: Seconds,
   phase: Phase,
   working_since: Seconds = 0,
-  is_save_overdue: Bool = false,  // Once it is, it stays with the matchmaker.
 }
   claim @saved_progress <= @progress
 
   // A load is of the whole state that it will work on from.
-  claim if @phase is :loading(transfer) {
-    transfer.checkpoint.progress == @progress
-      and transfer.pieces.arrived.size == @orders.offer.pieces
+  claim if @phase is :loading(load, _) {
+    load.checkpoint.progress == @progress and load.pieces.arrived.size == @orders.offer.pieces
   }
 
-  // Each copy of a save is of the whole state as it is now.
-  claim if @phase is :saving(copies) {
-    every transfer in copies {
-      transfer.checkpoint == Checkpoint {
+  // A save is of the whole state as it is now.
+  claim if @phase is :saving(save) {
+    save.piece_count == @orders.offer.pieces
+      and save.checkpoint == Checkpoint {
         job: @orders.offer.job,
         progress: @progress,
         attempt: @orders.offer.attempt,
-      } and transfer.pieces.arrived.size == @orders.offer.pieces
-    }
-  }
-
-  // Each copy is timed.
-  claim if @phase is :saving(copies) {
-    every transfer in copies { transfer.started_at is not none }
+      }
   }
 
 // Carries on with the load that an earlier guest left, if that was of the very same checkpoint.
@@ -66,24 +44,24 @@ pub fn Guest.new(orders: Orders, take kept: Load? = none) -> Guest {
   }
 
   checkpoint = orders.newest
-  pieces = match take kept {
-    some(load) if load.checkpoint == checkpoint => load.pieces
-    else => Pieces.new(orders.offer.pieces)
+  load = match take kept {
+    some(begun) if begun.checkpoint == checkpoint => begun
+    else => Load { checkpoint, pieces: Pieces.new(orders.offer.pieces) }
   }
 
   Guest {
     orders,
     progress: checkpoint.progress,
     saved_progress: checkpoint.progress,
-    phase: :loading(Transfer { checkpoint, keeper: orders.load_from, pieces }),
+    phase: :loading(load, orders.load_from),
   }
 }
 
 // Whether neither the save that's under way nor the next one would go to this node.
 pub spec fn Guest.avoids(self, host: Address) -> Bool {
   not @orders.save_to.has(host)
-    and if @phase is :saving(copies) {
-      every transfer in copies { transfer.keeper != host }
+    and if @phase is :saving(save) {
+      every each in save.copies { each.keeper != host }
     }
 }
 
@@ -97,7 +75,7 @@ spec fn Guest.can_just_finish(self, now: Seconds) -> Bool {
 
 pub fn Guest.activity(self) -> Activity {
   match @phase {
-    :loading(_) => :moving
+    :loading(_, _) => :moving
     :working => :working
     :saving(_) => :saving
   }
@@ -108,8 +86,8 @@ pub fn Guest.status(self) -> GuestStatus {
 }
 
 pub fn Guest.unfinished_load(self) -> Load? {
-  :loading(transfer) = @phase else return none
-  Load { checkpoint: transfer.checkpoint, pieces: transfer.pieces }
+  :loading(load, _) = @phase else return none
+  load
 }
 
 pub fn Guest.hear(edit self, now: Seconds, letter: Letter) {
@@ -127,7 +105,7 @@ pub fn Guest.hear(edit self, now: Seconds, letter: Letter) {
   }
 
   // Loading ends only with the arrival of the last piece that was missing.
-  claim if old @phase is :loading(had) and @phase is not :loading(_) {
+  claim if old @phase is :loading(had, _) and @phase is not :loading(_, _) {
     letter.message is :fetched(piece) and every at in 0..had.pieces.arrived.size {
       had.pieces.arrived[at] or (at == piece.index and piece.checkpoint == had.checkpoint)
     }
@@ -136,28 +114,25 @@ pub fn Guest.hear(edit self, now: Seconds, letter: Letter) {
   // Saving ends only when every keeper has confirmed every piece, or on word that the work counts.
   claim if old @phase is :saving(had) and @phase is not :saving(_) {
     (letter.message is :orders(orders) and orders.newest.progress == @progress)
-      or (letter.message is :stored(piece) and every transfer in had {
-        every at in 0..transfer.pieces.arrived.size {
-          transfer.pieces.arrived[at]
-            or (letter.from == transfer.keeper
+      or (letter.message is :stored(piece) and every each in had.copies {
+        every at in 0..each.pieces.arrived.size {
+          each.pieces.arrived[at]
+            or (letter.from == each.keeper
               and at == piece.index
-              and piece.checkpoint == transfer.checkpoint)
+              and piece.checkpoint == had.checkpoint)
         }
       })
   }
 
   match letter.message {
     :orders(orders) => @follow(now, orders)
-    :fetched(piece) => if edit @phase is :loading(transfer) {
-      transfer.confirm(piece)  // A piece is the same whichever keeper sent it.
-      if transfer.pieces.is_complete() { @get_to_work(now) }
+    :fetched(piece) => if edit @phase is :loading(load, _) {
+      load.receive(piece)
+      if load.pieces.is_complete() { @get_to_work(now) }
     }
-    :stored(piece) => if edit @phase is :saving(copies) {
-      if edit copies.first_where(each => each.keeper == letter.from) is some(transfer) {
-        transfer.confirm(piece)
-      }
-
-      if copies.all(transfer => transfer.pieces.is_complete()) { @get_to_work(now) }
+    :stored(piece) => if edit @phase is :saving(save) {
+      save.confirm(letter.from, piece)
+      if save.is_confirmed() { @get_to_work(now) }
     }
     :status(_) | :superseded(_) | :store(_) | :fetch(_) => {}
   }
@@ -168,16 +143,14 @@ fn Guest.follow(edit self, now: Seconds, orders: Orders) {
   if orders.offer != @orders.offer or orders.lease_until <= @orders.lease_until { return }
 
   @orders = orders
-  if edit @phase is :loading(transfer) and transfer.checkpoint == orders.newest {
-    transfer.keeper = orders.load_from
-  }
-
-  if @phase is not :saving(_) { return }
-
-  if orders.newest.progress == @progress {
-    @get_to_work(now)  // The save got through, and only its confirmations didn't.
-  } else {
-    @direct_save(now)
+  match edit @phase {
+    :loading(load, keeper) => if load.checkpoint == orders.newest { keeper = orders.load_from }
+    :working => {}
+    :saving(save) => if orders.newest.progress == @progress {
+      @get_to_work(now)  // The save got through, and only its confirmations didn't.
+    } else {
+      save.aim_at(now, orders.save_to.of_save(@progress))
+    }
   }
 }
 
@@ -198,7 +171,7 @@ pub fn Guest.spend_second(edit self, now: Seconds, host: Address, edit output: O
   claim @orders == old @orders
 
   // Time alone ends no load, and it never asks for a piece that it has.
-  claim (result is :moving) == (old @phase is :loading(_))
+  claim (result is :moving) == (old @phase is :loading(_, _))
   claim every letter in output.letters {
     if not (old output).letters.has(letter) and letter.message is :fetch(piece) {
       not holds_piece((old self).unfinished_load(), piece.checkpoint, piece.index)
@@ -209,26 +182,23 @@ pub fn Guest.spend_second(edit self, now: Seconds, host: Address, edit output: O
   claim if old @phase is :working and (old self).can_just_finish(now) { result is :working }
 
   // No unconfirmed copy is left going to a desktop once it's overdue.
-  claim if @phase is :saving(copies) {
-    every transfer in copies {
-      transfer.keeper is :matchmaker
-        or transfer.pieces.is_complete()
-        or (transfer.started_at is some(start) and now - start < @orders.offer.overdue_after)
+  claim if @phase is :saving(save) {
+    every each in save.copies {
+      each.keeper is :matchmaker
+        or each.pieces.is_complete()
+        or now - each.started_at < @orders.offer.overdue_after
     }
   }
 
-  if @phase is :working and @is_save_due(now) { @direct_save(now) }
-  if @has_overdue_copy(now) {
-    @is_save_overdue = true
-    @direct_save(now)
-  }
+  if @phase is :working and @is_save_due(now) { @begin_save(now) }
 
   match edit @phase {
-    :loading(transfer) => output.send(host, transfer.keeper, :fetch(transfer.next_piece()))
+    :loading(load, keeper) => load.fetch_next(host, keeper, edit output)
     :working => @progress += 1
-    :saving(copies) => for edit transfer in copies {
-      if transfer.pieces.is_complete() { continue }
-      output.send(host, transfer.keeper, :store(transfer.next_piece()))
+    :saving(save) => {
+      // A host that keeps its lease can reach the matchmaker, so the save will end there.
+      if save.is_overdue(now, @orders.offer.overdue_after) { save.hand_to_matchmaker(now) }
+      save.send_next(host, edit output)
     }
   }
 
@@ -248,54 +218,21 @@ fn Guest.is_save_due(self, now: Seconds) -> Bool {
   @progress - @saved_progress >= @orders.plan.interval
 }
 
-fn Guest.has_overdue_copy(self, now: Seconds) -> Bool {
-  @phase is :saving(copies) and copies.any(transfer => {
-    not transfer.pieces.is_complete()
-      and transfer.started_at is some(start)
-      and now - start >= @orders.offer.overdue_after
-  })
-}
-
-// The finished state is the user's result, so it goes back to the matchmaker. So does an overdue
-// save, since a host that keeps its lease can reach the matchmaker.
-fn Guest.destinations(self) -> List<Address> {
-  if @progress == @orders.offer.work or @is_save_overdue { return [:matchmaker] }
-  @orders.save_to.of_save(@progress)
-}
-
-// Saves to just the destinations. A copy that's already going to one of them carries on.
-fn Guest.direct_save(edit self, now: Seconds) {
+fn Guest.begin_save(edit self, now: Seconds) {
   offer = @orders.offer
   checkpoint = Checkpoint { job: offer.job, progress: @progress, attempt: offer.attempt }
-  keepers = @destinations()
-  if @phase is not :saving(_) { @phase = :saving([]) }
-
-  if edit @phase is :saving(copies) {
-    copies.retain(transfer => keepers.has(transfer.keeper))
-    for keeper in keepers {
-      if copies.any(transfer => transfer.keeper == keeper) { continue }
-      copies.push(Transfer {
-        checkpoint,
-        keeper,
-        pieces: Pieces.new(offer.pieces),
-        started_at: now,
-      })
-    }
+  var save = Save.new(checkpoint, offer.pieces)
+  if @progress == offer.work {
+    save.hand_to_matchmaker(now)  // The finished state is the user's result.
+  } else {
+    save.aim_at(now, @orders.save_to.of_save(@progress))
   }
+
+  @phase = :saving(save)
 }
 
 fn Guest.get_to_work(edit self, now: Seconds) {
   @saved_progress = @progress
   @phase = :working
   @working_since = now
-  @is_save_overdue = false
-}
-
-// An answer about another checkpoint doesn't count.
-fn Transfer.confirm(edit self, piece: Piece) {
-  if piece.checkpoint == @checkpoint { @pieces.mark(piece.index) }
-}
-
-fn Transfer.next_piece(edit self) -> Piece {
-  Piece { checkpoint: @checkpoint, index: @pieces.next_to_try(), count: @pieces.arrived.size }
 }

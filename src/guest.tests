@@ -1,5 +1,5 @@
 import ./policy { LastSave, SavePlan }
-import ./protocol { Destinations, Message, ReportedSave }
+import ./protocol { Destinations, Message, Piece, ReportedSave }
 import ./samples { first_orders }
 
 // A guest on desktop 0, with a clock and all that it has sent.
