@@ -2,7 +2,7 @@
 part matchmaker_terms
 
 import ./history { History, Stretch, is_expected_return }
-import ./link { Link }
+import ./link { Link, PieceCount }
 import ./office { Copies, Job }
 import ./policy { Candidate, DesktopId, SavePolicy, choose_desktop, time_needed }
 import ./protocol {
@@ -18,7 +18,13 @@ import ./units { Seconds }
 // that isn't heard from for as long is silent.
 const heartbeats_per_lease = 12
 
-pub type JobRecord { pub readonly job: Job, pub readonly newest: Counted, is_placed: Bool = false }
+pub type JobRecord {
+  pub readonly job: Job,
+  pub readonly pieces: PieceCount,
+  pub readonly load_time: Seconds,
+  pub readonly newest: Counted,
+  is_placed: Bool = false,
+}
 
 pub type DesktopRecord {
   pub readonly history: History,
@@ -50,6 +56,9 @@ pub type Matchmaker {
   last_attempt: Attempt = 0,
 }
   claim @save_order.is_vault.size == @desktops.size
+
+  // Each job's pieces and load time are those of its whole state, on this link.
+  claim every record in @jobs { record.is_sized_for(@link) }
 
   // If it says that a job's newest checkpoint is on its own shelf, all of that checkpoint is there.
   claim every id, record in @jobs {
@@ -103,26 +112,31 @@ pub fn Matchmaker.new(
     record.newest.keepers == [:matchmaker] and record.newest.checkpoint.progress == 0
   }
 
-  originals = List.filled_by(jobs.size, id => Checkpoint.original(id))
   Matchmaker {
     link,
     copies,
     save_order,
     policy,
-    shelf: Shelf.new(originals),
-    jobs: originals.map(checkpoint => JobRecord {
-      job: jobs[checkpoint.job],
-      newest: Counted { checkpoint, keepers: [:matchmaker] },
-    }),
+    shelf: Shelf.new(List.filled_by(jobs.size, id => Checkpoint.original(id))),
+    jobs: List.filled_by(jobs.size, id => JobRecord.new(id, jobs[id], link)),
     desktops: List.filled(save_order.is_vault.size, DesktopRecord { history: History.new() }),
+  }
+}
+
+fn JobRecord.new(id: JobId, job: Job, link: Link) -> JobRecord {
+  pieces = link.piece_count(job.state_bytes)
+  JobRecord {
+    job,
+    pieces,
+    load_time: link.transfer_time(pieces),
+    newest: Counted { checkpoint: Checkpoint.original(id), keepers: [:matchmaker] },
   }
 }
 
 pub fn JobRecord.is_finished(self) -> Bool { @newest.checkpoint.progress == @job.work }
 
-pub fn JobRecord.needs(self, link: Link) -> Seconds {
-  load_time = link.transfer_time(link.piece_count(@job.state_bytes))
-  time_needed(load_time, work_left: @job.work - @newest.checkpoint.progress)
+pub fn JobRecord.needs(self) -> Seconds {
+  time_needed(@load_time, work_left: @job.work - @newest.checkpoint.progress)
 }
 
 // How much longer the idle stretch should last, until the owner comes or the desktop is unplugged.
@@ -312,7 +326,7 @@ fn Matchmaker.place_waiting_jobs(edit self, now: Seconds, edit output: Output) {
     if not @is_waiting(now, @jobs[id]) { continue }
 
     // The offer has to get there before loading can begin.
-    at = choose_desktop(candidates, @jobs[id].needs(@link) + @link.max_delay) else continue
+    at = choose_desktop(candidates, @jobs[id].needs() + @link.max_delay) else continue
     @place(now, id, candidates.remove(at), edit output)
   }
 }
@@ -355,15 +369,14 @@ fn Matchmaker.place(edit self, now: Seconds, id: JobId, host: Candidate, edit ou
 
   @last_attempt += 1
   @jobs[id].is_placed = true
-  pieces = @link.piece_count(@jobs[id].job.state_bytes)
-  load_time = @link.transfer_time(pieces)
+  record = @jobs[id]
   offer = Offer {
     attempt: @last_attempt,
     job: id,
-    work: @jobs[id].job.work,
-    pieces,
-    load_time,
-    overdue_after: 2 * (load_time + lease_length(@link)),
+    work: record.job.work,
+    pieces: record.pieces,
+    load_time: record.load_time,
+    overdue_after: 2 * (record.load_time + lease_length(@link)),
     idle_since: host.idle_since,
     expected_until: now + host.expected,
   }

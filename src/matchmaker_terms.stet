@@ -18,6 +18,10 @@ pub spec fn is_expected_return_or_outage(
   }
 }
 
+spec fn JobRecord.is_sized_for(self, link: Link) -> Bool {
+  @pieces == link.piece_count(@job.state_bytes) and @load_time == link.transfer_time(@pieces)
+}
+
 // Whether an offer that's made `now` is true to its job, to the link and to the host's history.
 pub spec fn is_fair(
   offer: Offer,

@@ -69,10 +69,9 @@ fn outcome(run: Simulation, id: Int, account: Account) -> Text {
   if job.submitted_at >= run.now { return "no, not yet submitted" }
   if account.stays > 0 { return "no, {milestone.progress * 100 / job.work}% stored" }
 
-  link = run.office.link
-  load_time = link.transfer_time(link.piece_count(job.state_bytes))
-  needed = run.matchmaker.jobs[id].needs(link)
-  "no, never placed (loads in {show_length(load_time)}, needs {show_length(needed)} idle)"
+  record = run.matchmaker.jobs[id]
+  (load_time, needed) = (show_length(record.load_time), show_length(record.needs()))
+  "no, never placed (loads in {load_time}, needs {needed} idle)"
 }
 
 fn desktop_table(run: Simulation, accounts: [Account]) -> Text {
