@@ -105,7 +105,7 @@ fn check_checkpoints(world: Simulation, before: [(Checkpoint, Address)]) {
 // Whichever reports were lost, one that gets through tells of every stretch that had ended by then.
 fn check_histories(world: Simulation, owners: [Owner]) {
   for id, record in world.matchmaker.desktops {
-    reported_at = record.reported_at else continue
+    reported_at = world.matchmaker.roster.reported_at[id] else continue
     ended = owners[id].absences.filter(absence => absence.start + absence.length <= reported_at)
     expect record.history.stretches == ended.last_items(100)
   }
@@ -255,7 +255,7 @@ fn audit(trial: Trial, policy: SavePolicy, seed: Int) -> Outcome {
     guest_seconds += world.desktops.count(desktop => desktop.guest is not none)
     for id, edit owner in owners {
       owner.watch(second)
-      owner.watch_reports(second, world.matchmaker.desktops[id].reported_at, lease)
+      owner.watch_reports(second, world.matchmaker.roster.reported_at[id], lease)
     }
 
     books.watch(world, events)

@@ -9,13 +9,13 @@ import ./protocol {
   Address, Counted, Destinations, Letter, Offer, Orders, Output, ReportedSave, Status,
   are_desktops_in_order, heartbeat, serve_shelf,
 }
+import ./roster { Roster }
 import ./save_order { SaveOrder }
 import ./shelf { Attempt, Checkpoint, JobId, Shelf }
 import ./silences { Silences, is_next_outage }
 import ./units { Seconds }
 
-// A lease lasts for the time that this many heartbeats should take to get there and back. A desktop
-// that isn't heard from for as long is silent.
+// A lease lasts for the time that this many heartbeats should take to get there and back.
 const heartbeats_per_lease = 12
 
 pub type JobRecord {
@@ -29,7 +29,6 @@ pub type JobRecord {
 pub type DesktopRecord {
   pub readonly history: History,
   pub readonly silences: Silences = Silences.new(),
-  pub readonly reported_at: Seconds? = none,
   idle_since: Seconds? = none,
   pub readonly complete: List<Checkpoint> = [],  // The checkpoints in its latest report.
   pub readonly placement: Placement? = none,
@@ -47,15 +46,14 @@ pub data TimedKeeper { keeper: Address, since: Seconds }
 
 pub type Matchmaker {
   pub readonly link: Link,
-  pub readonly copies: Copies,
-  pub readonly save_order: SaveOrder,
+  pub readonly roster: Roster,
   policy: SavePolicy,
   pub readonly shelf: Shelf,
   pub readonly jobs: List<JobRecord>,
   pub readonly desktops: List<DesktopRecord>,
   last_attempt: Attempt = 0,
 }
-  claim @save_order.is_vault.size == @desktops.size
+  claim @roster.size() == @desktops.size and @roster.lease_length == lease_length(@link)
 
   // Each job's pieces and load time are those of its whole state, on this link.
   claim every record in @jobs { record.is_sized_for(@link) }
@@ -68,7 +66,7 @@ pub type Matchmaker {
   }
 
   // Otherwise it names as many different desktops as the office asks for.
-  claim every record in @jobs { record.newest.has_copies(@copies) }
+  claim every record in @jobs { record.newest.has_copies(@roster.copies) }
 
   // A job is leased to one desktop at most.
   claim every desktop in @desktops {
@@ -85,12 +83,12 @@ pub type Matchmaker {
   }
 
   // It knows of an idle stretch only from a report, so any later report is from after its start.
-  claim every desktop in @desktops {
-    if desktop.idle_since is some(start) { desktop.reported_at is some(time) and time >= start }
+  claim every id, desktop in @desktops {
+    if desktop.idle_since is some(start) { @roster.has_report_since(id, start) }
   }
-  claim every desktop in @desktops {
+  claim every id, desktop in @desktops {
     if desktop.placement is some(placement) {
-      desktop.reported_at is some(time) and time >= placement.offer.idle_since
+      @roster.has_report_since(id, placement.offer.idle_since)
     }
   }
 
@@ -101,7 +99,9 @@ pub fn Matchmaker.new(
   jobs: [Job],
   save_order: SaveOrder,
 ) -> Matchmaker {
-  claim result.link == link and result.copies == copies and result.save_order == save_order
+  claim result.link == link
+    and result.roster.copies == copies
+    and result.roster.save_order == save_order
   claim result.desktops.size == save_order.is_vault.size and result.jobs.size == jobs.size
   claim every id in 0..jobs.size { result.jobs[id].job == jobs[id] }
   claim every desktop in result.desktops {
@@ -114,8 +114,7 @@ pub fn Matchmaker.new(
 
   Matchmaker {
     link,
-    copies,
-    save_order,
+    roster: Roster.new(copies, save_order, lease_length(link)),
     policy,
     shelf: Shelf.new(List.filled_by(jobs.size, id => Checkpoint.original(id))),
     jobs: List.filled_by(jobs.size, id => JobRecord.new(id, jobs[id], link)),
@@ -203,14 +202,14 @@ pub fn Matchmaker.tick(edit self, now: Seconds, inbox: [Letter], edit output: Ou
 }
 
 fn Matchmaker.hear_status(edit self, now: Seconds, status: Status, edit output: Output) {
-  was_in_touch = @is_in_touch(now, :desktop(status.desktop))
+  was_in_touch = @roster.is_in_touch(now, :desktop(status.desktop))
   edit desktop = @desktops[status.desktop]
-  if desktop.reported_at is some(latest) {
+  if @roster.reported_at[status.desktop] is some(latest) {
     if status.sent_at <= latest { return }
     if not was_in_touch { desktop.silences.learn(latest) }
   }
 
-  desktop.reported_at = status.sent_at
+  @roster.note_report(status.desktop, status.sent_at)
   desktop.idle_since = status.idle_since
   desktop.complete = status.complete
   for stretch in status.stretches { desktop.history.learn(stretch) }
@@ -232,7 +231,7 @@ fn Matchmaker.review_shelf(edit self, status: Status, edit output: Output) {
     if not checkpoint.supersedes(@jobs[checkpoint.job].newest.checkpoint) { continue }
 
     keepers = @desktops_with(checkpoint)
-    if keepers.size >= @copies { @adopt(Counted { checkpoint, keepers }, edit output) }
+    if keepers.size >= @roster.copies { @adopt(Counted { checkpoint, keepers }, edit output) }
   }
 
   sender = Address.desktop(status.desktop)
@@ -257,7 +256,7 @@ fn Matchmaker.desktops_with(self, checkpoint: Checkpoint) -> List<Address> {
 
 // Makes a checkpoint that counts the one that its job resumes from, if it's the newest.
 fn Matchmaker.adopt(edit self, counted: Counted, edit output: Output) {
-  proved require counted.has_copies(@copies)
+  proved require counted.has_copies(@roster.copies)
   proved require not counted.keepers.has(:matchmaker) or @shelf.complete.has(counted.checkpoint)
 
   // No job ever goes back to less progress.
@@ -347,7 +346,7 @@ fn Matchmaker.free_desktops(self, now: Seconds) -> List<Candidate> {
     invariant every candidate in candidates { candidate.desktop < id and @is_free(candidate, now) }
 
     idle_since = desktop.idle_since else continue
-    if desktop.placement is none and @is_in_touch(now, :desktop(id)) {
+    if desktop.placement is none and @roster.is_in_touch(now, :desktop(id)) {
       expected = desktop.expected_idle(idle_since, now)
       candidates.push(Candidate { desktop: id, idle_since, expected })
     }
@@ -376,7 +375,7 @@ fn Matchmaker.place(edit self, now: Seconds, id: JobId, host: Candidate, edit ou
     work: record.job.work,
     pieces: record.pieces,
     load_time: record.load_time,
-    overdue_after: 2 * (record.load_time + lease_length(@link)),
+    overdue_after: 2 * (record.load_time + @roster.lease_length),
     idle_since: host.idle_since,
     expected_until: now + host.expected,
   }
@@ -401,7 +400,7 @@ fn Matchmaker.send_orders(
   loading_from = if guest?.activity == :moving { earlier?.load_from } else { none }
   saving = if guest?.activity == :saving { guest?.progress } else { none }
 
-  lease_until = now + lease_length(@link)
+  lease_until = now + @roster.lease_length
   newest = @jobs[offer.job].newest
   keeper = @choose_load_keeper(now, host, newest, loading_from, offer.overdue_after)
   load_from = if earlier is some(was) and was.load_from.keeper == keeper {
@@ -444,7 +443,7 @@ fn Matchmaker.choose_load_keeper(
   loading_from: TimedKeeper?,
   overdue_after: Seconds,
 ) -> Address {
-  proved require newest.has_copies(@copies)
+  proved require newest.has_copies(@roster.copies)
   claim newest.keepers.has(result)
   claim if newest.keepers.has(:desktop(host)) { result == :desktop(host) }
 
@@ -453,8 +452,8 @@ fn Matchmaker.choose_load_keeper(
       and loading_from is some(current)
       and now - current.since >= overdue_after {
     every other in newest.keepers {
-      if other != current.keeper and @has_fresh_report(now, other) {
-        result != current.keeper and @has_fresh_report(now, result)
+      if other != current.keeper and @roster.has_fresh_report(now, other) {
+        result != current.keeper and @roster.has_fresh_report(now, result)
       }
     }
   }
@@ -464,16 +463,16 @@ fn Matchmaker.choose_load_keeper(
   if loading_from is some(current) and keepers.find(current.keeper) is some(at) {
     if now - current.since >= overdue_after {
       // If no later keeper is in touch, it wraps round to the first that is.
-      if keepers[at + 1..].first_where(keeper => @is_in_touch(now, keeper)) is some(next) {
+      if keepers[at + 1..].first_where(keeper => @roster.is_in_touch(now, keeper)) is some(next) {
         return next
       }
-    } else if @is_in_touch(now, current.keeper) {
+    } else if @roster.is_in_touch(now, current.keeper) {
       return current.keeper
     }
   }
 
   // While they're all silent, orders go only to a guest that has already loaded.
-  keepers.first_where(keeper => @is_in_touch(now, keeper)) else keepers[0]
+  keepers.first_where(keeper => @roster.is_in_touch(now, keeper)) else keepers[0]
 }
 
 // Each host saves to the first desktops in its save order that are in touch. `saving_to` has the
@@ -488,33 +487,35 @@ fn Matchmaker.choose_save_keepers(
 ) -> List<Address> {
   require 0 <= host < @desktops.size
   claim not result.has(:desktop(host))
-  claim result == [:matchmaker] or result.size == @copies
+  claim result == [:matchmaker] or result.size == @roster.copies
 
   // The keepers are the first in the save order that may keep the save, unless those are too few.
   claim result == [:matchmaker] or @are_first_choices(now, host, saving_to, result)
-  claim if result == [:matchmaker] { @possible_keepers(now, host, saving_to).size < @copies }
+  claim if result == [:matchmaker] {
+    @possible_keepers(now, host, saving_to).size < @roster.copies
+  }
 
   var keepers = List<Address>(), may_add = saving_to.is_empty()
-  for turn in 0..@save_order.turns() {
-    invariant keepers.size < @copies and @are_in_save_order(host, keepers)
-    invariant may_add == @is_past(host, saving_to, @save_order.rank_at(host, turn))
+  for turn in 0..@roster.save_order.turns() {
+    invariant keepers.size < @roster.copies and @are_in_save_order(host, keepers)
+    invariant may_add == @is_past(host, saving_to, @roster.save_order.rank_at(host, turn))
     invariant every keeper in keepers {
       keeper is :desktop(kept)
         and @may_keep(now, host, saving_to, kept)
-        and @save_order.rank(host, kept) < @save_order.rank_at(host, turn)
+        and @roster.save_order.rank(host, kept) < @roster.save_order.rank_at(host, turn)
     }
 
     invariant every other in 0..@desktops.size {
       if @may_keep(now, host, saving_to, other)
-          and @save_order.rank(host, other) < @save_order.rank_at(host, turn) {
+          and @roster.save_order.rank(host, other) < @roster.save_order.rank_at(host, turn) {
         keepers.has(:desktop(other))
       }
     }
 
-    id = @save_order.desktop_at(host, turn) else continue
+    id = @roster.save_order.desktop_at(host, turn) else continue
     node = Address.desktop(id)
-    if (may_add or saving_to.has(node)) and @is_in_touch(now, node) { keepers.push(node) }
-    if keepers.size == @copies { return keepers }
+    if (may_add or saving_to.has(node)) and @roster.is_in_touch(now, node) { keepers.push(node) }
+    if keepers.size == @roster.copies { return keepers }
     if node == saving_to.last() { may_add = true }
   }
 
@@ -523,14 +524,7 @@ fn Matchmaker.choose_save_keepers(
 }
 
 fn Matchmaker.can_reach(self, now: Seconds, counted: Counted) -> Bool {
-  counted.keepers.any(keeper => @is_in_touch(now, keeper))
-}
-
-fn Matchmaker.is_in_touch(self, now: Seconds, node: Address) -> Bool {
-  match node {
-    :matchmaker => true
-    :desktop(id) => @desktops[id].reported_at is some(time) and now - time < lease_length(@link)
-  }
+  counted.keepers.any(keeper => @roster.is_in_touch(now, keeper))
 }
 
 fn lease_length(link: Link) -> Seconds { link.transfer_time(heartbeats_per_lease * heartbeat) }

@@ -54,8 +54,8 @@ pub spec fn Matchmaker.has_fair_job(self, id: DesktopId, was: Matchmaker, now: S
 // Whether the link, the jobs, the vaults and the numbers of copies and desktops are as they were.
 pub spec fn Matchmaker.has_same_office(self, was: Matchmaker) -> Bool {
   @link == was.link
-    and @copies == was.copies
-    and @save_order.is_vault == was.save_order.is_vault
+    and @roster.copies == was.roster.copies
+    and @roster.save_order.is_vault == was.roster.save_order.is_vault
     and @desktops.size == was.desktops.size
     and @jobs.size == was.jobs.size
     and every id in 0..@jobs.size { @jobs[id].job == was.jobs[id].job }
@@ -228,7 +228,7 @@ pub spec fn Matchmaker.grants_soundly(
 // Whether no lease was granted after `now`, so that a renewal can't shorten one.
 pub spec fn Matchmaker.is_not_ahead_of(self, now: Seconds) -> Bool {
   every desktop in @desktops {
-    if desktop.placement is some(placement) { placement.lease_until <= now + lease_length(@link) }
+    if desktop.placement is some(placement) { placement.lease_until <= now + @roster.lease_length }
   }
 }
 
@@ -242,8 +242,7 @@ spec fn Matchmaker.only_adds_leases(self, was: Matchmaker) -> Bool {
 // stretch.
 spec fn Matchmaker.may_lease(self, host: DesktopId, offer: Offer) -> Bool {
   @jobs.get(offer.job)?.is_placed == true
-    and @desktops.get(host)?.reported_at is some(time)
-    and time >= offer.idle_since
+    and @roster.has_report_since(host, offer.idle_since)
     and every id, desktop in @desktops { id == host or desktop.placement?.offer.job != offer.job }
 }
 
@@ -253,14 +252,7 @@ spec fn Matchmaker.is_past(self, host: DesktopId, saving_to: [Address], rank: In
   last is :desktop(id)
     and 0 <= id < @desktops.size
     and id != host
-    and @save_order.rank(host, id) < rank
-}
-
-// Whether this is a desktop that's in touch.
-spec fn Matchmaker.has_fresh_report(self, now: Seconds, node: Address) -> Bool {
-  node is :desktop(id)
-    and @desktops.get(id)?.reported_at is some(time)
-    and now - time < lease_length(@link)
+    and @roster.save_order.rank(host, id) < rank
 }
 
 // Whether this is another desktop in touch that has a copy of the save, or that a copy may move on
@@ -274,8 +266,9 @@ spec fn Matchmaker.may_keep(
   id: DesktopId,
 ) -> Bool {
   id != host
-    and @has_fresh_report(now, :desktop(id))
-    and (saving_to.has(:desktop(id)) or @is_past(host, saving_to, @save_order.rank(host, id)))
+    and @roster.has_fresh_report(now, :desktop(id))
+    and (saving_to.has(:desktop(id))
+      or @is_past(host, saving_to, @roster.save_order.rank(host, id)))
 }
 
 spec fn Matchmaker.possible_keepers(
@@ -290,7 +283,7 @@ spec fn Matchmaker.possible_keepers(
 spec fn Matchmaker.precedes(self, host: DesktopId, one: Address, other: Address) -> Bool {
   one is :desktop(a)
     and other is :desktop(b)
-    and @save_order.rank(host, a) < @save_order.rank(host, b)
+    and @roster.save_order.rank(host, a) < @roster.save_order.rank(host, b)
 }
 
 spec fn Matchmaker.are_in_save_order(self, host: DesktopId, keepers: [Address]) -> Bool {

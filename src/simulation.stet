@@ -26,9 +26,9 @@ pub type Simulation {
   // Each node is working from the office that the user described.
   claim @desktops.size == @office.machines.size and @inboxes.size == @desktops.size
   claim @matchmaker.desktops.size == @desktops.size and @matchmaker.link == @office.link
-  claim @matchmaker.copies == @office.copies
+  claim @matchmaker.roster.copies == @office.copies
   claim every id, machine in @office.machines {
-    @matchmaker.save_order.is_vault.get(id) == machine.is_vault
+    @matchmaker.roster.save_order.is_vault.get(id) == machine.is_vault
   }
   claim @matchmaker.jobs.size == @office.jobs.size
     and every id, job in @office.jobs { @matchmaker.jobs[id].job == job }

@@ -83,7 +83,7 @@ test "a save ends, whichever desktops come and go, its host too" (seed: u32) {
 // The desktops that the matchmaker has a report from that's less than a lease old.
 fn Simulation.in_touch(self, second: Seconds) -> List<Int> {
   ids = List.filled_by(@desktops.size, id => id)
-  ids.filter(id => @matchmaker.desktops[id].reported_at is some(time) and second - time < lease)
+  ids.filter(id => @matchmaker.roster.reported_at[id] is some(time) and second - time < lease)
 }
 
 // The host is desktop 0. A save's first pieces show on their keepers' shelves a second later.
