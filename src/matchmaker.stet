@@ -2,6 +2,7 @@
 part matchmaker_terms
 
 import ./history { History, Stretch, is_expected_return }
+import ./keepers { TimedKeeper, choose_load_keeper, choose_save_keepers }
 import ./link { Link, PieceCount }
 import ./office { Copies, Job }
 import ./policy { Candidate, DesktopId, SavePolicy, choose_desktop, time_needed }
@@ -40,9 +41,6 @@ pub data Placement {
   save_to: Destinations,
   lease_until: Seconds,
 }
-
-// The keeper to load from, and when orders first named it.
-pub data TimedKeeper { keeper: Address, since: Seconds }
 
 pub type Matchmaker {
   pub readonly link: Link,
@@ -402,19 +400,19 @@ fn Matchmaker.send_orders(
 
   lease_until = now + @roster.lease_length
   newest = @jobs[offer.job].newest
-  keeper = @choose_load_keeper(now, host, newest, loading_from, offer.overdue_after)
+  keeper = choose_load_keeper(@roster, now, host, newest, loading_from, offer.overdue_after)
   load_from = if earlier is some(was) and was.load_from.keeper == keeper {
     was.load_from
   } else {
     TimedKeeper { keeper, since: now }
   }
 
-  var save_to = Destinations { fresh: @choose_save_keepers(now, host, saving_to: []) }
+  var save_to = Destinations { fresh: choose_save_keepers(@roster, now, host, saving_to: []) }
   if saving is some(progress) and earlier is some(was) {
     saving_to = was.save_to.of_save(progress)
     save_to.under_way = ReportedSave {
       progress,
-      save_to: @choose_save_keepers(now, host, saving_to),
+      save_to: choose_save_keepers(@roster, now, host, saving_to),
     }
   }
 
@@ -432,95 +430,6 @@ fn Matchmaker.send_orders(
   }
 
   output.send(:matchmaker, :desktop(host), :orders(orders))
-}
-
-// A load that's under way moves only if its keeper is silent, or if it's overdue.
-fn Matchmaker.choose_load_keeper(
-  self,
-  now: Seconds,
-  host: DesktopId,
-  newest: Counted,
-  loading_from: TimedKeeper?,
-  overdue_after: Seconds,
-) -> Address {
-  proved require newest.has_copies(@roster.copies)
-  claim newest.keepers.has(result)
-  claim if newest.keepers.has(:desktop(host)) { result == :desktop(host) }
-
-  // Any other load that's overdue leaves its keeper, if there's another in touch.
-  claim if not newest.keepers.has(:desktop(host))
-      and loading_from is some(current)
-      and now - current.since >= overdue_after {
-    every other in newest.keepers {
-      if other != current.keeper and @roster.has_fresh_report(now, other) {
-        result != current.keeper and @roster.has_fresh_report(now, result)
-      }
-    }
-  }
-
-  keepers = newest.keepers
-  if keepers.has(:desktop(host)) { return :desktop(host) }
-  if loading_from is some(current) and keepers.find(current.keeper) is some(at) {
-    if now - current.since >= overdue_after {
-      // If no later keeper is in touch, it wraps round to the first that is.
-      if keepers[at + 1..].first_where(keeper => @roster.is_in_touch(now, keeper)) is some(next) {
-        return next
-      }
-    } else if @roster.is_in_touch(now, current.keeper) {
-      return current.keeper
-    }
-  }
-
-  // While they're all silent, orders go only to a guest that has already loaded.
-  keepers.first_where(keeper => @roster.is_in_touch(now, keeper)) else keepers[0]
-}
-
-// Each host saves to the first desktops in its save order that are in touch. `saving_to` has the
-// keepers of any save that's under way, in that order. A change of keeper starts a copy again, so
-// one moves only if its keeper is silent, and only to a desktop after the last of them. At worst
-// the save ends on the matchmaker.
-fn Matchmaker.choose_save_keepers(
-  self,
-  now: Seconds,
-  host: DesktopId,
-  saving_to: [Address],
-) -> List<Address> {
-  require 0 <= host < @desktops.size
-  claim not result.has(:desktop(host))
-  claim result == [:matchmaker] or result.size == @roster.copies
-
-  // The keepers are the first in the save order that may keep the save, unless those are too few.
-  claim result == [:matchmaker] or @are_first_choices(now, host, saving_to, result)
-  claim if result == [:matchmaker] {
-    @possible_keepers(now, host, saving_to).size < @roster.copies
-  }
-
-  var keepers = List<Address>(), may_add = saving_to.is_empty()
-  for turn in 0..@roster.save_order.turns() {
-    invariant keepers.size < @roster.copies and @are_in_save_order(host, keepers)
-    invariant may_add == @is_past(host, saving_to, @roster.save_order.rank_at(host, turn))
-    invariant every keeper in keepers {
-      keeper is :desktop(kept)
-        and @may_keep(now, host, saving_to, kept)
-        and @roster.save_order.rank(host, kept) < @roster.save_order.rank_at(host, turn)
-    }
-
-    invariant every other in 0..@desktops.size {
-      if @may_keep(now, host, saving_to, other)
-          and @roster.save_order.rank(host, other) < @roster.save_order.rank_at(host, turn) {
-        keepers.has(:desktop(other))
-      }
-    }
-
-    id = @roster.save_order.desktop_at(host, turn) else continue
-    node = Address.desktop(id)
-    if (may_add or saving_to.has(node)) and @roster.is_in_touch(now, node) { keepers.push(node) }
-    if keepers.size == @roster.copies { return keepers }
-    if node == saving_to.last() { may_add = true }
-  }
-
-  proof pigeonhole(@possible_keepers(now, host, saving_to), id => Address.desktop(id), keepers)
-  [:matchmaker]
 }
 
 fn Matchmaker.can_reach(self, now: Seconds, counted: Counted) -> Bool {

@@ -245,68 +245,3 @@ spec fn Matchmaker.may_lease(self, host: DesktopId, offer: Offer) -> Bool {
     and @roster.has_report_since(host, offer.idle_since)
     and every id, desktop in @desktops { id == host or desktop.placement?.offer.job != offer.job }
 }
-
-// Whether a save is new, or else this rank comes after that of its last keeper.
-spec fn Matchmaker.is_past(self, host: DesktopId, saving_to: [Address], rank: Int) -> Bool {
-  last = saving_to.last() else return true
-  last is :desktop(id)
-    and 0 <= id < @desktops.size
-    and id != host
-    and @roster.save_order.rank(host, id) < rank
-}
-
-// Whether this is another desktop in touch that has a copy of the save, or that a copy may move on
-// to. A copy never moves back, so silent keepers can't start a save over for ever. It's the guest
-// that gives up a keeper that stays in touch but is too slow, when its copy is overdue.
-spec fn Matchmaker.may_keep(
-  self,
-  now: Seconds,
-  host: DesktopId,
-  saving_to: [Address],
-  id: DesktopId,
-) -> Bool {
-  id != host
-    and @roster.has_fresh_report(now, :desktop(id))
-    and (saving_to.has(:desktop(id))
-      or @is_past(host, saving_to, @roster.save_order.rank(host, id)))
-}
-
-spec fn Matchmaker.possible_keepers(
-  self,
-  now: Seconds,
-  host: DesktopId,
-  saving_to: [Address],
-) -> [DesktopId] {
-  range_list(0, @desktops.size).filter(id => @may_keep(now, host, saving_to, id))
-}
-
-spec fn Matchmaker.precedes(self, host: DesktopId, one: Address, other: Address) -> Bool {
-  one is :desktop(a)
-    and other is :desktop(b)
-    and @roster.save_order.rank(host, a) < @roster.save_order.rank(host, b)
-}
-
-spec fn Matchmaker.are_in_save_order(self, host: DesktopId, keepers: [Address]) -> Bool {
-  every later in 0..keepers.size {
-    every earlier in 0..later { @precedes(host, keepers[earlier], keepers[later]) }
-  }
-}
-
-// Whether these may all keep the save, and any other desktop that may comes after them all.
-spec fn Matchmaker.are_first_choices(
-  self,
-  now: Seconds,
-  host: DesktopId,
-  saving_to: [Address],
-  keepers: [Address],
-) -> Bool {
-  @are_in_save_order(host, keepers)
-    and (every keeper in keepers {
-      keeper is :desktop(id) and @may_keep(now, host, saving_to, id)
-    })
-    and every id in 0..@desktops.size {
-      if @may_keep(now, host, saving_to, id) and not keepers.has(:desktop(id)) {
-        every keeper in keepers { @precedes(host, keeper, :desktop(id)) }
-      }
-    }
-}

@@ -1,4 +1,4 @@
-// The matchmaker's two decisions: where a job goes, and when it saves.
+// How the matchmaker uses a desktop's expected idle time: where a job goes, and when it saves.
 import ./units { Length, Seconds }
 
 pub type DesktopId = Int
