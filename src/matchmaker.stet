@@ -2,13 +2,13 @@
 part matchmaker_terms
 
 import ./history { History, Stretch, is_expected_return }
-import ./keepers { TimedKeeper, choose_load_keeper, choose_save_keepers }
+import ./keepers { Route }
 import ./link { Link, PieceCount }
 import ./office { Copies, Job }
 import ./policy { Candidate, DesktopId, SavePolicy, choose_desktop, time_needed }
 import ./protocol {
-  Address, Counted, Destinations, Letter, Offer, Orders, Output, ReportedSave, Status,
-  are_desktops_in_order, heartbeat, serve_shelf,
+  Address, Counted, Letter, Offer, Orders, Output, Status, are_desktops_in_order, heartbeat,
+  serve_shelf,
 }
 import ./roster { Roster }
 import ./save_order { SaveOrder }
@@ -35,12 +35,7 @@ pub type DesktopRecord {
   pub readonly placement: Placement? = none,
 }
 
-pub data Placement {
-  offer: Offer,
-  load_from: TimedKeeper,
-  save_to: Destinations,
-  lease_until: Seconds,
-}
+pub data Placement { offer: Offer, route: Route, lease_until: Seconds }
 
 pub type Matchmaker {
   pub readonly link: Link,
@@ -272,7 +267,8 @@ fn Matchmaker.adopt(edit self, counted: Counted, edit output: Output) {
 }
 
 fn Matchmaker.review_placement(edit self, now: Seconds, status: Status, edit output: Output) {
-  offer = @desktops[status.desktop].placement?.offer else return
+  placement = @desktops[status.desktop].placement else return
+  offer = placement.offer
   has_heard_offer = status.last_attempt == offer.attempt
   if status.idle_since != offer.idle_since or (has_heard_offer and status.guest is none) {
     return @release(status.desktop)
@@ -280,9 +276,11 @@ fn Matchmaker.review_placement(edit self, now: Seconds, status: Status, edit out
 
   // If it's waiting to load and every keeper is silent, let the lease run out and free the desktop.
   has_loaded = has_heard_offer and status.guest?.activity != :moving
-  if has_loaded or @can_reach(now, @jobs[offer.job].newest) {
-    @send_orders(now, status.desktop, offer, status, edit output)
-  }
+  newest = @jobs[offer.job].newest
+  if not has_loaded and not @can_reach(now, newest) { return }
+
+  route = placement.route.revised(@roster, now, status, newest, offer.overdue_after)
+  @grant_lease(now, status.desktop, offer, route, edit output)
 }
 
 fn Matchmaker.expire_leases(edit self, now: Seconds) {
@@ -378,58 +376,40 @@ fn Matchmaker.place(edit self, now: Seconds, id: JobId, host: Candidate, edit ou
     expected_until: now + host.expected,
   }
 
-  @send_orders(now, host.desktop, offer, none, edit output)
+  route = Route.new(@roster, now, host.desktop, record.newest)
+  @grant_lease(now, host.desktop, offer, route, edit output)
 }
 
-// Grants or renews a lease, with a plan of saves for what's now expected of the host. `report` is
-// the host's report that they answer, and is none for a new offer.
-fn Matchmaker.send_orders(
+// Begins or renews a lease, and tells the host.
+fn Matchmaker.grant_lease(
   edit self,
   now: Seconds,
   host: DesktopId,
   offer: Offer,
-  report: Status?,
+  take route: Route,
   edit output: Output,
 ) {
   proved require @may_lease(host, offer)
 
-  earlier = @desktops[host].placement
-  guest = report?.guest
-  loading_from = if guest?.activity == :moving { earlier?.load_from } else { none }
-  saving = if guest?.activity == :saving { guest?.progress } else { none }
+  placement = Placement { offer, route, lease_until: now + @roster.lease_length }
+  output.send(:matchmaker, :desktop(host), :orders(@orders_for(now, host, placement)))
+  @desktops[host].placement = placement
+}
 
-  lease_until = now + @roster.lease_length
-  newest = @jobs[offer.job].newest
-  keeper = choose_load_keeper(@roster, now, host, newest, loading_from, offer.overdue_after)
-  load_from = if earlier is some(was) and was.load_from.keeper == keeper {
-    was.load_from
-  } else {
-    TimedKeeper { keeper, since: now }
-  }
-
-  var save_to = Destinations { fresh: choose_save_keepers(@roster, now, host, saving_to: []) }
-  if saving is some(progress) and earlier is some(was) {
-    saving_to = was.save_to.of_save(progress)
-    save_to.under_way = ReportedSave {
-      progress,
-      save_to: choose_save_keepers(@roster, now, host, saving_to),
-    }
-  }
-
-  @desktops[host].placement = Placement { offer, load_from, save_to, lease_until }
-
-  expected = @desktops[host].expected_idle(offer.idle_since, now)
-  orders = Orders {
+// The saves are planned afresh each time, for what's now expected of the host.
+fn Matchmaker.orders_for(self, now: Seconds, host: DesktopId, placement: Placement) -> Orders {
+  offer = placement.offer
+  desktop = @desktops[host]
+  expected = desktop.expected_idle(offer.idle_since, now)
+  Orders {
     offer,
-    newest: newest.checkpoint,
-    load_from: keeper,
-    save_to,
+    newest: @jobs[offer.job].newest.checkpoint,
+    load_from: placement.route.load_from.keeper,
+    save_to: placement.route.save_to,
     plan: @policy.plan(now, expected, save_time: offer.load_time),
-    next_outage: @desktops[host].silences.next_outage(now),
-    lease_until,
+    next_outage: desktop.silences.next_outage(now),
+    lease_until: placement.lease_until,
   }
-
-  output.send(:matchmaker, :desktop(host), :orders(orders))
 }
 
 fn Matchmaker.can_reach(self, now: Seconds, counted: Counted) -> Bool {
