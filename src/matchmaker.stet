@@ -355,12 +355,11 @@ fn Matchmaker.place(edit self, now: Seconds, id: JobId, host: Candidate, edit ou
   proved require 0 <= id < @jobs.size and not @jobs[id].is_placed
   proved require @is_free(host, now)
 
-  // The expected stretch outlasts a load and a save, with the network's losses and delays.
-  proved require host.expected
-    > 2 * @link.transfer_time(@link.piece_count(@jobs[id].job.state_bytes))
-
-  // However that's estimated, the link can carry the whole state there and back within the stretch.
-  proved require host.expected * @link.bytes_per_second > 2 * @jobs[id].job.state_bytes
+  // `has_fair_job` is the rule for where a job goes. It leaves out that the job has work left, and
+  // that the load time is the link's whole estimate, with its closing round trips.
+  proved require @jobs[id].newest.checkpoint.progress < @jobs[id].job.work
+  claim @desktops[host.desktop].placement?.offer.load_time
+    == @link.transfer_time(@link.piece_count(@jobs[id].job.state_bytes))
 
   @last_attempt += 1
   @jobs[id].is_placed = true
