@@ -28,7 +28,7 @@ README.md explains the words that are used here, and gives the main rules.
 ### Placing
 - Jobs choose desktops in the file's order. A job can be placed while any keeper of its newest checkpoint is in touch, and one that fits nowhere doesn't hold up the rest.
 - A stretch with exactly what a job needs will do, with `--save-every` too. The matchmaker adds the network's longest delay for its offer. A desktop refuses an offer that leaves too little time when it comes, whether it was held up, or was repeated after a silence that has made an outage expected.
-- A load time is an estimate of the average, so an unlucky load takes longer. It allows for the network's losses and its longest delay, and for a few more round trips where losses and delays come together. Loading from the host's own shelf is as slow as a perfect network.
+- A load time is an estimate of the average, so an unlucky load takes longer. It allows for the network's losses and its longest delay, and for a few more round trips where losses and delays come together. Loading from the host's own disk is as slow as a perfect network.
 
 ### Loading
 - A load is timed from when the matchmaker first sent orders that named its keeper, even if those were lost. So each move times it afresh.
@@ -39,10 +39,10 @@ README.md explains the words that are used here, and gives the main rules.
 - Kept pieces serve for the same checkpoint from any of its keepers, but they aren't a checkpoint. Nobody else loads from them, and they never let a checkpoint go. What a job needs, where it goes and the load time in the log all count the whole state.
 
 ### Saving
-- A guest works for at least its save time between regular saves, unless `--save-every` says otherwise.
+- A guest works for at least its load time between regular saves, unless `--save-every` says otherwise.
 - A guest with exactly the time to finish skips its last save. It goes by its latest orders, so it saves after all if the expected end moves and the job no longer fits. A save that began before the last one fell due carries on.
 - In each second of a save, a guest sends one piece to each keeper that hasn't confirmed them all. It goes back to work when every keeper has, or when it hears that the checkpoint counts.
-- A save is *under way* once orders that answer a report of it have reached its host. Until then it follows the fresh keepers in each of its orders, and after that no keeper that comes back takes it over.
+- A save is *under way* once orders that answer a report of it have reached its host. Until then it goes wherever each of its orders would send a new save, and after that no keeper that comes back takes it over.
 - A save's keepers may be the same desktops as the last save's.
 - A copy that's already going to the matchmaker keeps its confirmed pieces when it becomes overdue, since starting it again could keep it from ever ending. A confirmation or a change of keeper that arrives in the very second that a copy becomes overdue is in time.
 - A keeper that falls silent after it has reported its whole copy is replaced while the save is still going, but its report still counts. So it can be one of the checkpoint's keepers though it's unplugged.
